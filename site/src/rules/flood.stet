@@ -56,7 +56,7 @@ pub fn Flood.is_done(self) -> Bool { @frontier.is_empty() }
 
 // Reaches the cell at this position in the frontier.
 pub fn Flood.advance(edit self, choice: Size) {
-  require choice < @frontier.size
+  proved require choice < @frontier.size
   claim @order == old @order + [old @frontier[choice]]
   claim identical(@open, old @open) and @unreached.size < old @unreached.size
 
@@ -98,5 +98,79 @@ pub fn spread(open: Set<Cell>, start: Cell) -> Flood {
   flood
 }
 
-pub fn Flood.position_of(self, cell: Cell) -> Size? { @order.find_where(link => link.cell == cell) }
 pub fn Flood.cells(self) -> List<Cell> { @order.map(link => link.cell) }
+
+// Whether each cell touches the one before it.
+pub spec fn is_walk(cells: [Cell]) -> Bool {
+  every i in 1..cells.size { touches(cells[i - 1], cells[i]) }
+}
+
+// The shortest walk over open cells between two positions in the order, with both its ends. There
+// is one as long as all the cells up to those two are open, since they're joined through the start.
+pub fn Flood.way(self, open: Set<Cell>, from: Size, to: Size) -> List<Cell> {
+  proved require from < @order.size and to < @order.size
+  proved require every i in 0..=max(from, to) { open.has(@order[i].cell) }
+  claim result.first() == @order[from].cell and result.last() == @order[to].cell
+  claim is_walk(result) and every cell in result { open.has(cell) }
+  claim terminates
+
+  var search = Flood(open, @order[to].cell)
+  while search.newest() != @order[from].cell {
+    invariant search.spreads(open, @order[to].cell)
+    invariant search.newest() == @order[from].cell or search.unreached.has(@order[from].cell)
+    decreases search.unreached.size
+
+    prove not search.is_done() by {
+      goes_with_start(self, search, from)
+      goes_with_start(self, search, to)
+    }
+
+    search.advance(0)
+  }
+
+  search.way_back()
+}
+
+pub fn Flood.newest(self) -> Cell { @order[@order.size - 1].cell }
+
+// The walk from the newest cell back to the start.
+fn Flood.way_back(self) -> List<Cell> {
+  claim result.first() == @newest() and result.last() == @order[0].cell
+  claim is_walk(result) and every cell in result { @open.has(cell) }
+  claim terminates
+
+  var at = @order.size - 1
+  var cells: List<Cell> = [@newest()]
+  while at > 0 {
+    invariant 0 <= at < @order.size
+    invariant cells.first() == @newest() and cells.last() == @order[at].cell
+    invariant is_walk(cells) and every cell in cells { @open.has(cell) }
+    decreases at
+
+    at = @order[at].parent
+    cells.push(@order[at].cell)
+  }
+
+  cells
+}
+
+// A finished search has either both a cell of the flood and the flood's start, or neither.
+proof fn goes_with_start(flood: Flood, search: Flood, at: Size) {
+  require at < flood.order.size and every i in 0..=at { search.open.has(flood.order[i].cell) }
+  claim if search.is_done() {
+    search.unreached.has(flood.order[at].cell) == search.unreached.has(flood.order[0].cell)
+  }
+
+  decreases at
+
+  if at > 0 { goes_with_start(flood, search, flood.order[at].parent) }
+}
+
+// A finished flood holds the end of every walk from its start over open cells.
+pub proof fn holds_every_walk(flood: Flood, open: Set<Cell>, walk: [Cell]) {
+  require walk.size > 0 and flood.spreads(open, walk[0]) and flood.is_done()
+  require is_walk(walk) and every cell in walk { open.has(cell) }
+  claim any link in flood.order { link.cell == walk[walk.size - 1] }
+
+  if walk.size > 1 { holds_every_walk(flood, open, walk[..walk.size - 1]) }
+}

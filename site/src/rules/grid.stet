@@ -58,7 +58,9 @@ pub fn neighbors(cell: Cell) -> List<Cell> {
   found
 }
 
-pub fn cells_where(is_wanted: fn(Cell) -> Bool) -> Set<Cell> {
+pub fn cells_where(is_wanted: pure fn(Cell) -> Bool) -> Set<Cell> {
+  claim every cell: Cell { result.has(cell) == is_wanted(cell) }
+
   var found = Set<Cell>()
   for cell in 0..cell_count {
     if is_wanted(cell) { found.add(cell) }

@@ -1,0 +1,65 @@
+import ./grid { cell_at }
+import ./samples { Change, garden_after, garden_of }
+
+// This measures between centers, so that it shares nothing with the flood.
+fn reachable_gravel(garden: Garden) -> List<Cell> {
+  var found: List<Cell> = [gate]
+  var left = grid.cells_where(cell => cell != gate and garden.is_walkable(cell)).keys()
+  var next = 0
+  while found.get(next) is some(cell) {
+    from = grid.center_of(cell)
+    found.append(left.filter(it => (grid.center_of(it) - from).length() < 60.0))
+    left.retain(it => (grid.center_of(it) - from).length() >= 60.0)
+    next += 1
+  }
+
+  found.filter(cell => garden.shows(cell, :gravel)).sorted()
+}
+
+// Follows the route, and returns the cells in the order that they were finished.
+fn follow(garden: Garden) -> List<Cell> {
+  var here = gate, finished = List<Cell>()
+  for step in plan(garden) {
+    expect step.from == here and touches(here, step.to)
+    if step.is_raking { finished.push(here) }
+    here = step.to
+    expect garden.is_walkable(here) and not finished.has(here)
+  }
+
+  expect here == gate
+  finished
+}
+
+test "he rakes just the gravel that he can reach" (changes: List<Change>) {
+  set_time_limit(120s)
+  garden = garden_after(changes)
+  expect follow(garden).sorted() == reachable_gravel(garden)
+}
+
+test "gravel inside a ring of moss is cut off, until a slab leads in" {
+  pool = cell_at(8, 8)
+  var garden = garden_after([:ring(:moss, pool)])
+  expect cut_off(garden, plan(garden)).keys() == [pool]
+  garden.lay(cell_at(9, 8), :slab)
+  expect cut_off(garden, plan(garden)).is_empty() and follow(garden).has(pool)
+}
+
+test "he stays at the gate if it's walled in" {
+  garden = garden_after([:ring(:moss, gate)])
+  expect plan(garden).is_empty()
+  expect cut_off(garden, []).size == 400 - 5
+}
+
+test "an empty courtyard is raked in long rows, from the veranda back to the gate" {
+  finished = follow(Garden())
+  expect finished.size == 399 and grid.row_of(finished[0]) == 15
+  turns =
+    List.filled_by(398, i => i).count(i => grid.row_of(finished[i]) != grid.row_of(finished[i + 1]))
+  expect turns <= 18
+}
+
+test "he spends most of his steps raking" {
+  garden = garden_of([(:mountain, 5, 5), (:tall, 13, 9), (:low, 14, 10), (:flat, 20, 11)])
+  steps = plan(garden)
+  expect steps.count(it => it.is_raking) * 3 > steps.size * 2
+}
