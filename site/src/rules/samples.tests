@@ -1,4 +1,5 @@
 // Gardens for the tests.
+import random { Rng }
 import ./garden { Cover, Garden }
 import ./grid { Cell }
 import ./stones { Shape, Stone }
@@ -26,6 +27,16 @@ pub fn garden_of(stones: [(Shape, Int, Int)]) -> Garden {
   var garden = Garden()
   for (shape, column, row) in stones {
     garden.set_stone(Stone { shape, cell: grid.cell_at(column, row) })
+  }
+
+  garden
+}
+
+pub fn scattered(edit rng: Rng, count: Int) -> Garden {
+  var garden = Garden()
+  while garden.stones.size < count {
+    stone = Stone { shape: Shape.all[rng.below(5)], cell: rng.below(grid.cell_count) }
+    if garden.refusal_of(stone) is none { garden.set_stone(stone) }
   }
 
   garden

@@ -1,0 +1,125 @@
+// Which stones can be seen from each seat on the veranda.
+//
+// Each stone is turned into its silhouette, as it looks from the seat. It's seen if any part of
+// that rises above the silhouettes of all the nearer stones.
+import vectors { vec2 }
+import ./grid { Point }
+import ./stones { Stone }
+
+pub table Seat | title: Str    | offset: F64 {
+  left         | "Left seat"   | -380.0
+  middle       | "Middle seat" | 0.0
+  right        | "Right seat"  | 380.0
+}
+
+// Someone who's sitting on the veranda has their eyes this far above the gravel.
+pub const eye_height = 120.0
+const setback = 160.0
+
+// Angles are counted in whole ticks, which are finer than a pixel of the view from a seat.
+pub const ticks_per_radian = 2000.0
+
+pub fn Seat.position(self) -> Point { vec2(grid.width / 2.0 + @offset, grid.depth + setback) }
+
+// In radians, clockwise from straight ahead.
+pub fn Seat.bearing_of(self, point: Point) -> F64 {
+  (point.x - @position().x).atan2(@position().y - point.y)
+}
+
+pub fn Seat.distance_to(self, point: Point) -> F64 { (point - @position()).length() }
+
+type Ticks = Int where -100_000 <= it <= 100_000
+
+// `tops` has the height of the outline above eye level at each bearing, starting from `left`.
+pub data Silhouette { distance: Int, left: Ticks, tops: List<Ticks> } where tops.size > 0
+
+fn to_ticks(radians: F64) -> Ticks {
+  (radians * ticks_per_radian).round().to_int_clamped(-100_000, 100_000)
+}
+
+// A stone is round in plan, so it shows the same outline to every seat.
+pub fn silhouette_of(stone: Stone, seat: Seat) -> Silhouette {
+  center = grid.center_of(stone.cell)
+  distance = seat.distance_to(center)
+  spread = F64(stone.shape.width) / distance
+  count = max(to_ticks(spread), 1)
+  outline = stone.shape.outline()
+  Silhouette {
+    distance: distance.round().to_int_clamped(),
+    left: to_ticks(seat.bearing_of(center) - spread / 2.0),
+    tops: List.filled_by(count, i => {
+      height = F64(stone.shape.height) * height_along(outline, (F64(i) + 0.5) / F64(count))
+      to_ticks((height - eye_height) / distance)
+    }),
+  }
+}
+
+// The outline's height at some way across it. Both are fractions from 0 to 1.
+fn height_along(outline: [(Int, Int)], across: F64) -> F64 {
+  next = outline.partition_point(corner => F64(corner.0) <= across * 100.0)
+  ((x0, y0), (x1, y1)) = (outline[next - 1], outline[next])
+  (F64(y0) + F64(y1 - y0) * (across * 100.0 - F64(x0)) / F64(x1 - x0)) / 100.0
+}
+
+fn Silhouette.reaches(self, bearing: Int, height: Ticks) -> Bool {
+  @left <= bearing < @left + @tops.size and @tops[bearing - @left] >= height
+}
+
+fn seen_among(all: [Silhouette]) -> List<Bool> {
+  claim result.size == all.size and every i, stone in all { result[i] == shows(stone, all) }
+
+  all.map(stone => is_seen(stone, all))
+}
+
+fn is_seen(stone: Silhouette, all: [Silhouette]) -> Bool {
+  claim result == shows(stone, all)
+
+  nearer = all.filter(other => other.distance < stone.distance)
+  for i, top in stone.tops {
+    if not nearer.any(other => other.reaches(stone.left + i, top)) { return true }
+  }
+
+  false
+}
+
+// Whether there's a bearing at which the stone stands higher than each nearer one that's there.
+spec fn shows(stone: Silhouette, all: [Silhouette]) -> Bool {
+  any i in 0..stone.tops.size {
+    every other in all {
+      at = stone.left + i - other.left
+      if other.distance < stone.distance and 0 <= at < other.tops.size {
+        other.tops[at] < stone.tops[i]
+      }
+    }
+  }
+}
+
+// A stone isn't hidden by what's behind it, or by stones that all look lower than it does.
+pub proof fn is_not_hidden_without_cause(stone: Silhouette, all: [Silhouette], peak: Size) {
+  require peak < stone.tops.size
+  require every other in all {
+    other.distance >= stone.distance or every top in other.tops { top < stone.tops[peak] }
+  }
+
+  claim shows(stone, all)
+}
+
+pub proof fn adding_a_stone_reveals_none(stone: Silhouette, all: [Silhouette], added: Silhouette) {
+  claim if shows(stone, all + [added]) { shows(stone, all) }
+}
+
+// What one seat sees. `is_seen` has an answer for each of the garden's stones, in the same order.
+pub data Sight { seat: Seat, is_seen: List<Bool> }
+
+pub fn Sight.seen_count(self) -> Int { @is_seen.count(it => it) }
+pub fn Sight.hidden_count(self) -> Int { @is_seen.count(it => not it) }
+
+pub fn look(stones: [Stone], seat: Seat) -> Sight {
+  claim result.seat == seat and result.is_seen.size == stones.size
+
+  Sight { seat, is_seen: seen_among(stones.map(stone => silhouette_of(stone, seat))) }
+}
+
+pub fn look_from_each_seat(stones: [Stone]) -> List<Sight> {
+  Seat.all.map(seat => look(stones, seat))
+}

@@ -1,0 +1,98 @@
+import random
+import ./samples { garden_of }
+import ./stones { Shape }
+
+fn seen_from(seat: Seat, stones: [(Shape, Int, Int)]) -> List<Bool> {
+  look(garden_of(stones).stones, seat).is_seen
+}
+
+test "an empty garden has nothing to see" { expect look([], :left).seen_count() == 0 }
+
+test "a tall stone hides a low one behind it, but only from the seat that's in line" {
+  stones = [(Shape.tall, 12, 11), (Shape.low, 12, 5)]
+  expect seen_from(:middle, stones) == [true, false]
+  expect seen_from(:left, stones) == [true, true] and seen_from(:right, stones) == [true, true]
+}
+
+test "a tall stone shows over a low one" {
+  expect seen_from(:middle, [(:low, 12, 11), (:tall, 12, 5)]) == [true, true]
+}
+
+// The flat stone is 48 high, and 353 from eyes that are 120 high. So a line over it comes down to
+// the low stone's 36 at 353 × 84 / 72 = 412. Row 9 is 440 away, which is past that.
+// The mountain is 104 high, so a line over it is still 84 high at row 1, which is 784 away.
+test "whether a stone shows over another depends on how high that is" {
+  expect seen_from(:middle, [(:flat, 12, 11), (:low, 12, 9)]) == [true, true]
+  expect seen_from(:middle, [(:mountain, 12, 11), (:low, 12, 1)]) == [true, false]
+}
+
+test "two stones can hide one that neither hides alone" {
+  far = (Shape.low, 11, 3)
+  left = (Shape.tall, 11, 13)
+  right = (Shape.tall, 12, 13)
+  expect seen_from(:middle, [far, left])[0] and seen_from(:middle, [far, right])[0]
+  expect seen_from(:middle, [far, left, right]) == [false, true, true]
+}
+
+// How far above a stone's outline a line from the eye passes, in centimeters. It's negative if the
+// line hits the stone. This follows the line over the ground, and uses no silhouettes.
+fn clearance(seat: Seat, heading: F64, slope: F64, stone: Stone) -> F64 {
+  toward = grid.center_of(stone.cell) - seat.position()
+  direction = vec2(heading.sin(), -heading.cos())
+  sideways = toward.cross(direction).atan2(toward.dot(direction)) * toward.length()
+  point = vec2(sideways, 120.0 + slope * toward.length())
+  corners = corners_of(stone.shape)
+
+  var nearest = F64.infinity(), is_under = false
+  for i in 1..corners.size {
+    (a, edge) = (corners[i - 1], corners[i] - corners[i - 1])
+    along = ((point - a).dot(edge) / edge.length_squared()).clamp(0.0, 1.0)
+    nearest = min(nearest, (point - a - edge * along).length())
+    if a.x <= point.x <= a.x + edge.x and edge.cross(point - a) < 0.0 { is_under = true }
+  }
+
+  if is_under { -nearest } else { nearest }
+}
+
+fn corners_of(shape: Shape) -> List<Point> {
+  shape.outline().map(((x, y)) => vec2(F64((x - 50) * shape.width), F64(y * shape.height)) / 100.0)
+}
+
+// The clearance of the best line to any point on a stone's outline.
+fn best_clearance(seat: Seat, stone: Stone, stones: [Stone]) -> F64 {
+  toward = grid.center_of(stone.cell) - seat.position()
+  nearer =
+    stones.filter(it => (grid.center_of(it.cell) - seat.position()).length() < toward.length())
+  corners = corners_of(stone.shape)
+  var best = -F64.infinity()
+  for i in 1..corners.size {
+    for part in 0..=24 {
+      point = corners[i - 1].mix(corners[i], F64(part) / 24.0)
+      heading = toward.x.atan2(-toward.y) + point.x / toward.length()
+      slope = (point.y - 120.0) / toward.length()
+      best = max(best, nearer.map(it => clearance(seat, heading, slope, it)).min() else 100.0)
+    }
+  }
+
+  best
+}
+
+test "the stones that are seen are those that a line from the eye can reach" {
+  set_time_limit(120s)
+  var rng = random.new(7), seen = 0, hidden = 0
+  for _ in 0..40 {
+    stones = samples.scattered(edit rng, 15).stones
+    for sight in look_from_each_seat(stones) {
+      for i, stone in stones {
+        margin = best_clearance(sight.seat, stone, stones)
+
+        // A line that only grazes a stone could go either way.
+        if margin.abs() < 1.0 { continue }
+        expect sight.is_seen[i] == (margin > 0.0)
+        if margin > 0.0 { seen += 1 } else { hidden += 1 }
+      }
+    }
+  }
+
+  expect hidden > 100 and seen + hidden > 1750
+}
