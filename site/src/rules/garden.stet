@@ -62,5 +62,15 @@ pub fn Garden.set_stone(edit self, stone: Stone) {
   @stones.push(stone)
 }
 
+// Moves the stone at this position in `stones`, unless there's no room for it there.
+pub fn Garden.move_stone(edit self, index: Size, cell: Cell) {
+  require index < @stones.size
+
+  moved = Stone { shape: @stones[index].shape, cell }
+  var others = copy self
+  _ = others.stones.remove(index)
+  if others.refusal_of(moved) is none { @stones[index] = moved }
+}
+
 // Takes away the stone that covers a cell, if there is one.
 pub fn Garden.lift_stone(edit self, cell: Cell) -> Stone? { @stones.remove(try @stone_on(cell)) }

@@ -1,0 +1,87 @@
+// Changing a garden by gestures. Each gesture is one step to undo, however far it goes.
+import extra/undo
+import ./garden { Cover, Garden }
+import ./grid { Cell }
+import ./stones { Shape, Stone }
+
+// Laying gravel is how things are cleared away.
+pub type Tool = set(Shape) | lay(Cover)
+
+// `carrying` has the stone's position in the garden's list.
+type Motion = carrying(Size) | laying(Cover, Cell)
+data Gesture { before: Garden, motion: Motion }
+
+pub type Editor { pub readonly garden: Garden, history: undo.History<Garden>, gesture: Gesture? }
+
+// A garden is small, so there's room to keep far more steps than anyone will take.
+pub fn Editor.new(take garden: Garden) -> Editor {
+  Editor { garden, history: undo.History<Garden>.new(max_steps: 100_000), gesture: none }
+}
+
+pub fn Editor.is_busy(self) -> Bool { @gesture is not none }
+pub fn Editor.can_undo(self) -> Bool { @history.can_undo() }
+pub fn Editor.can_redo(self) -> Bool { @history.can_redo() }
+
+pub fn Editor.carried(self) -> Stone? {
+  :carrying(index) = (try @gesture).motion else return none
+  @garden.stones[index]
+}
+
+// A stone tool picks up the stone that's there, or else sets a new one, which may be refused.
+pub fn Editor.begin(edit self, tool: Tool, cell: Cell) {
+  @finish()
+  before = copy @garden
+  match tool {
+    :set(shape) => {
+      index = @garden.stone_on(cell) else before.stones.size
+      if index == before.stones.size { @garden.set_stone(Stone { shape, cell }) }
+      @gesture = Gesture { before, motion: :carrying(index) }
+    }
+    :lay(cover) => {
+      lay(edit @garden, cell, cover)
+      @gesture = Gesture { before, motion: :laying(cover, cell) }
+    }
+  }
+}
+
+// A stone that has no room at this cell stays where it last had some.
+pub fn Editor.move_to(edit self, cell: Cell) {
+  edit gesture = @gesture else return
+  match copy gesture.motion {
+    :carrying(index) => @garden.move_stone(index, cell)
+    :laying(cover, last) => {
+      for passed in grid.line_between(last, cell) { lay(edit @garden, passed, cover) }
+      gesture.motion = :laying(cover, cell)
+    }
+  }
+}
+
+// Clearing takes away a stone first, and leaves what was under it for another pass.
+fn lay(edit garden: Garden, cell: Cell, cover: Cover) {
+  if cover == :gravel and garden.lift_stone(cell) is not none { return }
+  garden.lay(cell, cover)
+}
+
+pub fn Editor.finish(edit self) {
+  gesture = @gesture.take() else return
+  if gesture.before != @garden { @history.record(gesture.before) }
+}
+
+pub fn Editor.cancel(edit self) {
+  if @gesture.take() is some(gesture) { @garden = gesture.before }
+}
+
+// In the middle of a gesture, this takes back just that gesture.
+pub fn Editor.undo(edit self) {
+  if @is_busy() { @cancel() } else { @history.undo(edit @garden) }
+}
+
+pub fn Editor.redo(edit self) {
+  @cancel()
+  @history.redo(edit @garden)
+}
+
+pub fn Editor.start_over(edit self, garden: Garden) {
+  @finish()
+  if garden != @garden { @history.record(replace(edit @garden, garden)) }
+}

@@ -1,0 +1,73 @@
+import ./garden { Refusal }
+import ./grid { cell_at }
+import ./samples { garden_of }
+
+fn Editor.drag(edit self, tool: Tool, cells: [(Int, Int)]) {
+  @begin(tool, cell_at(cells[0].0, cells[0].1))
+  for (column, row) in cells[1..] { @move_to(cell_at(column, row)) }
+}
+
+test "a quick stroke of moss leaves no gaps, and is one step to undo" {
+  var editor = Editor(Garden())
+  editor.drag(:lay(:moss), [(2, 4), (9, 4)])
+  editor.finish()
+  expect editor.garden.covers.count(it => it == :moss) == 8
+  editor.undo()
+  expect editor.garden == Garden() and not editor.can_undo()
+  editor.redo()
+  expect editor.garden.covers.count(it => it == :moss) == 8
+}
+
+test "a carried stone keeps its shape, and stops short of another" {
+  var editor = Editor(garden_of([(:tall, 3, 4), (:flat, 9, 4)]))
+  editor.drag(:set(:low), [(3, 4), (7, 4), (8, 4)])
+  expect editor.garden == garden_of([(:tall, 7, 4), (:flat, 9, 4)])
+}
+
+test "a stone that's put back where it was leaves nothing to undo" {
+  var editor = Editor(garden_of([(:tall, 3, 4), (:flat, 9, 4)]))
+  editor.drag(:set(:low), [(3, 4), (5, 9), (3, 4)])
+  editor.finish()
+  expect not editor.can_undo()
+}
+
+test "a stone that's refused starts no gesture" {
+  var editor = Editor(Garden())
+  expect editor.begin(:set(:flat), 0) fails Refusal.against_wall
+  expect not editor.is_busy() and editor.garden == Garden()
+}
+
+test "clearing takes the stone, and then the moss that was under it" {
+  var editor = Editor(Garden())
+  editor.drag(:lay(:moss), [(3, 4)])
+  editor.drag(:set(:low), [(3, 4)])
+  editor.drag(:lay(:gravel), [(3, 4), (3, 4)])
+  expect editor.garden.shows(cell_at(3, 4), :moss)
+  editor.drag(:lay(:gravel), [(3, 4)])
+  expect editor.garden == Garden()
+}
+
+// The cells are few, so that the moves often run into each other.
+type Near = Int where 0 <= it < 12
+type Move = begin(Tool, Near) | move_to(Near) | finish | cancel | undo | redo | start_over
+
+fn cell_of(near: Near) -> Cell { cell_at(17 + near % 4, near / 4) }
+
+test "whatever is done, it can all be undone" (moves: List<Move>) {
+  first = garden_of([(:low, 18, 2)])
+  var editor = Editor(first)
+  for move in moves {
+    match move {
+      :begin(tool, near) => editor.begin(tool, cell_of(near)) catch _ {}
+      :move_to(near) => editor.move_to(cell_of(near))
+      :finish => editor.finish()
+      :cancel => editor.cancel()
+      :undo => editor.undo()
+      :redo => editor.redo()
+      :start_over => editor.start_over(Garden())
+    }
+  }
+
+  while editor.is_busy() or editor.can_undo() { editor.undo() }
+  expect editor.garden == first
+}
