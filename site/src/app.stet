@@ -1,16 +1,23 @@
-import browser
-import ./picture/painter
-import ./rules/starter
+import widgets/toasts
+import widgets/tooltips
+import ./courtyard { Courtyard }
+import ./studio
+import ./toolbar { Toolbar }
 
 view Page() {
   <main>
-    <h1>"Stones and Raked Gravel"</h1>
-    <canvas
-      width="1440"
-      height="960"
-      role="img"
-      aria-label="The courtyard"
-      on.mount={painter.paint(element, starter.garden())}
-    ></canvas>
+    <header>
+      <h1>"Stones and Raked Gravel"</h1>
+      <p>"Set stones and moss. The gardener will find a way to rake around them."</p>
+    </header>
+    <div class="stage">
+      <Courtyard/>
+      <p class="tally">
+        "{studio.survey.stone_count.with_noun("stone", "stones")}, {studio.survey.island_count.with_noun("island", "islands")}"
+      </p>
+      <Toolbar/>
+    </div>
+    <toasts.ToastList/>
+    <tooltips.Tooltips/>
   </main>
 }

@@ -1,8 +1,10 @@
-import test_tabs { open_tab, role }
+import test_tabs { css }
+import ./visitor { arrive }
 
 with test_tabs
 
-test "the page opens on the courtyard" {
-  tab = open_tab("/")
-  expect tab.is_visible(role(:img, "The courtyard"))
+test "the page fits a phone" {
+  tab = arrive()
+  tab.resize(360, 740)
+  expect not tab.overflows_horizontally(css("html"))
 }

@@ -78,11 +78,11 @@ pub fn Brush.stroke(self, color: Str, width: F64, places: [Point]) {
   @pen.stroke()
 }
 
-// Paints only inside the path that `trace` makes.
-pub fn Brush.within(self, trace: fn(), paint: fn()) {
+// Paints only inside these shapes.
+pub fn Brush.within(self, shapes: [List<Point>], paint: fn()) {
   @pen.save()
   @pen.begin_path()
-  trace()
+  for shape in shapes { @trace(shape) }
   @pen.clip()
   paint()
   @pen.restore()

@@ -8,8 +8,8 @@ import ./camera { frame_height, frame_width }
 
 // Gravel that's waiting for the rake, with the pattern sketched in it.
 pub fn paint_smooth(brush: Brush, lines: [List<Point>]) {
-  brush.fill_ground("#cbc4b2", floor())
-  for line in lines { paint_ribbon(brush, "#aaa28d", line, 0.75, vec2(0.0, 0.0)) }
+  brush.fill_ground("#cec7b4", floor())
+  for line in lines { paint_ribbon(brush, "#a69d86", line, 1.0, vec2(0.0, 0.0)) }
 }
 
 // Each groove has a shaded side and a sunlit one.
@@ -35,8 +35,8 @@ fn paint_ribbon(brush: Brush, color: Str, line: [Point], half_width: F64, shift:
 }
 
 // The grain of the gravel and the shade of the walls, which lie over raked and smooth alike.
-pub fn paint_grain(brush: Brush) {
-  if brush.pen.create_pattern(grain_tile(), "repeat") is some(grain) {
+pub fn paint_grain(brush: Brush, tile: HTMLCanvasElement) {
+  if brush.pen.create_pattern(tile, "repeat") is some(grain) {
     brush.pen.fill_style = grain
     brush.pen.fill_rect(0, 0, frame_width, frame_height)
   }
@@ -49,7 +49,7 @@ pub fn paint_grain(brush: Brush) {
   }
 }
 
-fn grain_tile() -> HTMLCanvasElement {
+pub fn grain_tile() -> HTMLCanvasElement {
   tile = document.create_element("canvas")
   tile.width = 160
   tile.height = 160

@@ -5,6 +5,7 @@ import vectors { vec2 }
 import ../rules/grid { Point }
 import ../rules/stones { Shape, Stone }
 import ./brush { Brush, circle }
+import ./camera { Camera }
 import ./chance
 
 table hue_of(shape: Shape) -> Int {
@@ -29,6 +30,33 @@ fn foot_of(shape: Shape, squash: F64) -> List<Point> {
   })
 }
 
+pub fn farthest_first(stones: [Stone], camera: Camera) -> List<Stone> {
+  stones.sorted_by(stone => -camera.distance_to(grid.center_of(stone.cell)).to_int_clamped())
+}
+
+// The stone that shows at some place in the overhead view.
+pub fn stone_at(stones: [Stone], place: Point) -> Stone? {
+  camera = Camera.overhead
+  farthest_first(stones, camera).last_where(stone => {
+    center = grid.center_of(stone.cell)
+    offset = (place - camera.project(center)) / camera.scale_at(center)
+    edge = outline_of(stone.shape) + foot_of(stone.shape, camera.squash_at(center))
+    encloses(edge, vec2(offset.x, -offset.y / camera.rise()))
+  })
+}
+
+// A line from a point that's inside crosses the edge an odd number of times.
+fn encloses(edge: [Point], point: Point) -> Bool {
+  var is_inside = false
+  for i, a in edge {
+    b = edge[(i + 1) % edge.size]
+    if (a.x <= point.x) == (b.x <= point.x) { continue }
+    if a.mix(b, (point.x - a.x) / (b.x - a.x)).y > point.y { is_inside = not is_inside }
+  }
+
+  is_inside
+}
+
 pub fn paint(brush: Brush, stone: Stone) {
   center = grid.center_of(stone.cell)
   foot = foot_of(stone.shape, brush.camera.squash_at(center))
@@ -36,18 +64,13 @@ pub fn paint(brush: Brush, stone: Stone) {
   var rng = random.stream(1, stone.cell)
   brush.upright(center, () => {
     brush.fill(shade(stone.shape, 36.0), outline + foot)
-    brush.within(
-      () => brush.trace(outline + foot),
-      () => {
-        paint_facets(brush, stone.shape, foot, edit rng)
-        paint_weathering(brush, stone.shape, edit rng)
-        for width in [8.0, 18.0, 32.0] {
-          brush.stroke("#1f2c1424", width, [outline[outline.size - 1]] + foot + [outline[0]])
-        }
-
-        brush.stroke("#1d1e1a55", 2.0, outline)
-      },
-    )
+    brush.within([outline + foot], () => {
+      paint_facets(brush, stone.shape, foot, edit rng)
+      paint_weathering(brush, stone.shape, edit rng)
+      damp = [outline[outline.size - 1]] + foot + [outline[0]]
+      for width in [8.0, 18.0, 32.0] { brush.stroke("#1f2c1424", width, damp) }
+      brush.stroke("#1d1e1a55", 2.0, outline)
+    })
   })
 }
 

@@ -25,8 +25,7 @@ table Foliage | hue: Int | saturation: Int | lightness: F64 {
   ginkgo      | 42       | 58              | 39.0
 }
 
-// These go behind the gravel.
-pub fn paint_behind(brush: Brush) {
+pub fn paint(brush: Brush) {
   sky = brush.pen.create_linear_gradient(0, 0, 0, frame_height)
   sky.add_color_stop(0, "#2b3d2c")
   sky.add_color_stop(1, "#222e22")
@@ -34,10 +33,6 @@ pub fn paint_behind(brush: Brush) {
   brush.pen.fill_rect(0, 0, frame_width, frame_height)
   paint_trees(brush)
   paint_drain(brush)
-}
-
-// These go in front of it.
-pub fn paint_in_front(brush: Brush) {
   walls.paint(brush)
   paint_veranda(brush)
   for seat in Seat.all { paint_cushion(brush, seat) }

@@ -74,22 +74,16 @@ fn Wall.ribs(self, brush: Brush, color: Str, spacing: F64, width: F64, low: Cour
 fn paint_plaster(brush: Brush, wall: Wall) {
   face = wall.band(brush, at(0.0, 0.0), at(0.0, wall_height))
   brush.fill(wall.plaster, face)
-  brush.within(
-    () => brush.trace(face),
-    () => {
-      paint_stains(brush, wall)
-      wall.ribs(brush, "#5b412bcc", 219.0, 6.0, at(0.0, 0.0), at(0.0, wall_height))
-      for depth in [26.0, 36.0, 46.0] {
-        brush.fill(
-          "#3a26141c",
-          wall.band(brush, at(0.0, wall_height - depth), at(0.0, wall_height)),
-        )
-      }
+  brush.within([face], () => {
+    paint_stains(brush, wall)
+    wall.ribs(brush, "#5b412bcc", 219.0, 6.0, at(0.0, 0.0), at(0.0, wall_height))
+    for depth in [26.0, 36.0, 46.0] {
+      brush.fill("#3a26141c", wall.band(brush, at(0.0, wall_height - depth), at(0.0, wall_height)))
+    }
 
-      brush.fill("#858074", wall.band(brush, at(0.0, 0.0), at(0.0, 15.0)))
-      wall.ribs(brush, "#5f5b52", 41.0, 1.5, at(0.0, 0.0), at(0.0, 14.0))
-    },
-  )
+    brush.fill("#858074", wall.band(brush, at(0.0, 0.0), at(0.0, 15.0)))
+    wall.ribs(brush, "#5f5b52", 41.0, 1.5, at(0.0, 0.0), at(0.0, 14.0))
+  })
 }
 
 // The end of a side wall, where it meets the veranda.

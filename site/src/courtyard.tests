@@ -1,0 +1,67 @@
+import test_tabs { css, open_blank_tab }
+import ./visitor { arrive, arrive_at_empty, canvas, looks, spot_of, point, stroke, tally }
+
+with test_tabs
+
+test "the page opens on a garden, which can be emptied and brought back" {
+  tab = arrive()
+  expect tally(tab) == "7 stones, 7 islands" and looks(tab, 4, 7) == :moss
+  expect tab.is_disabled("Undo") and tab.is_disabled("Redo")
+  tab.click("Start over")
+  tab.click("Start over")
+  expect tally(tab) == "0 stones, 0 islands" and looks(tab, 4, 7) == :gravel
+  tab.click("Undo")
+  expect tally(tab) == "7 stones, 7 islands"
+  tab.click("Redo")
+  expect tally(tab) == "0 stones, 0 islands"
+}
+
+test "moss joins two stones into one island, and clearing it parts them" {
+  tab = arrive_at_empty()
+  stroke(tab, "Low", [(6, 8)])
+  stroke(tab, "Tall", [(14, 8)])
+  expect tally(tab) == "2 stones, 2 islands" and looks(tab, 14, 8) == :stone
+  stroke(tab, "Moss", [(6, 8), (14, 8)])
+  expect tally(tab) == "2 stones, 1 island" and looks(tab, 10, 8) == :moss
+  stroke(tab, "Clear", [(10, 8)])
+  expect tally(tab) == "2 stones, 2 islands" and looks(tab, 10, 8) == :gravel
+}
+
+test "a stone can be dragged by its top" {
+  tab = arrive_at_empty()
+  stroke(tab, "Tall", [(6, 8)])
+  point(tab, 6, 8, height: 110.0)
+  tab.pointer_down()
+  point(tab, 16, 8, height: 110.0)
+  tab.pointer_up()
+  expect tally(tab) == "1 stone, 1 island"
+  expect looks(tab, 6, 8) == :gravel and looks(tab, 16, 8) == :stone
+}
+
+test "a stone that's refused says why, and a press on the wall sets nothing" {
+  tab = arrive_at_empty()
+  stroke(tab, "Tall", [(19, 0)])
+  expect tab.is_visible("The gardener needs the gate's threshold kept clear.")
+  point(tab, 5, 0, height: 80.0)
+  tab.pointer_down()
+  tab.pointer_up()
+  tab.right_click(canvas())
+  expect tally(tab) == "0 stones, 0 islands"
+}
+
+test "a second finger is ignored, and a touch that's interrupted is taken back" {
+  tab = open_blank_tab()
+  tab.add_touch_screen()
+  tab.set_frame_rate(4)
+  tab.visit("/")
+  tab.click("Start over")
+  (first, second) = (spot_of(tab, 6, 8), spot_of(tab, 16, 8))
+  tab.finger_down(canvas(), first.x, first.y)
+  tab.finger_down(canvas(), second.x, second.y, finger: 2)
+  tab.finger_up(finger: 2)
+  expect tally(tab) == "1 stone, 1 island"
+  tab.cancel_touch()
+  expect tally(tab) == "0 stones, 0 islands"
+  tab.tap(canvas())
+  expect tally(tab) == "1 stone, 1 island"
+}
