@@ -75,6 +75,16 @@ h1 { margin: 0; font-size: 1.7rem; font-weight: 500; letter-spacing: 0 }
 .tool .slab { fill: #aaa79d; stroke: #77756d; stroke-width: 6 }
 .tool .gravel { fill: none; stroke: #a0977f; stroke-width: 8; stroke-linecap: round }
 
+aside { grid-area: aside; display: grid; gap: 0.7rem; align-content: start }
+aside section { display: grid; gap: 0.4rem; padding-top: 0.6rem; border-top: 1px solid var(--rule) }
+aside header { display: flex; align-items: baseline; justify-content: space-between }
+aside h2 { margin: 0; font: 500 1.2rem var(--font-heading); letter-spacing: 0 }
+aside p, aside header span { margin: 0; font-size: 0.82rem; color: var(--muted-foreground) }
+.raked { font-variant-numeric: tabular-nums }
+
+.controls { display: grid; grid-template-columns: 6.75rem minmax(0, 1fr) auto; gap: 0.6rem; align-items: center }
+.controls input { width: 100% }
+
 @media (max-width: 56rem) {
   main {
     grid-template: "header" auto "stage" auto "aside" 1fr / minmax(0, 1fr);

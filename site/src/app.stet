@@ -1,6 +1,7 @@
 import widgets/toasts
 import widgets/tooltips
 import ./courtyard { Courtyard }
+import ./gardener_panel { GardenerPanel }
 import ./studio
 import ./toolbar { Toolbar }
 
@@ -17,6 +18,9 @@ view Page() {
       </p>
       <Toolbar/>
     </div>
+    <aside>
+      <GardenerPanel/>
+    </aside>
     <toasts.ToastList/>
     <tooltips.Tooltips/>
   </main>

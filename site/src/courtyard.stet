@@ -7,6 +7,7 @@ import ./picture/painter { Painter, Scene }
 import ./picture/rocks
 import ./rules/grid { Point }
 import ./studio
+import ./work
 
 // A pointer that's held down. `offset` is from the ground under it to what it has hold of.
 data Grip { pointer: Int, offset: Point }
@@ -14,7 +15,7 @@ data Grip { pointer: Int, offset: Point }
 var grip: Grip? = none
 var canvas_width = 0
 
-live scene = Scene { garden: studio.current, hint: studio.hint }
+live scene = Scene { raking: work.plan, progress: work.progress, hint: studio.hint }
 
 fn place_of(event: PointerEvent) -> Point { vec2(event.x, event.y) * (frame_width / event.width) }
 
@@ -61,7 +62,7 @@ fn keep_painted(canvas: HTMLCanvasElement) {
     width = @canvas_width
     canvas.width = width
     canvas.height = (F64(width) * frame_height / frame_width).round()
-    var painter = Painter(canvas, Camera.overhead, @scene.garden)
+    var painter = Painter(canvas, Camera.overhead, @scene)
     var seconds = 0.0
     var last_frame: F64? = none
     while width == @canvas_width {

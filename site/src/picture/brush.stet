@@ -24,6 +24,16 @@ pub fn Brush.new_layer(self) -> Brush {
   Brush(canvas, @camera)
 }
 
+// A layer on which nothing can be painted outside the courtyard's floor.
+pub fn Brush.new_floor_layer(self) -> Brush {
+  layer = @new_layer()
+  layer.trace(@floor_outline())
+  layer.pen.clip()
+  layer
+}
+
+pub fn Brush.floor_outline(self) -> List<Point> { floor().map(point => @camera.project(point)) }
+
 pub fn Brush.clear(self) { @pen.clear_rect(0, 0, frame_width, frame_height) }
 
 pub fn Brush.lay_over(self, layer: Brush) {

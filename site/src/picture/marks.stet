@@ -1,5 +1,6 @@
 // What's drawn over the garden to help the player, and isn't part of it.
 import ../rules/grid { Cell }
+import ../rules/raking { Raking }
 import ../rules/stones { Stone }
 import ./brush { Brush, circle }
 import ./rocks
@@ -17,6 +18,18 @@ pub fn paint_place(brush: Brush, hint: Hint) {
 
 pub fn paint_ghost(brush: Brush, hint: Hint) {
   if hint is :set(stone) { brush.faded(0.4, () => rocks.paint(brush, stone)) }
+}
+
+// A line of dots shows the next few steps that the gardener has in mind.
+pub fn paint_way_ahead(brush: Brush, raking: Raking, progress: F64) {
+  if progress <= 0.0 { return }
+  for i in 2..30 {
+    ahead = ((progress * 2.0).floor() + F64(i)) / 2.0
+    if ahead >= F64(raking.steps.size) { return }
+    brush.faded(0.55 * (1.0 - (ahead - progress) / 15.0), () => {
+      brush.fill_path("#31486f", () => brush.trace_spot(raking.position_at(ahead), 2.4))
+    })
+  }
 }
 
 fn radius_of(stone: Stone) -> F64 { F64(stone.shape.width) / 2.0 + 9.0 }

@@ -1,0 +1,102 @@
+import test_tabs { BrowserTab, css, open_blank_tab, wait }
+import ./rules/grid
+import ./rules/route
+import ./rules/samples { garden_of }
+import ./visitor { arrive, arrive_at_empty, canvas, looks, spot_of, stroke, text_of }
+
+with test_tabs
+
+// Only a finished line has a sunlit side.
+fn looks_raked(tab: BrowserTab, column: Int, row: Int) -> Bool {
+  spot = spot_of(tab, column, row)
+  any i in -5..=5 { tab.color_at(canvas(), spot.x, spot.y + F64(i)).r > 228 }
+}
+
+fn finish(tab: BrowserTab) {
+  tab.type("Steps taken", tab.attribute("Steps taken", "max") else "")
+}
+
+test "the gardener rakes the whole courtyard, and can be paused and hurried" {
+  set_time_limit(120s)
+  tab = arrive_at_empty()
+  expect text_of(tab, ".raked") == "0 of 399 raked" and tab.is_visible("He's waiting at the gate.")
+  tab.click("Rake")
+  wait(2s)
+  tab.click("Pause")
+  paused_at = tab.value("Steps taken").to_int() else 0
+  expect 7 <= paused_at <= 9
+  wait(2s)
+  expect tab.value("Steps taken") == "{paused_at}" and not looks_raked(tab, 12, 8)
+  tab.click("Hurry")
+  tab.click("Carry on")
+  wait(18s)
+  expect text_of(tab, ".raked") == "399 of 399 raked" and looks_raked(tab, 12, 8)
+  tab.click("Rake again")
+  expect text_of(tab, ".raked") == "0 of 399 raked" and tab.is_visible("Pause")
+}
+
+test "the picture shows the cells that his route has finished, going forward or back" {
+  set_time_limit(120s)
+  tab = arrive_at_empty()
+  tab.hover(css("h1"))
+  steps = route.plan(garden_of([]))
+  for taken in [330, 120] {
+    tab.type("Steps taken", "{taken}")
+    wait(1s)
+    finished = steps[..taken].filter(step => step.is_raking).map(step => step.from)
+    expect text_of(tab, ".raked") == "{finished.size} of 399 raked"
+
+    // He may be standing in front of his own row and the three behind it.
+    his_row = grid.row_of(steps[taken].from)
+    for row in 1..grid.rows {
+      if his_row - 3 <= row <= his_row { continue }
+      expect looks_raked(tab, 12, row) == finished.has(grid.cell_at(12, row))
+    }
+  }
+}
+
+test "a change smooths the gravel, and undoing it brings his work back" {
+  tab = arrive_at_empty()
+  finish(tab)
+  stroke(tab, "Flat", [(6, 8)])
+  wait(1s)
+  expect text_of(tab, ".raked") == "0 of 392 raked" and not looks_raked(tab, 18, 8)
+  tab.click("Undo")
+  wait(1s)
+  expect text_of(tab, ".raked") == "399 of 399 raked" and looks_raked(tab, 18, 8)
+}
+
+test "a change while he's raking sends him back to the gate" {
+  tab = arrive()
+  expect tab.is_visible("Pause")
+  stroke(tab, "Low", [(4, 13)])
+  wait(2s)
+  expect tab.value("Steps taken") == "0" and tab.is_visible("Rake")
+}
+
+test "gravel that's cut off grows moss, unless a slab lets him across" {
+  tab = arrive_at_empty()
+  stroke(tab, "Moss", [(0, 11), (24, 11)])
+  finish(tab)
+  expect text_of(tab, ".raked") == "274 of 274 raked" and looks(tab, 12, 14) == :moss
+  expect tab.has_text(css(".doings"), " 100 patches are cut off, and left to grow moss.")
+  stroke(tab, "Slab", [(8, 11)])
+  finish(tab)
+  expect text_of(tab, ".raked") == "374 of 374 raked" and looks(tab, 12, 14) == :gravel
+  expect text_of(tab, ".doings") == "He's finished, without a footprint."
+}
+
+test "with the gate walled in, there's nothing to rake" {
+  tab = arrive_at_empty()
+  stroke(tab, "Moss", [(18, 0), (18, 1), (19, 1), (20, 0)])
+  expect text_of(tab, ".doings")
+    == "There's no gravel that he can reach. 395 patches are cut off, and left to grow moss."
+  expect tab.is_disabled("Rake") and looks(tab, 12, 8) == :moss
+}
+
+test "a visitor who wants less motion finds the work done" {
+  tab = open_blank_tab()
+  tab.set_reduced_motion(true)
+  tab.visit("/")
+  expect tab.is_visible("Rake again")
+}

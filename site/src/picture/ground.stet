@@ -1,0 +1,96 @@
+// The layer of gravel for one garden. It's brought up to date by painting just what's new.
+import ../rules/lanes { Lane }
+import ../rules/raking { Raking }
+import ./brush { Brush }
+import ./gravel
+import ./pattern { Pattern }
+import ./traces
+
+// How long the pattern takes to settle round a change.
+const reforming_seconds = 0.55
+
+// `raked` has the whole pattern as it will look, and isn't painted until some of it is needed.
+pub type Ground {
+  pub readonly layer: Brush,
+  raked: Brush,
+  is_raked_ready: Bool = false,
+  lanes: List<Lane>,
+  pattern: Pattern,
+  sketch: Pattern,
+  reforming_left: F64 = 0.0,
+  steps_painted: Int = 0,
+  stages_painted: Int = 0,
+}
+
+pub fn Ground.new(screen: Brush, raking: Raking) -> Ground {
+  pattern = Pattern.of(raking.garden)
+  var ground = Ground {
+    layer: screen.new_floor_layer(),
+    raked: screen.new_layer(),
+    lanes: lanes.lanes_of(raking.garden),
+    pattern,
+    sketch: pattern,
+  }
+
+  ground.smooth()
+  ground
+}
+
+// The sketch starts from wherever it has got to, and flows toward the new garden's pattern.
+pub fn Ground.change_to(edit self, raking: Raking) {
+  @lanes = lanes.lanes_of(raking.garden)
+  @pattern = Pattern.of(raking.garden)
+  @is_raked_ready = false
+  @reforming_left = reforming_seconds
+}
+
+pub fn Ground.is_reforming(self) -> Bool { @reforming_left > 0.0 }
+
+// `seconds` have passed since the last update.
+pub fn Ground.update(edit self, raking: Raking, progress: F64, seconds: F64) {
+  taken = progress.floor().to_int_clamped(0, raking.steps.size)
+  if @is_reforming() { @reform(seconds) }
+  if taken < @steps_painted { @smooth() }
+  if progress > 0.0 and not @is_raked_ready {
+    gravel.paint_raked(@raked, @pattern.lines())
+    @is_raked_ready = true
+  }
+
+  steps = raking.steps[@steps_painted..taken]
+  for step in steps {
+    if not step.is_raking { traces.paint_footprints(@layer, step) }
+  }
+
+  traces.paint_finished(@layer, @raked, steps, @lanes)
+  @steps_painted = taken
+
+  // With nothing to rake, his work is done, and the moss is fully grown.
+  stages = 1 + (traces.growth_stages - 1) * (taken + 1) / (raking.steps.size + 1)
+  for stage in @stages_painted..stages { traces.paint_growth(@layer, raking.cut_off, stage) }
+  @stages_painted = stages
+}
+
+// The cell that's under the rake fades in. It goes on the screen, since it's different each time.
+pub fn Ground.paint_in_progress(self, screen: Brush, raking: Raking, progress: F64) {
+  step = raking.step_at(progress) else return
+  screen.faded(progress - progress.floor(), () => {
+    screen.within(
+      [screen.floor_outline()],
+      () => traces.paint_finished(screen, @raked, [step], @lanes),
+    )
+  })
+}
+
+// The lines move quickly at first, and slow as they arrive.
+fn Ground.reform(edit self, seconds: F64) {
+  left = max(@reforming_left - seconds, 0.0)
+  @sketch = @sketch.toward(@pattern, 1.0 - (left / @reforming_left).powi(3))
+  @reforming_left = left
+  @smooth()
+}
+
+fn Ground.smooth(edit self) {
+  gravel.paint_smooth(@layer, @sketch.lines())
+  @steps_painted = 0
+  @stages_painted = 0
+}
