@@ -40,6 +40,8 @@ h1 { margin: 0; font-size: 1.7rem; font-weight: 500; letter-spacing: 0 }
 }
 
 #courtyard.grasping { cursor: grab }
+#courtyard.inviting { cursor: pointer }
+.stand { position: absolute; inset: 0.6rem 0.6rem auto auto; background: var(--raised) }
 
 .tally {
   position: absolute;
@@ -84,6 +86,38 @@ aside p, aside header span { margin: 0; font-size: 0.82rem; color: var(--muted-f
 
 .controls { display: grid; grid-template-columns: 6.75rem minmax(0, 1fr) auto; gap: 0.6rem; align-items: center }
 .controls input { width: 100% }
+
+.seat {
+  display: grid;
+  grid-template-columns: minmax(0, 1fr) 6rem;
+  gap: 0.65rem;
+  align-items: center;
+  overflow: hidden;
+  border: 1px solid var(--rule);
+  border-radius: var(--radius);
+  background: var(--raised);
+  text-align: start;
+}
+
+.seat:hover, .seat[aria-pressed="true"] { border-color: var(--seat) }
+.seat[aria-pressed="true"] { box-shadow: 0 0 0 1px var(--seat) }
+.seat svg { display: block; width: 100%; height: auto; background: #d3b88b }
+.seat .boards { fill: #87654a }
+.seat .floor { fill: #e6e0cf }
+.seat .stone { fill: #686b63; stroke: #e6e0cf; stroke-width: 4 }
+.seat .hidden { fill: var(--seat); stroke: #fffdf5; stroke-width: 7 }
+.seat .caption { display: grid; font-size: 0.78rem; line-height: 1.35; color: var(--muted-foreground) }
+.seat strong { font-size: 0.86rem; color: var(--foreground) }
+
+.seat .name::before {
+  content: "";
+  display: inline-block;
+  width: 0.6rem;
+  height: 0.6rem;
+  margin-right: 0.3rem;
+  border-radius: 2px;
+  background: var(--seat);
+}
 
 @media (max-width: 56rem) {
   main {

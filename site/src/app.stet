@@ -4,6 +4,7 @@ import ./courtyard { Courtyard }
 import ./gardener_panel { GardenerPanel }
 import ./studio
 import ./toolbar { Toolbar }
+import ./veranda_panel { VerandaPanel }
 
 view Page() {
   <main>
@@ -16,10 +17,14 @@ view Page() {
       <p class="tally">
         "{studio.survey.stone_count.with_noun("stone", "stones")}, {studio.survey.island_count.with_noun("island", "islands")}"
       </p>
+      if studio.seat is not none {
+        <button class="stand" on.click={studio.stand_up()}>"Stand up"</button>
+      }
       <Toolbar/>
     </div>
     <aside>
       <GardenerPanel/>
+      <VerandaPanel/>
     </aside>
     <toasts.ToastList/>
     <tooltips.Tooltips/>

@@ -3,8 +3,10 @@ import browser
 import vectors { vec2 }
 import ./frames
 import ./picture/camera { Camera, frame_height, frame_width }
+import ./picture/marks { SightLine }
 import ./picture/painter { Painter, Scene }
 import ./picture/rocks
+import ./picture/scenery
 import ./rules/grid { Point }
 import ./studio
 import ./work
@@ -15,7 +17,28 @@ data Grip { pointer: Int, offset: Point }
 var grip: Grip? = none
 var canvas_width = 0
 
-live scene = Scene { raking: work.plan, progress: work.progress, hint: studio.hint }
+live viewpoint = if studio.seat is some(seat) {
+  camera.from_seat(seat, studio.current.stones)
+} else {
+  Camera.overhead
+}
+
+live sight_lines = lines_to_show()
+
+live scene = Scene {
+  raking: work.plan,
+  progress: work.progress,
+  hint: studio.hint,
+  sight_lines: @sight_lines,
+}
+
+// Pointing at a seat shows all its lines. Pointing at the garden shows just those that are blocked.
+fn lines_to_show() -> List<SightLine> {
+  if studio.seat is not none { return [] }
+  lines = studio.survey.sights.flat_map(sight => marks.sight_lines(sight, studio.current.stones))
+  if studio.considered_seat is some(seat) { return lines.filter(line => line.seat == seat) }
+  lines.filter(line => studio.cursor is not none and not line.is_seen)
+}
 
 fn place_of(event: PointerEvent) -> Point { vec2(event.x, event.y) * (frame_width / event.width) }
 
@@ -30,16 +53,28 @@ fn target_at(place: Point) -> Point? {
 }
 
 fn press(event: PointerEvent) {
-  if event.button != 0 or @grip is not none { return }
+  if event.button != 0 or @grip is not none or studio.seat is not none { return }
+  if scenery.seat_at(place_of(event)) is some(seat) { return studio.sit(seat) }
   target = target_at(place_of(event)) else return
   @grip = Grip { pointer: event.id, offset: target - camera.ground_at(place_of(event)) }
   studio.begin(grid.cell_under(target))
 }
 
 fn move(event: PointerEvent) {
-  held = @grip else return studio.point_at(target_at(place_of(event)).map(grid.cell_under))
+  if studio.seat is not none { return }
+  held = @grip else return hover(place_of(event))
   if held.pointer != event.id { return }
   studio.point_at(grid.cell_under(camera.ground_at(place_of(event)) + held.offset))
+}
+
+fn hover(place: Point) {
+  studio.point_at(target_at(place).map(grid.cell_under))
+  studio.consider(scenery.seat_at(place))
+}
+
+fn leave() {
+  studio.consider(none)
+  if @grip is none { studio.point_at(none) }
 }
 
 fn release(event: PointerEvent, is_canceled: Bool) {
@@ -54,27 +89,33 @@ fn measure(canvas: HTMLCanvasElement) {
   @canvas_width = pixels.round().to_int_clamped(300, 2400)
 }
 
-// Paints on each frame while anything is changing, and otherwise sleeps.
+// The layers are only good for one size and one viewpoint.
+live framing = (@canvas_width, @viewpoint)
+
 fn keep_painted(canvas: HTMLCanvasElement) {
   measure(canvas)
   ResizeObserver(_ => measure(canvas)).observe(canvas)
   loop {
-    width = @canvas_width
-    canvas.width = width
-    canvas.height = (F64(width) * frame_height / frame_width).round()
-    var painter = Painter(canvas, Camera.overhead, @scene)
-    var seconds = 0.0
-    var last_frame: F64? = none
-    while width == @canvas_width {
-      shown = copy @scene
-      painter.paint(shown, seconds)
-      if not painter.is_moving() {
-        await until @scene != shown or width != @canvas_width
-        last_frame = none
-      }
+    canvas.width = @canvas_width
+    canvas.height = (F64(@canvas_width) * frame_height / frame_width).round()
+    await paint_until_reframed(Painter(canvas, @viewpoint, @scene))
+  }
+}
 
-      seconds = await frames.next_frame(edit last_frame)
+// Paints on each frame while anything is changing, and otherwise sleeps.
+fn paint_until_reframed(take first: Painter) {
+  var painter = first, seconds = 0.0
+  var last_frame: F64? = none
+  framed = copy @framing
+  while @framing == framed {
+    shown = copy @scene
+    painter.paint(shown, seconds)
+    if not painter.is_moving() and work.phase != :raking {
+      await until @scene != shown or @framing != framed
+      last_frame = none
     }
+
+    seconds = await frames.next_frame(edit last_frame)
   }
 }
 
@@ -82,13 +123,20 @@ pub view Courtyard() {
   <canvas
     id="courtyard"
     role="img"
-    aria-label="The courtyard"
+    aria-label={
+      if studio.seat is some(seat) {
+        "The courtyard, from the {seat.name} seat"
+      } else {
+        "The courtyard"
+      }
+    }
+    class.inviting={studio.seat is none and studio.considered_seat is not none}
     class.grasping={studio.hint is some(:grasp(_))}
     on.pointerdown={press(event)}
     on.pointermove={move(event)}
     on.pointerup={release(event, false)}
     on.pointercancel={release(event, true)}
-    on.pointerleave={if @grip is none { studio.point_at(none) }}
+    on.pointerleave={leave()}
     on.mount={await keep_painted(element)}
   ></canvas>
 }

@@ -5,6 +5,7 @@ import ./rules/editor { Editor, Tool }
 import ./rules/garden { Garden }
 import ./rules/grid { Cell }
 import ./rules/requests
+import ./rules/sight { Seat }
 import ./rules/starter
 import ./rules/stones { Stone }
 
@@ -13,6 +14,10 @@ pub var tool: Tool = :set(:leaning)
 
 // The cell that the player is pointing at.
 pub var cursor: Cell? = none
+
+// The seat that the player is sitting in, and the one that they're only pointing at.
+pub var seat: Seat? = none
+pub var considered_seat: Seat? = none
 
 pub live current = @editor.garden
 pub live survey = requests.survey(@current)
@@ -36,7 +41,17 @@ pub live takes_stones = @tool is :set(_) | :lay(:gravel)
 pub fn choose(tool: Tool) {
   finish()
   @tool = tool
+  stand_up()
 }
+
+pub fn sit(seat: Seat) {
+  finish()
+  @seat = seat
+  @cursor = none
+}
+
+pub fn stand_up() { @seat = none }
+pub fn consider(seat: Seat?) { @considered_seat = seat }
 
 pub fn point_at(cell: Cell?) {
   @cursor = cell

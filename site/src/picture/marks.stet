@@ -1,9 +1,13 @@
 // What's drawn over the garden to help the player, and isn't part of it.
+import browser
+import vectors { vec2 }
 import ../rules/grid { Cell }
 import ../rules/raking { Raking }
+import ../rules/sight { Seat, Sight }
 import ../rules/stones { Stone }
 import ./brush { Brush, circle }
 import ./rocks
+import ./scenery
 
 // What a press would do where the cursor is.
 pub type Hint = lay(Cell) | set(Stone) | refuse(Stone) | grasp(Stone)
@@ -29,6 +33,42 @@ pub fn paint_way_ahead(brush: Brush, raking: Raking, progress: F64) {
     brush.faded(0.55 * (1.0 - (ahead - progress) / 15.0), () => {
       brush.fill_path("#31486f", () => brush.trace_spot(raking.position_at(ahead), 2.4))
     })
+  }
+}
+
+// A line from a seat to a stone, which is dashed if the stone is hidden from there.
+pub data SightLine { seat: Seat, stone: Stone, is_seen: Bool }
+
+pub fn sight_lines(sight: Sight, stones: [Stone]) -> List<SightLine> {
+  List.filled_by(stones.size, i => SightLine {
+    seat: sight.seat,
+    stone: stones[i],
+    is_seen: sight.is_seen[i],
+  })
+}
+
+pub fn paint_sight_line(brush: Brush, line: SightLine) {
+  color = scenery.color_of(line.seat)
+  ends = [line.seat.position(), grid.center_of(line.stone.cell)].map(it => brush.camera.project(it))
+  brush.faded(0.8, () => {
+    if not line.is_seen { brush.pen.set_line_dash([7.0, 10.0]) }
+
+    // The line starts just clear of the cushion.
+    start = ends[0].mix(ends[1], (ends[0].y - 850.0) / (ends[0].y - ends[1].y))
+    brush.stroke(color, if line.is_seen { 2.0 } else { 3.0 }, [start, ends[1]])
+  })
+}
+
+// A shut eye in the seat's color, above a stone that's hidden from it.
+pub fn paint_shut_eye(brush: Brush, line: SightLine) {
+  top = brush.camera.project(grid.center_of(line.stone.cell), height: F64(line.stone.shape.height))
+  center = top + vec2(F64(Int(line.seat) - 1) * 27.0, -17.0)
+  brush.oval("#fffdf5", center, 14.5, 14.5)
+  brush.oval(scenery.color_of(line.seat), center, 13.0, 13.0)
+  lid = [vec2(-8.0, -3.0), vec2(-4.5, 0.8), vec2(0.0, 2.0), vec2(4.5, 0.8), vec2(8.0, -3.0)]
+  brush.stroke("#fffdf5", 2.0, lid.map(it => center + it))
+  for root in lid[1..4] {
+    brush.stroke("#fffdf5", 1.7, [center + root, center + root + vec2(root.x * 0.5, 4.0)])
   }
 }
 

@@ -8,13 +8,13 @@ import ./camera { Camera }
 import ./gardener
 import ./gravel
 import ./ground { Ground }
-import ./marks { Hint }
+import ./marks { Hint, SightLine }
 import ./planting
 import ./rocks
 import ./scenery
 
 // All that the picture depends on. `progress` is how many steps the gardener has taken.
-pub data Scene { raking: Frozen<Raking>, progress: F64, hint: Hint? }
+pub data Scene { raking: Frozen<Raking>, progress: F64, hint: Hint?, sight_lines: List<SightLine> }
 
 pub type Painter {
   screen: Brush,
@@ -57,10 +57,14 @@ pub fn Painter.paint(edit self, scene: Scene, seconds: F64) {
   @screen.lay_over(@ground.layer)
   @ground.paint_in_progress(@screen, scene.raking, scene.progress)
   @screen.lay_over(@planting)
-  marks.paint_way_ahead(@screen, scene.raking, scene.progress)
+  if @screen.camera is :overhead { marks.paint_way_ahead(@screen, scene.raking, scene.progress) }
+  for line in scene.sight_lines { marks.paint_sight_line(@screen, line) }
   if scene.hint is some(hint) { marks.paint_place(@screen, hint) }
   @paint_standing(gardener.pose_at(scene.raking, scene.progress))
   if scene.hint is some(hint) { marks.paint_ghost(@screen, hint) }
+  for line in scene.sight_lines {
+    if not line.is_seen { marks.paint_shut_eye(@screen, line) }
+  }
 }
 
 fn Painter.plant(self) {

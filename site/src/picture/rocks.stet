@@ -34,15 +34,17 @@ pub fn farthest_first(stones: [Stone], camera: Camera) -> List<Stone> {
   stones.sorted_by(stone => -camera.distance_to(grid.center_of(stone.cell)).to_int_clamped())
 }
 
+// The stone's whole edge, as it appears in the frame.
+pub fn silhouette(stone: Stone, camera: Camera) -> List<Point> {
+  center = grid.center_of(stone.cell)
+  scale = vec2(1.0, -camera.rise()) * camera.scale_at(center)
+  edge = outline_of(stone.shape) + foot_of(stone.shape, camera.squash_at(center))
+  edge.map(corner => camera.project(center) + corner.times(scale))
+}
+
 // The stone that shows at some place in the overhead view.
 pub fn stone_at(stones: [Stone], place: Point) -> Stone? {
-  camera = Camera.overhead
-  farthest_first(stones, camera).last_where(stone => {
-    center = grid.center_of(stone.cell)
-    offset = (place - camera.project(center)) / camera.scale_at(center)
-    edge = outline_of(stone.shape) + foot_of(stone.shape, camera.squash_at(center))
-    encloses(edge, vec2(offset.x, -offset.y / camera.rise()))
-  })
+  farthest_first(stones, :overhead).last_where(it => encloses(silhouette(it, :overhead), place))
 }
 
 // A line from a point that's inside crosses the edge an odd number of times.

@@ -2,10 +2,11 @@
 import browser
 import random { Rng }
 import vectors { vec2 }
+import extra/perlin
 import ../rules/grid { Point }
 import ../rules/sight { Seat }
 import ./brush { Brush, along, circle, rectangle }
-import ./camera { frame_height, frame_width }
+import ./camera { Camera, frame_height, frame_width, horizon }
 import ./chance
 import ./walls
 
@@ -26,16 +27,62 @@ table Foliage | hue: Int | saturation: Int | lightness: F64 {
 }
 
 pub fn paint(brush: Brush) {
-  sky = brush.pen.create_linear_gradient(0, 0, 0, frame_height)
-  sky.add_color_stop(0, "#2b3d2c")
-  sky.add_color_stop(1, "#222e22")
-  brush.pen.fill_style = sky
-  brush.pen.fill_rect(0, 0, frame_width, frame_height)
+  if brush.camera is :overhead {
+    brush.fill("#28392a", rectangle(0.0, 0.0, frame_width, frame_height))
+  } else {
+    paint_sky(brush)
+  }
+
   paint_trees(brush)
   paint_drain(brush)
   walls.paint(brush)
   paint_veranda(brush)
-  for seat in Seat.all { paint_cushion(brush, seat) }
+  if brush.camera is :overhead {
+    for seat in Seat.all { paint_cushion(brush, seat) }
+  } else {
+    paint_eaves(brush)
+  }
+}
+
+// The seat whose cushion is at some place in the overhead view.
+pub fn seat_at(place: Point) -> Seat? {
+  Seat.all.first_where(seat => {
+    (Camera.overhead.project(seat.position(), height: veranda_height) - place).length() < 58.0
+  })
+}
+
+fn paint_sky(brush: Brush) {
+  sky = brush.pen.create_linear_gradient(0, 0, 0, horizon)
+  sky.add_color_stop(0, "#aec8cf")
+  sky.add_color_stop(0.7, "#f1e7cd")
+  brush.pen.fill_style = sky
+  brush.pen.fill_rect(0, 0, frame_width, horizon)
+  paint_hills(brush, "#b4c3bf", 1, 235.0)
+  paint_hills(brush, "#8ea79c", 2, 170.0)
+  paint_hills(brush, "#33493a", 3, 85.0)
+}
+
+// Hills are so far off that they only depend on which way the camera faces.
+fn paint_hills(brush: Brush, color: Str, seed: u64, height: F64) {
+  :seated(outlook) = brush.camera else return
+  skyline = perlin.Noise { grid_spacing: 1.1, seed, octaves: 4 }
+  ridge = along(vec2(0.0, 0.0), vec2(frame_width, 0.0)).map(place => {
+    bearing = outlook.heading + (place.x - frame_width / 2.0) / outlook.zoom
+    vec2(place.x, horizon - height * (1.0 + 0.45 * skyline.sample(bearing, 0.0)))
+  })
+
+  brush.fill(color, ridge + [vec2(frame_width, frame_height), vec2(0.0, frame_height)])
+}
+
+// The edge of the roof that the visitor is sitting under.
+fn paint_eaves(brush: Brush) {
+  for i in 0..=20 {
+    x = F64(i) * frame_width / 20.0
+    lean = (x - frame_width / 2.0) * 0.03
+    brush.stroke("#3a291c", 17.0, [vec2(x + lean, 0.0), vec2(x, 40.0)])
+  }
+
+  brush.fill("#281c13", rectangle(0.0, 0.0, frame_width, 28.0))
 }
 
 fn paint_trees(brush: Brush) {
@@ -108,7 +155,9 @@ fn paint_drain(brush: Brush) {
 
 fn paint_veranda(brush: Brush) {
   var rng = random.new(8)
-  for board in 0..8 {
+
+  // From a seat, only the boards in front of it can be seen.
+  for board in 0..if brush.camera is :overhead { 8 } else { 4 } {
     back = veranda_edge + F64(board) * 22.0
     var left = -400.0 - 300.0 * rng.float()
     while left < grid.width + 400.0 {

@@ -6,9 +6,9 @@ import ./stones { Shape, Stone }
 // Each place is a column and a row.
 const placed = [
   (Shape.mountain, 5, 5),
-  (Shape.tall, 7, 4),
+  (Shape.leaning, 7, 4),
   (Shape.low, 7, 7),
-  (Shape.leaning, 13, 11),
+  (Shape.tall, 13, 11),
   (Shape.low, 14, 12),
   (Shape.flat, 20, 8),
   (Shape.low, 14, 3),

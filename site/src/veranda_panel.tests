@@ -1,0 +1,41 @@
+import test_tabs { BrowserTab, css, role, wait }
+import ./visitor { arrive_at_empty, canvas, set_stones, stroke, tally, text_of }
+
+with test_tabs
+
+fn counts(tab: BrowserTab) -> Text { text_of(tab, ".seat strong") }
+
+test "each seat counts the stones that it can see, and marks the ones that it can't" {
+  tab = arrive_at_empty()
+  expect counts(tab) == "0 of 0 seen | 0 of 0 seen | 0 of 0 seen"
+
+  // Column 4 is almost straight ahead of the left seat.
+  set_stones(tab, [(:low, 4, 5), (:tall, 4, 11), (:flat, 20, 3)])
+  expect counts(tab) == "2 of 3 seen | 3 of 3 seen | 3 of 3 seen"
+  expect tab.count(css("#seat-left .hidden")) == 1 and tab.count(css(".seat .hidden")) == 1
+  expect tab.count(css("#seat-right .stone")) == 3
+  stroke(tab, "Low", [(4, 11), (8, 11)])
+  expect counts(tab) == "3 of 3 seen | 3 of 3 seen | 3 of 3 seen"
+}
+
+test "a visitor sits on a cushion, where nothing can be set, and stands to use a tool" {
+  tab = arrive_at_empty()
+  size = tab.bounding_box(canvas())
+  tab.point_at(canvas(), size.width * 0.775, size.height * 0.92)
+  tab.pointer_down()
+  tab.pointer_up()
+  wait(1s)
+  expect tab.is_visible(role(:img, "The courtyard, from the right seat"))
+
+  // There's sky where the trees were.
+  expect tab.color_at(canvas(), size.width / 2.0, size.height * 0.07).b > 150
+  tab.click(canvas())
+  expect tally(tab) == "0 stones, 0 islands"
+  tab.click(css("#seat-left"))
+  expect tab.is_visible(role(:img, "The courtyard, from the left seat"))
+  stroke(tab, "Tall", [(12, 8)])
+  expect tally(tab) == "1 stone, 1 island" and not tab.is_visible("Stand up")
+  tab.click(css("#seat-middle"))
+  tab.click("Stand up")
+  expect tab.is_visible(role(:img, "The courtyard"))
+}
