@@ -18,8 +18,6 @@ main {
   grid-template: "stage header" auto "stage aside" 1fr / minmax(0, max(36rem, (100dvh - 7.25rem) * 1.5)) 20rem;
   gap: 0 1.75rem;
   justify-content: center;
-  align-content: center;
-  min-height: 100dvh;
   padding: 1rem 1.5rem;
 }
 
@@ -117,6 +115,26 @@ aside p, aside header span { margin: 0; font-size: 0.82rem; color: var(--muted-f
   margin-right: 0.3rem;
   border-radius: 2px;
   background: var(--seat);
+}
+
+.requests header { align-items: center }
+.requests [role="tablist"] { gap: 0; margin: 0; border: 0; box-shadow: none; overflow: visible }
+.requests [role="tab"] { min-height: 0; height: auto; padding: 0.2rem; border: 0; box-shadow: none }
+.requests [role="tab"]::after { display: none }
+.requests [role="tabpanel"] { display: grid; gap: 0.3rem; margin: 0; padding: 0 }
+.requests strong { color: var(--foreground) }
+.requests blockquote { margin: 0; padding: 0; border: 0; font: italic 1rem / 1.3 var(--font-heading); color: var(--foreground) }
+.requests ul { margin: 0; padding: 0; list-style: none; font-size: 0.82rem; color: var(--muted-foreground) }
+.requests li { display: grid; grid-template-columns: 1.3rem 1fr auto; align-items: center; margin: 0 }
+.requests .met { color: var(--primary-text); font-weight: 600 }
+
+.requests .seal { display: grid; place-items: center; width: 1.55rem; height: 1.55rem; border: 1px solid var(--rule); border-radius: 4px }
+.requests .seal.granted { border-color: #b8432a; background: #b8432a; color: #fffdf5 }
+.requests [aria-selected="true"] .seal { outline: 2px solid var(--primary-text); outline-offset: 1px; font-weight: 600 }
+
+/* On a wide screen, notices go over the trees, where they hide nothing that's in use. */
+@media (min-width: 56rem) {
+  .toasts { --toasts-inset: 1.5rem auto auto calc(50% - 22rem) }
 }
 
 @media (max-width: 56rem) {

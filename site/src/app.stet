@@ -2,6 +2,7 @@ import widgets/toasts
 import widgets/tooltips
 import ./courtyard { Courtyard }
 import ./gardener_panel { GardenerPanel }
+import ./requests_panel { RequestsPanel }
 import ./studio
 import ./toolbar { Toolbar }
 import ./veranda_panel { VerandaPanel }
@@ -25,6 +26,7 @@ view Page() {
     <aside>
       <GardenerPanel/>
       <VerandaPanel/>
+      <RequestsPanel/>
     </aside>
     <toasts.ToastList/>
     <tooltips.Tooltips/>

@@ -1,4 +1,5 @@
 // What guests ask of the view from the veranda. All of it is optional.
+import json { Json }
 import ./garden { Garden }
 import ./islands
 import ./sight { Seat, Sight }
@@ -11,6 +12,8 @@ pub table Request | title: Str        | guest: Str    | wish: Str {
   mother          | "Mother and cubs" | "a painter"   | "Four stones that are only one from the middle seat, and four again from either side."
   ryoanji         | "Ryōan-ji"        | "an old monk" | "Fifteen stones on five islands, and fourteen in view from every seat."
 }
+
+pub Request is Json
 
 // One thing that a request asks for, and how the garden compares.
 pub data Condition { label: Text, wanted: Int, actual: Int }

@@ -1,0 +1,35 @@
+import test_tabs { css, role }
+import ./rules/samples { solution_of }
+import ./visitor { arrive, arrive_at_empty, point, set_stones, text_of }
+
+with test_tabs
+
+test "a request lists what it asks for, and how the garden compares" {
+  tab = arrive()
+  expect text_of(tab, ".requests .figure") == "7 | 7, needs 6 | 6 | 7, needs 6"
+  expect tab.count(css(".requests .met")) == 2 and tab.count(css(".granted")) == 0
+  tab.click(role(:tab, "Ryōan-ji"))
+  expect text_of(tab, ".requests .figure")
+    == "7, needs 15 | 7, needs 5 | 7, needs 14 | 6, needs 14 | 7, needs 14"
+}
+
+test "a request is granted when the last stone is let go, and stays granted" {
+  set_time_limit(120s)
+  tab = arrive_at_empty()
+  stones = solution_of(:seven_stones).sorted_by(stone => stone.2)
+  set_stones(tab, stones[..6])
+  (shape, column, row) = stones[6]
+  tab.click(shape.title)
+  point(tab, column, row)
+  tab.pointer_down()
+  expect text_of(tab, ".requests .figure") == "7 | 6 | 6 | 6" and tab.count(css(".granted")) == 0
+  tab.pointer_up()
+  expect tab.is_visible("“Seven stones” is granted. Your guest bows.")
+  tab.click("Undo")
+  tab.click("Redo")
+  expect tab.count(css(".toast")) == 1
+  tab.click("Start over")
+  tab.reload()
+  expect tab.is_visible(role(:tab, "Seven stones, granted")) and tab.count(css(".granted")) == 1
+  expect text_of(tab, ".requests strong") == "The open hand"
+}
