@@ -25,6 +25,20 @@ main > header { grid-area: header; display: grid; gap: 0.25rem; padding-bottom: 
 main > header p { margin: 0; font-size: 0.875rem; color: var(--muted-foreground) }
 h1 { margin: 0; font-size: 1.7rem; font-weight: 500; letter-spacing: 0 }
 
+.visit {
+  display: flex;
+  flex-wrap: wrap;
+  gap: 0.4rem;
+  margin-top: 0.4rem;
+  padding: 0.6rem;
+  border: 1px solid var(--primary-text);
+  border-radius: var(--radius);
+  background: var(--raised);
+  font-size: 0.82rem;
+}
+
+.visit span { flex-basis: 100% }
+
 .stage { grid-area: stage; position: relative; display: grid; gap: 0.75rem; align-content: start }
 
 #courtyard {

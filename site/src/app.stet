@@ -3,6 +3,7 @@ import widgets/tooltips
 import ./courtyard { Courtyard }
 import ./gardener_panel { GardenerPanel }
 import ./requests_panel { RequestsPanel }
+import ./sharing { VisitNotice }
 import ./studio
 import ./toolbar { Toolbar }
 import ./veranda_panel { VerandaPanel }
@@ -12,6 +13,7 @@ view Page() {
     <header>
       <h1>"Stones and Raked Gravel"</h1>
       <p>"Set stones and moss. The gardener will find a way to rake around them."</p>
+      if studio.is_visiting { <VisitNotice/> }
     </header>
     <div class="stage">
       <Courtyard/>

@@ -12,9 +12,9 @@ data Granted is Json { requests: List<Request> = [] }
 
 live granted = storage.slot("granted", Granted {})
 
-// A stone that's only passing through the right place doesn't count.
-live met =
-  Request.all.filter(request => not studio.editor.is_busy() and request.is_met(studio.survey))
+// A stone that's only passing through the right place doesn't count, and nor does a friend's work.
+live counts = not studio.editor.is_busy() and not studio.is_visiting
+live met = Request.all.filter(request => @counts and request.is_met(studio.survey))
 
 fn is_granted(request: Request) -> Bool { @granted.value.requests.has(request) }
 

@@ -1,4 +1,6 @@
 // The garden that's being arranged, and the player's hand in it.
+import router
+import storage
 import widgets/toasts
 import ./picture/marks { Hint }
 import ./rules/editor { Editor, Tool }
@@ -6,10 +8,15 @@ import ./rules/garden { Garden }
 import ./rules/grid { Cell }
 import ./rules/requests
 import ./rules/sight { Seat }
+import ./rules/spelling
 import ./rules/starter
 import ./rules/stones { Stone }
 
-pub var editor = Editor(starter.garden())
+live saved = storage.slot("garden", "", on.outside_change: follow_other_tab())
+
+// While the player is visiting a garden from a link, nothing is saved over their own.
+pub var is_visiting = linked_garden() is not none
+pub var editor = Editor(linked_garden() else own_garden())
 pub var tool: Tool = :set(:leaning)
 
 // The cell that the player is pointing at.
@@ -59,12 +66,60 @@ pub fn point_at(cell: Cell?) {
 }
 
 pub fn begin(cell: Cell) {
+  finish()
   @cursor = cell
   @editor.begin(@tool, cell) catch refusal { toasts.show(refusal.message) }
 }
 
-pub fn finish() { @editor.finish() }
+pub fn finish() {
+  @editor.finish()
+  save()
+}
+
 pub fn cancel() { @editor.cancel() }
-pub fn undo() { @editor.undo() }
-pub fn redo() { @editor.redo() }
-pub fn start_over() { @editor.start_over(Garden()) }
+
+pub fn undo() {
+  @editor.undo()
+  save()
+}
+
+pub fn redo() {
+  @editor.redo()
+  save()
+}
+
+pub fn start_over() {
+  @editor.start_over(Garden())
+  save()
+}
+
+fn own_garden() -> Garden { spelling.read(@saved.value) else starter.garden() }
+fn linked_garden() -> Garden? { spelling.read(try router.query("garden")) }
+
+fn save() {
+  if not @is_visiting and @current != own_garden() { @saved.set(spelling.spell(@current)) }
+}
+
+// The history is dropped, or Undo here would erase the other tab's work.
+fn follow_other_tab() {
+  if not @is_visiting { @editor = Editor(own_garden()) }
+}
+
+task report_damaged_link {
+  if router.query("garden") is not none and not @is_visiting {
+    toasts.show("That link is damaged, so this is your own garden.", kind: :warning)
+  }
+}
+
+pub fn go_home() {
+  @is_visiting = false
+  @editor = Editor(own_garden())
+  router.replace("/")
+}
+
+pub fn keep_visited() {
+  visited = copy @current
+  go_home()
+  @editor.start_over(visited)
+  save()
+}

@@ -3,6 +3,7 @@ import icons { Icon }
 import ./picture/rocks
 import ./rules/editor { Tool }
 import ./rules/stones { Shape }
+import ./sharing { ShareButton }
 import ./studio
 
 pub const tools: List<Tool> =
@@ -67,6 +68,7 @@ pub view Toolbar() {
       >
         "Start over"
       </button>
+      <ShareButton/>
     </div>
   </div>
 }

@@ -1,0 +1,62 @@
+import test_tabs { css, open_blank_tab, wait }
+import ./visitor { arrive, arrive_at_empty, point, stroke, tally }
+
+with test_tabs
+
+const two_stones = "/?garden=g400-T287-L100"
+
+test "the garden is still there after a reload, without a gesture that was left unfinished" {
+  tab = arrive_at_empty()
+  stroke(tab, "Tall", [(12, 11)])
+  point(tab, 4, 4)
+  tab.pointer_down()
+  tab.reload()
+  expect tally(tab) == "1 stone, 1 island"
+}
+
+test "a link carries the garden" {
+  tab = arrive_at_empty()
+  stroke(tab, "Tall", [(12, 11)])
+  tab.click("Copy a link")
+  expect (tab.copied() else "").ends_with("/?garden=g19-s1-g380-T287")
+}
+
+test "changing a shared garden leaves the visitor's own alone" {
+  tab = arrive_at_empty()
+  tab.visit(two_stones)
+  stroke(tab, "Low", [(4, 10)])
+  expect tally(tab) == "3 stones, 3 islands"
+  tab.click("Back to mine")
+  expect tally(tab) == "0 stones, 0 islands" and tab.address() == "/" and tab.is_disabled("Undo")
+}
+
+test "a shared garden can be kept, and Undo brings back the one that it replaced" {
+  tab = arrive(address: two_stones)
+  tab.click("Keep this instead")
+  expect tab.stored(:local, "garden") == `"g19-s1-g380-T287-L100"` and tab.address() == "/"
+  tab.click("Undo")
+  expect tally(tab) == "7 stones, 7 islands" and not tab.is_visible("Back to mine")
+}
+
+test "a shared garden grants no request until it's kept" {
+  tab = arrive(address: "/?garden=g400-M364-L43-L166-L265")
+  expect tab.count(css(".granted")) == 0
+  tab.click("Keep this instead")
+  expect tab.count(css(".granted")) == 1
+}
+
+test "a damaged link says so, and opens the visitor's own garden" {
+  tab = arrive(address: "/?garden=g12")
+  expect tab.is_visible("That link is damaged, so this is your own garden.")
+  expect tally(tab) == "7 stones, 7 islands"
+}
+
+test "a change in another tab shows here, and can't be undone from here" {
+  tab = arrive_at_empty()
+  tab.store(:local, "garden", `"g400-T287"`)
+  wait(1s)
+  expect tally(tab) == "1 stone, 1 island" and tab.is_disabled("Undo")
+  tab.store(:local, "garden", `"nonsense"`)
+  tab.reload()
+  expect tally(tab) == "7 stones, 7 islands" and tab.stored(:local, "garden") == `"nonsense"`
+}
