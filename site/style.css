@@ -10,7 +10,7 @@
   --rule: light-dark(#dcd4c0, #383a31);
 }
 
-body { background: var(--paper) }
+html, body { background: var(--paper) }
 
 /* The picture is as large as the window allows, with the toolbar still in view below it. */
 main {
@@ -145,6 +145,12 @@ aside p, aside header span { margin: 0; font-size: 0.82rem; color: var(--muted-f
 .requests .seal { display: grid; place-items: center; width: 1.55rem; height: 1.55rem; border: 1px solid var(--rule); border-radius: 4px }
 .requests .seal.granted { border-color: #b8432a; background: #b8432a; color: #fffdf5 }
 .requests [aria-selected="true"] .seal { outline: 2px solid var(--primary-text); outline-offset: 1px; font-weight: 600 }
+
+.help { width: 44rem; max-width: calc(100vw - 2rem) }
+.help h2 { font: 500 1.5rem var(--font-heading); outline: none }
+.help p { color: var(--foreground) }
+.help .shortcuts { display: block; columns: 11rem; column-gap: 1.5rem; font-size: 0.85rem }
+.help .shortcuts > * { break-inside: avoid }
 
 /* On a wide screen, notices go over the trees, where they hide nothing that's in use. */
 @media (min-width: 56rem) {

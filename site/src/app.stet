@@ -2,6 +2,7 @@ import widgets/toasts
 import widgets/tooltips
 import ./courtyard { Courtyard }
 import ./gardener_panel { GardenerPanel }
+import ./keyboard
 import ./requests_panel { RequestsPanel }
 import ./sharing { VisitNotice }
 import ./studio
@@ -9,7 +10,7 @@ import ./toolbar { Toolbar }
 import ./veranda_panel { VerandaPanel }
 
 view Page() {
-  <main>
+  <main on.keydown={keyboard.press_shortcut(event)}>
     <header>
       <h1>"Stones and Raked Gravel"</h1>
       <p>"Set stones and moss. The gardener will find a way to rake around them."</p>

@@ -2,6 +2,7 @@
 import browser
 import vectors { vec2 }
 import ./frames
+import ./keyboard
 import ./picture/camera { Camera, frame_height, frame_width }
 import ./picture/marks { SightLine }
 import ./picture/painter { Painter, Scene }
@@ -67,14 +68,21 @@ fn move(event: PointerEvent) {
   studio.point_at(grid.cell_under(camera.ground_at(place_of(event)) + held.offset))
 }
 
+// A stone that's being carried with the keys doesn't follow the mouse.
 fn hover(place: Point) {
+  if studio.editor.is_busy() { return }
   studio.point_at(target_at(place).map(grid.cell_under))
   studio.consider(scenery.seat_at(place))
 }
 
 fn leave() {
   studio.consider(none)
-  if @grip is none { studio.point_at(none) }
+  if not studio.editor.is_busy() { studio.point_at(none) }
+}
+
+fn lose_focus() {
+  studio.finish()
+  leave()
 }
 
 fn release(event: PointerEvent, is_canceled: Bool) {
@@ -122,7 +130,10 @@ fn paint_until_reframed(take first: Painter) {
 pub view Courtyard() {
   <canvas
     id="courtyard"
-    role="img"
+    role="application"
+    tabindex="0"
+    on.keydown={keyboard.press_on_courtyard(event)}
+    on.blur={lose_focus()}
     aria-label={
       if studio.seat is some(seat) {
         "The courtyard, from the {seat.name} seat"
@@ -139,4 +150,5 @@ pub view Courtyard() {
     on.pointerleave={leave()}
     on.mount={await keep_painted(element)}
   ></canvas>
+  <p class="cursor sr-only" aria-live="polite">{studio.cursor.map(keyboard.describe) else ""}</p>
 }

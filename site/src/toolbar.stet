@@ -1,5 +1,6 @@
 // The things to set in the garden, and the buttons for undoing.
 import icons { Icon }
+import ./help { HelpButton }
 import ./picture/rocks
 import ./rules/editor { Tool }
 import ./rules/stones { Shape }
@@ -35,6 +36,7 @@ pub view Toolbar() {
           class="plain tool"
           aria-pressed={studio.tool == tool}
           data-tip={tip_of(tool)}
+          data-tip-keys="{i + 1}"
           on.click={studio.choose(tool)}
         >
           <Sample tool={tool}/>
@@ -69,6 +71,7 @@ pub view Toolbar() {
         "Start over"
       </button>
       <ShareButton/>
+      <HelpButton/>
     </div>
   </div>
 }

@@ -1,4 +1,4 @@
-import test_tabs { BrowserTab, css, role, wait }
+import test_tabs { BrowserTab, css, wait }
 import ./visitor { arrive_at_empty, canvas, set_stones, stroke, tally, text_of }
 
 with test_tabs
@@ -25,17 +25,17 @@ test "a visitor sits on a cushion, where nothing can be set, and stands to use a
   tab.pointer_down()
   tab.pointer_up()
   wait(1s)
-  expect tab.is_visible(role(:img, "The courtyard, from the right seat"))
+  expect tab.name_of(canvas()) == "The courtyard, from the right seat"
 
   // There's sky where the trees were.
   expect tab.color_at(canvas(), size.width / 2.0, size.height * 0.07).b > 150
   tab.click(canvas())
   expect tally(tab) == "0 stones, 0 islands"
   tab.click(css("#seat-left"))
-  expect tab.is_visible(role(:img, "The courtyard, from the left seat"))
+  expect tab.name_of(canvas()) == "The courtyard, from the left seat"
   stroke(tab, "Tall", [(12, 8)])
   expect tally(tab) == "1 stone, 1 island" and not tab.is_visible("Stand up")
   tab.click(css("#seat-middle"))
   tab.click("Stand up")
-  expect tab.is_visible(role(:img, "The courtyard"))
+  expect tab.name_of(canvas()) == "The courtyard"
 }

@@ -1,0 +1,80 @@
+// The page's shortcuts, and the keys that work on the courtyard while it has the focus.
+import widgets/shortcuts { Command }
+import ./rules/editor { Tool }
+import ./rules/grid { Cell }
+import ./rules/sight { Seat }
+import ./studio
+import ./toolbar
+import ./work
+
+pub type Shortcut = choose(Tool) | rake | next_seat | escape | undo | redo
+
+pub live commands: List<Command<Shortcut>> = tool_commands() + [
+  Command { id: :rake, label: "Rake, or pause", keys: "r" },
+  Command { id: :next_seat, label: "Sit in the next seat", keys: "s" },
+  Command { id: :escape, label: "Put back, or stand up", keys: "escape" },
+  Command { id: :undo, label: "Undo", keys: "mod+z" },
+  Command { id: :redo, label: "Redo", keys: "mod+shift+z" },
+]
+
+var listener = shortcuts.Listener()
+
+fn tool_commands() -> List<Command<Shortcut>> {
+  List.filled_by(toolbar.tools.size, i => {
+    tool = toolbar.tools[i]
+    Command { id: Shortcut.choose(tool), label: toolbar.title_of(tool), keys: "{i + 1}" }
+  })
+}
+
+pub fn press_shortcut(event: KeyEvent) {
+  match @listener.press(event, @commands) else return {
+    :choose(tool) => studio.choose(tool)
+    :rake => work.start_or_pause()
+    :next_seat => take_next_seat()
+    :escape => if studio.editor.is_busy() { studio.cancel() } else { studio.stand_up() }
+    :undo => studio.undo()
+    :redo => studio.redo()
+  }
+}
+
+// After the last seat, the player stands up again.
+fn take_next_seat() {
+  next = if studio.seat is some(seat) { Int(seat) + 1 } else { 0 }
+  studio.sit(Seat.all.get(next) else return studio.stand_up())
+}
+
+pub fn press_on_courtyard(event: KeyEvent) {
+  if studio.seat is not none or event.ctrl or event.alt or event.meta { return }
+  match event.key {
+    "ArrowLeft" => move_cursor(-1, 0)
+    "ArrowRight" => move_cursor(1, 0)
+    "ArrowUp" => move_cursor(0, -1)
+    "ArrowDown" => move_cursor(0, 1)
+    "Enter" | " " => if not event.repeat { use_tool() }
+    else => return
+  }
+
+  event.prevent_default()
+}
+
+// The first key only shows the cursor, in the middle of the courtyard.
+fn move_cursor(across: Int, down: Int) {
+  cell = studio.cursor else return studio.point_at(grid.cell_at(grid.columns / 2, grid.rows / 2))
+  studio.point_at(grid.cell_at(grid.column_of(cell) + across, grid.row_of(cell) + down))
+}
+
+// A stone that's already there is carried until the next press. Anything else is done at once.
+fn use_tool() {
+  if studio.editor.is_busy() { return studio.finish() }
+  cell = studio.cursor else return move_cursor(0, 0)
+  picks_up = studio.tool is :set(_) and studio.current.stone_on(cell) is not none
+  studio.begin(cell)
+  if not picks_up { studio.finish() }
+}
+
+// What's at a cell, for someone who can't see it.
+pub fn describe(cell: Cell) -> Text {
+  garden = studio.current
+  stone = garden.stone_on(cell).map(index => "{garden.stones[index].shape.name} stone")
+  "Row {grid.row_of(cell) + 1}, column {grid.column_of(cell) + 1}: {stone else garden.covers[cell].name}"
+}

@@ -1,0 +1,56 @@
+import test_tabs { BrowserTab, css }
+import ./visitor { arrive, arrive_at_empty, canvas, point, tally, text_of }
+
+with test_tabs
+
+fn press_all(tab: BrowserTab, keys: Str) {
+  for key in keys.split(' ') { tab.press(key) }
+}
+
+test "a garden can be arranged with the keys alone" {
+  tab = arrive_at_empty()
+  tab.focus(canvas())
+  press_all(tab, "3 enter enter right 6 space")
+  expect tab.stored(:local, "garden") == `"g19-s1-g193-m1-g186-T212"`
+  expect text_of(tab, ".cursor") == "Row 9, column 14: moss"
+  press_all(tab, "left 1 enter up up enter")
+  expect tab.stored(:local, "garden") == `"g19-s1-g193-m1-g186-T162"`
+  expect text_of(tab, ".cursor") == "Row 7, column 13: tall stone"
+  press_all(tab, "enter down escape down")
+  expect text_of(tab, ".cursor") == "Row 9, column 13: gravel"
+  press_all(tab, "ctrl+z ctrl+z ctrl+z ctrl+shift+z")
+  expect tab.stored(:local, "garden") == `"g19-s1-g380-T212"`
+}
+
+test "a stone that's carried by the keys ignores the mouse, and is put down when the focus leaves" {
+  tab = arrive_at_empty()
+  tab.focus(canvas())
+  press_all(tab, "3 enter enter enter left")
+  point(tab, 3, 3)
+  tab.press("tab")
+  expect tab.stored(:local, "garden") == `"g19-s1-g380-T211"`
+}
+
+test "Escape takes back a drag, and the pointer then carries nothing" {
+  tab = arrive_at_empty()
+  tab.click("Moss")
+  point(tab, 3, 3)
+  tab.pointer_down()
+  point(tab, 9, 3)
+  tab.press("escape")
+  point(tab, 9, 9)
+  tab.pointer_up()
+  expect tally(tab) == "0 stones, 0 islands"
+}
+
+test "the keys take a seat and pause the gardener, but not while the help is open" {
+  tab = arrive()
+  press_all(tab, "s s r")
+  expect tab.name_of(canvas()) == "The courtyard, from the middle seat"
+  expect tab.is_visible("Carry on")
+  tab.press("escape")
+  tab.click("How it works")
+  expect tab.count(css("dl.shortcuts dt")) == 13
+  press_all(tab, "s r escape")
+  expect tab.is_visible("Carry on") and not tab.is_visible("Stand up")
+}
