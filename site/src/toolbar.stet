@@ -5,6 +5,7 @@ import ./picture/rocks
 import ./rules/editor { Tool }
 import ./rules/stones { Shape }
 import ./sharing { ShareButton }
+import ./sound { SoundButton }
 import ./studio
 
 pub const tools: List<Tool> =
@@ -70,6 +71,7 @@ pub view Toolbar() {
       >
         "Start over"
       </button>
+      <SoundButton/>
       <ShareButton/>
       <HelpButton/>
     </div>
