@@ -13,7 +13,9 @@ view Page() {
   <main on.keydown={keyboard.press_shortcut(event)}>
     <header>
       <h1>"Stones and Raked Gravel"</h1>
-      <p>"Set stones and moss. The gardener will find a way to rake around them."</p>
+      <p>
+        "Press the gravel to set a stone, or drag one. The gardener will find a way to rake around it."
+      </p>
       if studio.is_visiting { <VisitNotice/> }
     </header>
     <div class="stage">

@@ -5,13 +5,13 @@ with test_tabs
 
 test "the page opens on a garden, which can be emptied and brought back" {
   tab = arrive()
-  expect tally(tab) == "7 stones, 7 islands" and looks(tab, 4, 7) == :moss
+  expect tally(tab) == "7 stones, 5 islands" and looks(tab, 4, 7) == :moss
   expect tab.is_disabled("Undo") and tab.is_disabled("Redo")
   tab.click("Start over")
   tab.click("Start over")
   expect tally(tab) == "0 stones, 0 islands" and looks(tab, 4, 7) == :gravel
   tab.click("Undo")
-  expect tally(tab) == "7 stones, 7 islands"
+  expect tally(tab) == "7 stones, 5 islands"
   tab.click("Redo")
   expect tally(tab) == "0 stones, 0 islands"
 }

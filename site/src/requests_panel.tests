@@ -10,7 +10,7 @@ test "a request lists what it asks for, and how the garden compares" {
   expect tab.count(css(".requests .met")) == 2 and tab.count(css(".granted")) == 0
   tab.click(role(:tab, "Ryōan-ji"))
   expect text_of(tab, ".requests .figure")
-    == "7, needs 15 | 7, needs 5 | 7, needs 14 | 6, needs 14 | 7, needs 14"
+    == "7, needs 15 | 5 | 7, needs 14 | 6, needs 14 | 7, needs 14"
 }
 
 test "a request is granted when the last stone is let go, and stays granted" {

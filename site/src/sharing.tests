@@ -35,7 +35,7 @@ test "a shared garden can be kept, and Undo brings back the one that it replaced
   tab.click("Keep this instead")
   expect tab.stored(:local, "garden") == `"g19-s1-g380-T287-L100"` and tab.address() == "/"
   tab.click("Undo")
-  expect tally(tab) == "7 stones, 7 islands" and not tab.is_visible("Back to mine")
+  expect tally(tab) == "7 stones, 5 islands" and not tab.is_visible("Back to mine")
 }
 
 test "a shared garden grants no request until it's kept" {
@@ -48,7 +48,7 @@ test "a shared garden grants no request until it's kept" {
 test "a damaged link says so, and opens the visitor's own garden" {
   tab = arrive(address: "/?garden=g12")
   expect tab.is_visible("That link is damaged, so this is your own garden.")
-  expect tally(tab) == "7 stones, 7 islands"
+  expect tally(tab) == "7 stones, 5 islands"
 }
 
 test "a change in another tab shows here, and can't be undone from here" {
@@ -58,5 +58,5 @@ test "a change in another tab shows here, and can't be undone from here" {
   expect tally(tab) == "1 stone, 1 island" and tab.is_disabled("Undo")
   tab.store(:local, "garden", `"nonsense"`)
   tab.reload()
-  expect tally(tab) == "7 stones, 7 islands" and tab.stored(:local, "garden") == `"nonsense"`
+  expect tally(tab) == "7 stones, 5 islands" and tab.stored(:local, "garden") == `"nonsense"`
 }

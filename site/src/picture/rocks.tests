@@ -20,7 +20,7 @@ test "the view from a seat shows the stones that are counted, and has them all i
     stones = scattered(edit rng, 15).stones
     for view in sight.look_from_each_seat(stones) {
       viewpoint = camera.from_seat(view.seat, stones)
-      hidden += view.hidden_count()
+      hidden += stones.size - view.seen_count()
       for i, stone in stones {
         expect shows_in_picture(stone, stones, viewpoint) == view.is_seen[i]
         expect silhouette(stone, viewpoint).all(place => 0.0 < place.x < camera.frame_width)

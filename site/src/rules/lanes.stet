@@ -8,6 +8,8 @@ import ./grid { Cell, cell_count, gate }
 pub type Lane = furrow | outer_ring | inner_ring | island
 
 pub fn lanes_of(garden: Garden) -> List<Lane> {
+  claim result.size == cell_count
+
   var lanes = List.filled(cell_count, Lane.furrow)
   for cell in 0..cell_count {
     if garden.shows(cell, :gravel) { continue }
@@ -34,13 +36,21 @@ fn narrow(edit lane: Lane, other: Lane) {
 // Chooses the cell that a flood from the gate takes next. The gardener rakes in the opposite
 // order, so taking the furrows first has him begin with the rings.
 pub fn choose_next(flood: Flood, lanes: [Lane]) -> Size {
-  require not flood.is_done()
+  require not flood.is_done() and lanes.size == cell_count
   claim result < flood.frontier.size
 
-  stroke = flood.frontier.filter(link => continues_stroke(link, flood, lanes))
-  choices = if stroke.is_empty() { flood.frontier } else { stroke }
-  best = choices.min_by(link => cost_of(link, flood, lanes))
-  flood.frontier.find_where(link => best == link) else panic("the best link is in the frontier")
+  // A stroke is never left while it can go on.
+  can_continue = flood.frontier.any(link => continues_stroke(link, flood, lanes))
+  var best: Size = 0
+  var lowest: (Int, Int)? = none
+  for i, link in flood.frontier {
+    if can_continue and not continues_stroke(link, flood, lanes) { continue }
+    cost = cost_of(link, flood, lanes)
+    if lowest is some(so_far) and so_far <= cost { continue }
+    (best, lowest) = (i, cost)
+  }
+
+  best
 }
 
 fn continues_stroke(link: Link, flood: Flood, lanes: [Lane]) -> Bool {

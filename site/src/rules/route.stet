@@ -23,7 +23,9 @@ pub fn plan(garden: Garden) -> List<Step> {
     }
   }
 
+  // He always finds such a route.
   claim terminates
+  claim never panics
 
   open = grid.cells_where(cell => garden.is_walkable(cell))
   reach = spread_along_lanes(open, lanes.lanes_of(garden))
@@ -68,7 +70,7 @@ spec fn finishes(steps: [Step], cell: Cell) -> Bool {
 }
 
 fn spread_along_lanes(open: Set<Cell>, pattern: [lanes.Lane]) -> Flood {
-  proved require open.has(gate)
+  proved require open.has(gate) and pattern.size == grid.cell_count
   claim result.spreads(open, gate) and result.is_done()
   claim terminates
 

@@ -112,7 +112,6 @@ pub proof fn adding_a_stone_reveals_none(stone: Silhouette, all: [Silhouette], a
 pub data Sight { seat: Seat, is_seen: List<Bool> }
 
 pub fn Sight.seen_count(self) -> Int { @is_seen.count(it => it) }
-pub fn Sight.hidden_count(self) -> Int { @is_seen.count(it => not it) }
 
 pub fn look(stones: [Stone], seat: Seat) -> Sight {
   claim result.seat == seat and result.is_seen.size == stones.size

@@ -19,7 +19,7 @@ const moss = [
   (7, 3), (13, 12), (14, 11), (12, 11), (21, 9), (20, 10), (21, 10), (22, 8),
 ]
 
-const slabs = [(20, 1), (22, 2), (23, 3)]
+const slabs = [(19, 1), (20, 2), (21, 2), (21, 3)]
 
 pub fn garden() -> Garden {
   var garden = Garden()
