@@ -1,4 +1,4 @@
-import test_tabs { css, open_blank_tab }
+import test_tabs { css, open_blank_tab, wait }
 import ./visitor { arrive, arrive_at_empty, canvas, looks, spot_of, point, stroke, tally }
 
 with test_tabs
@@ -64,4 +64,22 @@ test "a second finger is ignored, and a touch that's interrupted is taken back" 
   expect tally(tab) == "0 stones, 0 islands"
   tab.tap(canvas())
   expect tally(tab) == "1 stone, 1 island"
+}
+
+test "a picture that's been repainted in parts matches one that's painted afresh" {
+  tab = arrive()
+  stroke(tab, "Moss", [(2, 10), (6, 12), (9, 10)])
+  stroke(tab, "Tall", [(13, 11), (17, 13), (5, 10)])
+  stroke(tab, "Clear", [(20, 8)])
+  tab.hover(css("h1"))
+  wait(1s)
+  spots = List.filled_by(40, i => spot_of(tab, 3 + i % 20, 9 + i / 20 * 3))
+  before = spots.map(spot => tab.color_at(canvas(), spot.x, spot.y))
+  tab.reload()
+  tab.type("Steps taken", "0")
+  tab.hover(css("h1"))
+  wait(1s)
+  for i, spot in spots {
+    expect (tab.color_at(canvas(), spot.x, spot.y).r - before[i].r).abs() <= 3
+  }
 }

@@ -37,7 +37,7 @@ pub fn Painter.new(canvas: HTMLCanvasElement, camera: Camera, scene: Scene) -> P
   }
 
   scenery.paint(painter.scenery)
-  painter.plant()
+  painter.plant(planting.everywhere)
   painter
 }
 
@@ -47,9 +47,12 @@ pub fn Painter.is_moving(self) -> Bool { @ground.is_reforming() }
 // `seconds` have passed since the last picture.
 pub fn Painter.paint(edit self, scene: Scene, seconds: F64) {
   if scene.raking.garden != @garden {
+    changed = planting.changed_area(@garden, scene.raking.garden)
     @garden = scene.raking.garden
     @ground.change_to(scene.raking)
-    @plant()
+
+    // From a seat, the area could reach behind the viewer, where it can't be projected.
+    @plant(if @screen.camera is :overhead { changed } else { planting.everywhere })
   }
 
   @ground.update(scene.raking, scene.progress, seconds)
@@ -67,10 +70,11 @@ pub fn Painter.paint(edit self, scene: Scene, seconds: F64) {
   }
 }
 
-fn Painter.plant(self) {
-  @planting.clear()
-  gravel.paint_grain(@planting, @grain)
-  planting.paint(@planting, @garden)
+fn Painter.plant(self, area: planting.Area) {
+  @planting.repaint(area.outline(), () => {
+    gravel.paint_grain(@planting, @grain)
+    planting.paint(@planting, @garden, area)
+  })
 }
 
 fn Painter.paint_standing(self, pose: gardener.Pose) {

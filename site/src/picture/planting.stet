@@ -6,7 +6,7 @@ import vectors { vec2 }
 import extra/perlin
 import ../rules/garden { Garden }
 import ../rules/grid { Cell, Point }
-import ./brush { Brush, toward }
+import ./brush { Brush, rectangle, toward }
 import ./chance
 import ./field
 import ./pattern
@@ -14,9 +14,44 @@ import ./rocks
 
 const moss_greens = ["#486030", "#62803c", "#7a9648", "#9bb05c"]
 
-pub fn paint(brush: Brush, garden: Garden) {
+// Nothing that's set on a cell shows farther from it than this. A tall stone's shadow comes
+// nearest.
+const reach = 165.0
+
+// A rectangle on the ground.
+pub data Area { low: Point, high: Point }
+
+pub const everywhere = Area { low: vec2(0.0, 0.0), high: vec2(grid.width, grid.depth) }
+
+fn Area.grown(self, by: F64) -> Area {
+  Area { low: @low - vec2(by, by), high: @high + vec2(by, by) }
+}
+
+fn Area.has(self, point: Point) -> Bool { point.max(@low).min(@high) == point }
+pub fn Area.outline(self) -> List<Point> { rectangle(@low.x, @low.y, @high.x, @high.y) }
+
+// Where two gardens look different. Moss is slow to paint, so a change only repaints this much.
+pub fn changed_area(before: Garden, after: Garden) -> Area {
+  moved = (before.stones + after.stones).filter(it => before.stones.has(it) != after.stones.has(it))
+  changed = grid.cells_where(cell => before.covers[cell] != after.covers[cell]).keys()
+    + moved.map(stone => stone.cell)
+  first = grid.center_of(changed.first() else grid.gate)
+  var area = Area { low: first, high: first }
+  for center in changed.map(grid.center_of) {
+    area = Area { low: area.low.min(center), high: area.high.max(center) }
+  }
+
+  area.grown(reach)
+}
+
+// The picture is only right inside the area.
+pub fn paint(brush: Brush, garden: Garden, area: Area) {
   // Every stone is bedded in moss.
-  paint_moss(brush, grid.cells_where(cell => not garden.is_walkable(cell)).keys())
+  nearby = area.grown(80.0)
+  paint_moss(
+    brush,
+    grid.cells_where(it => not garden.is_walkable(it) and nearby.has(grid.center_of(it))).keys(),
+  )
   for cell in grid.cells_where(it => garden.shows(it, :slab)) { paint_slab(brush, cell) }
   for stone in garden.stones { rocks.paint_shadow(brush, stone) }
 }
