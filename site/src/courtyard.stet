@@ -103,6 +103,9 @@ live framing = (@canvas_width, @viewpoint)
 fn keep_painted(canvas: HTMLCanvasElement) {
   measure(canvas)
   ResizeObserver(_ => measure(canvas)).observe(canvas)
+
+  // Zooming, or moving to another screen, can change the pixels and leave the size as it was.
+  window.on_resize(_ => measure(canvas))
   loop {
     canvas.width = @canvas_width
     canvas.height = (F64(@canvas_width) * frame_height / frame_width).round()

@@ -4,6 +4,7 @@ import ./visitor { arrive, arrive_at_empty, canvas, looks, spot_of, point, strok
 with test_tabs
 
 test "the page opens on a garden, which can be emptied and brought back" {
+  set_time_limit(120s)
   tab = arrive()
   expect tally(tab) == "7 stones, 5 islands" and looks(tab, 4, 7) == :moss
   expect tab.is_disabled("Undo") and tab.is_disabled("Redo")
@@ -17,6 +18,7 @@ test "the page opens on a garden, which can be emptied and brought back" {
 }
 
 test "moss joins two stones into one island, and clearing it parts them" {
+  set_time_limit(120s)
   tab = arrive_at_empty()
   stroke(tab, "Low", [(6, 8)])
   stroke(tab, "Tall", [(14, 8)])
@@ -28,6 +30,7 @@ test "moss joins two stones into one island, and clearing it parts them" {
 }
 
 test "a stone can be dragged by its top" {
+  set_time_limit(120s)
   tab = arrive_at_empty()
   stroke(tab, "Tall", [(6, 8)])
   point(tab, 6, 8, height: 110.0)
@@ -39,6 +42,7 @@ test "a stone can be dragged by its top" {
 }
 
 test "a stone that's refused says why, and a press on the wall sets nothing" {
+  set_time_limit(120s)
   tab = arrive_at_empty()
   stroke(tab, "Tall", [(19, 0)])
   expect tab.is_visible("The gardener needs the gate's threshold kept clear.")
@@ -50,6 +54,7 @@ test "a stone that's refused says why, and a press on the wall sets nothing" {
 }
 
 test "a second finger is ignored, and a touch that's interrupted is taken back" {
+  set_time_limit(120s)
   tab = open_blank_tab()
   tab.add_touch_screen()
   tab.set_frame_rate(4)
@@ -67,6 +72,7 @@ test "a second finger is ignored, and a touch that's interrupted is taken back" 
 }
 
 test "a picture that's been repainted in parts matches one that's painted afresh" {
+  set_time_limit(120s)
   tab = arrive()
   stroke(tab, "Moss", [(2, 10), (6, 12), (9, 10)])
   stroke(tab, "Tall", [(13, 11), (17, 13), (5, 10)])

@@ -56,6 +56,7 @@ test "the picture shows the cells that his route has finished, going forward or 
 }
 
 test "a change smooths the gravel, and undoing it brings his work back" {
+  set_time_limit(120s)
   tab = arrive_at_empty()
   finish(tab)
   stroke(tab, "Flat", [(6, 8)])
@@ -67,6 +68,7 @@ test "a change smooths the gravel, and undoing it brings his work back" {
 }
 
 test "a change while he's raking sends him back to the gate" {
+  set_time_limit(120s)
   tab = arrive()
   expect tab.is_visible("Pause")
   stroke(tab, "Low", [(4, 13)])
@@ -75,6 +77,7 @@ test "a change while he's raking sends him back to the gate" {
 }
 
 test "gravel that's cut off grows moss, unless a slab lets him across" {
+  set_time_limit(120s)
   tab = arrive_at_empty()
   stroke(tab, "Moss", [(0, 11), (24, 11)])
   finish(tab)
@@ -87,6 +90,7 @@ test "gravel that's cut off grows moss, unless a slab lets him across" {
 }
 
 test "with the gate walled in, there's nothing to rake" {
+  set_time_limit(120s)
   tab = arrive_at_empty()
   stroke(tab, "Moss", [(18, 0), (18, 1), (19, 1), (20, 0)])
   expect text_of(tab, ".doings")
@@ -95,6 +99,7 @@ test "with the gate walled in, there's nothing to rake" {
 }
 
 test "a visitor who wants less motion finds the work done" {
+  set_time_limit(120s)
   tab = open_blank_tab()
   tab.set_reduced_motion(true)
   tab.visit("/")

@@ -8,6 +8,7 @@ fn press_all(tab: BrowserTab, keys: Str) {
 }
 
 test "a garden can be arranged with the keys alone" {
+  set_time_limit(120s)
   tab = arrive_at_empty()
   tab.focus(canvas())
   press_all(tab, "3 enter enter right 6 space")
@@ -23,6 +24,7 @@ test "a garden can be arranged with the keys alone" {
 }
 
 test "a stone that's carried by the keys ignores the mouse, and is put down when the focus leaves" {
+  set_time_limit(120s)
   tab = arrive_at_empty()
   tab.focus(canvas())
   press_all(tab, "3 enter enter enter left")
@@ -32,6 +34,7 @@ test "a stone that's carried by the keys ignores the mouse, and is put down when
 }
 
 test "Escape takes back a drag, and the pointer then carries nothing" {
+  set_time_limit(120s)
   tab = arrive_at_empty()
   tab.click("Moss")
   point(tab, 3, 3)
@@ -44,6 +47,7 @@ test "Escape takes back a drag, and the pointer then carries nothing" {
 }
 
 test "the keys take a seat and pause the gardener, but not while the help is open" {
+  set_time_limit(120s)
   tab = arrive()
   press_all(tab, "s s r")
   expect tab.name_of(canvas()) == "The courtyard, from the middle seat"

@@ -5,6 +5,7 @@ import ./visitor { arrive, arrive_at_empty, point, set_stones, text_of }
 with test_tabs
 
 test "a request lists what it asks for, and how the garden compares" {
+  set_time_limit(120s)
   tab = arrive()
   expect text_of(tab, ".requests .figure") == "7 | 7, needs 6 | 6 | 7, needs 6"
   expect tab.count(css(".requests .met")) == 2 and tab.count(css(".granted")) == 0

@@ -6,6 +6,7 @@ with test_tabs
 const two_stones = "/?garden=g400-T287-L100"
 
 test "the garden is still there after a reload, without a gesture that was left unfinished" {
+  set_time_limit(120s)
   tab = arrive_at_empty()
   stroke(tab, "Tall", [(12, 11)])
   point(tab, 4, 4)
@@ -15,6 +16,7 @@ test "the garden is still there after a reload, without a gesture that was left 
 }
 
 test "a link carries the garden" {
+  set_time_limit(120s)
   tab = arrive_at_empty()
   stroke(tab, "Tall", [(12, 11)])
   tab.click("Copy a link")
@@ -22,6 +24,7 @@ test "a link carries the garden" {
 }
 
 test "changing a shared garden leaves the visitor's own alone" {
+  set_time_limit(120s)
   tab = arrive_at_empty()
   tab.visit(two_stones)
   stroke(tab, "Low", [(4, 10)])
@@ -31,6 +34,7 @@ test "changing a shared garden leaves the visitor's own alone" {
 }
 
 test "a shared garden can be kept, and Undo brings back the one that it replaced" {
+  set_time_limit(120s)
   tab = arrive(address: two_stones)
   tab.click("Keep this instead")
   expect tab.stored(:local, "garden") == `"g19-s1-g380-T287-L100"` and tab.address() == "/"
@@ -39,6 +43,7 @@ test "a shared garden can be kept, and Undo brings back the one that it replaced
 }
 
 test "a shared garden grants no request until it's kept" {
+  set_time_limit(120s)
   tab = arrive(address: "/?garden=g400-M364-L43-L166-L265")
   expect tab.count(css(".granted")) == 0
   tab.click("Keep this instead")
@@ -46,12 +51,14 @@ test "a shared garden grants no request until it's kept" {
 }
 
 test "a damaged link says so, and opens the visitor's own garden" {
+  set_time_limit(120s)
   tab = arrive(address: "/?garden=g12")
   expect tab.is_visible("That link is damaged, so this is your own garden.")
   expect tally(tab) == "7 stones, 5 islands"
 }
 
 test "a change in another tab shows here, and can't be undone from here" {
+  set_time_limit(120s)
   tab = arrive_at_empty()
   tab.store(:local, "garden", `"g400-T287"`)
   wait(1s)

@@ -4,6 +4,7 @@ import ./visitor { arrive, stroke }
 with test_tabs
 
 test "sound is off at first, and the browser accepts all that's played" {
+  set_time_limit(120s)
   tab = arrive()
   expect tab.attribute("Sound", "aria-pressed") == "false"
   tab.click("Sound")

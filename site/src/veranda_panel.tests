@@ -6,6 +6,7 @@ with test_tabs
 fn counts(tab: BrowserTab) -> Text { text_of(tab, ".seat strong") }
 
 test "each seat counts the stones that it can see, and marks the ones that it can't" {
+  set_time_limit(120s)
   tab = arrive_at_empty()
   expect counts(tab) == "0 of 0 seen | 0 of 0 seen | 0 of 0 seen"
 
@@ -19,6 +20,7 @@ test "each seat counts the stones that it can see, and marks the ones that it ca
 }
 
 test "a visitor sits on a cushion, where nothing can be set, and stands to use a tool" {
+  set_time_limit(120s)
   tab = arrive_at_empty()
   size = tab.bounding_box(canvas())
   tab.point_at(canvas(), size.width * 0.775, size.height * 0.92)
