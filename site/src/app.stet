@@ -20,9 +20,7 @@ view Page() {
     </header>
     <div class="stage">
       <Courtyard/>
-      <p class="tally">
-        "{studio.survey.stone_count.with_noun("stone", "stones")}, {studio.survey.island_count.with_noun("island", "islands")}"
-      </p>
+      <Tally/>
       if studio.seat is not none {
         <button class="stand" on.click={studio.stand_up()}>"Stand up"</button>
       }
@@ -36,4 +34,11 @@ view Page() {
     <toasts.ToastList/>
     <tooltips.Tooltips/>
   </main>
+}
+
+view Tally() {
+  stones = studio.survey.stone_count.with_noun("stone", "stones")
+  islands = studio.survey.island_count.with_noun("island", "islands")
+
+  <p class="tally">"{stones}, {islands}"</p>
 }

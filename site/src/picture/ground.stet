@@ -58,7 +58,8 @@ pub fn Ground.update(edit self, raking: Raking, progress: F64, seconds: F64) {
 
   steps = raking.steps[@steps_painted..taken]
   for step in steps {
-    if not step.is_raking { traces.paint_footprints(@layer, step) }
+    is_on_gravel = @lanes[step.from] != :island
+    if is_on_gravel and not step.is_raking { traces.paint_footprints(@layer, step) }
   }
 
   traces.paint_finished(@layer, @raked, steps, @lanes)

@@ -7,7 +7,7 @@ import ./sight { Seat, Sight }
 pub table Request | title: Str        | guest: Str    | wish: Str {
   seven_stones    | "Seven stones"    | "the abbot"   | "Set seven stones so that, wherever I sit, just one of them is hidden."
   open_hand       | "The open hand"   | "a child"     | "Five stones on one island, and I want to see them all from every seat."
-  secret          | "The secret"      | "a poet"      | "Keep just one stone that nobody on the veranda will ever see."
+  secret          | "The secret"      | "a poet"      | "Keep just one stone that none of the three seats can see."
   leaving         | "Taking leave"    | "a traveler"  | "Five stones. As I move from left to right, let me see five, then four, then three."
   mother          | "Mother and cubs" | "a painter"   | "Four stones that are only one from the middle seat, and four again from either side."
   ryoanji         | "Ryōan-ji"        | "an old monk" | "Fifteen stones on five islands, and fourteen in view from every seat."
