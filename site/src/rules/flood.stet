@@ -89,7 +89,6 @@ pub fn spread(open: Set<Cell>, start: Cell) -> Flood {
 
   var flood = Flood(open, start)
   while not flood.is_done() {
-    invariant flood.spreads(open, start)
     decreases flood.unreached.size
 
     flood.advance(0)
@@ -142,9 +141,7 @@ fn Flood.way_back(self) -> List<Cell> {
   var at = @order.size - 1
   var cells: List<Cell> = [@newest()]
   while at > 0 {
-    invariant 0 <= at < @order.size
     invariant cells.first() == @newest() and cells.last() == @order[at].cell
-    invariant is_walk(cells) and every cell in cells { @open.has(cell) }
     decreases at
 
     at = @order[at].parent

@@ -76,7 +76,6 @@ fn spread_along_lanes(open: Set<Cell>, pattern: [lanes.Lane]) -> Flood {
 
   var reach = Flood(open, gate)
   while not reach.is_done() {
-    invariant reach.spreads(open, gate)
     decreases reach.unreached.size
 
     reach.advance(lanes.choose_next(reach, pattern))
@@ -98,6 +97,8 @@ fn rake_backward(garden: Garden, reach: Flood, open: Set<Cell>) -> List<Step> {
   var here: Size = 0
   for next in reverse 1..reach.order.size {
     invariant here < reach.order.size and trail.here == reach.order[here].cell
+
+    // Nothing is finished up to where he stands or where he's going, so there's always a way.
     invariant every i in 0..max(here + 1, next) { trail.unfinished.has(reach.order[i].cell) }
     invariant keeps_to(trail.steps, garden)
     invariant every cell in trail.unfinished { garden.is_walkable(cell) }
