@@ -105,3 +105,21 @@ test "a visitor who wants less motion finds the work done" {
   tab.visit("/")
   expect tab.is_visible("Rake again")
 }
+
+test "the gardener is drawn where his route has got to" {
+  set_time_limit(120s)
+  tab = arrive_at_empty()
+  steps = route.plan(garden_of([]))
+  for taken in [200, 120] {
+    tab.type("Steps taken", "{taken}")
+    wait(1s)
+
+    // His jacket is the only blue thing on the gravel.
+    for at in [200, 120] {
+      cell = steps[at].from
+      spot = spot_of(tab, grid.column_of(cell), grid.row_of(cell), height: 35.0)
+      color = tab.color_at(canvas(), spot.x, spot.y)
+      expect (color.b > color.r + 30) == (at == taken)
+    }
+  }
+}

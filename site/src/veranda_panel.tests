@@ -1,5 +1,5 @@
-import test_tabs { BrowserTab, css, wait }
-import ./visitor { arrive_at_empty, canvas, set_stones, stroke, tally, text_of }
+import test_tabs { BrowserTab, TestColor, css, wait }
+import ./visitor { arrive_at_empty, canvas, set_stones, spot_of, stroke, tally, text_of }
 
 with test_tabs
 
@@ -40,4 +40,20 @@ test "a visitor sits on a cushion, where nothing can be set, and stands to use a
   tab.click(css("#seat-middle"))
   tab.click("Stand up")
   expect tab.name_of(canvas()) == "The courtyard"
+}
+
+test "a hidden stone gets a shut eye in the color of the seat that misses it" {
+  set_time_limit(120s)
+  tab = arrive_at_empty()
+  set_stones(tab, [(:low, 4, 5), (:tall, 4, 11)])
+
+  // The left seat's eye is blue, and goes above the stone and to its left.
+  scale = tab.bounding_box(canvas()).width / 1440.0
+  top = spot_of(tab, 4, 5, height: 36.0)
+  (x, y) = (top.x - 27.0 * scale, top.y - 24.0 * scale)
+  for (seat, is_marked) in [("#seat-left", true), ("#seat-right", false)] {
+    tab.hover(css(seat))
+    wait(1s)
+    expect (tab.color_at(canvas(), x, y) == TestColor { r: 63, g: 95, b: 148, a: 255 }) == is_marked
+  }
 }
