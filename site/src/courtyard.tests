@@ -77,9 +77,14 @@ test "a picture that's been repainted in parts matches one that's painted afresh
   stroke(tab, "Moss", [(2, 10), (6, 12), (9, 10)])
   stroke(tab, "Tall", [(13, 11), (17, 13), (5, 10)])
   stroke(tab, "Clear", [(20, 8)])
+  wait(1s)
+
+  // This one is painted by itself, and its shadow reaches well beyond its own cell.
+  stroke(tab, "Tall", [(17, 13)])
   tab.hover(css("h1"))
   wait(1s)
   spots = List.filled_by(40, i => spot_of(tab, 3 + i % 20, 9 + i / 20 * 3))
+    + [spot_of(tab, 19, 13, height: -32.0)]
   before = spots.map(spot => tab.color_at(canvas(), spot.x, spot.y))
   tab.reload()
   tab.type("Steps taken", "0")
