@@ -20,12 +20,17 @@ pub type Garden { pub readonly covers: List<Cover>, pub readonly stones: List<St
   // The gardener can always stand at the gate.
   claim @covers[gate] == :slab
   claim every stone in @stones { not stone.covers(gate) }
+  // No stone reaches into a wall.
+  claim every stone in @stones { stone.is_clear_of_walls() }
   // No two stones share a cell.
   claim every i, a in @stones {
     every j, b in @stones { i == j or not a.overlaps(b) }
   }
 
 pub fn Garden.new() -> Garden {
+  claim result.stones.is_empty()
+  claim every cell: Cell { cell == gate or result.covers[cell] == :gravel }
+
   var covers = List.filled(cell_count, Cover.gravel)
   covers[gate] = :slab
   Garden { covers, stones: [] }
@@ -43,7 +48,18 @@ pub fn Garden.is_walkable(self, cell: Cell) -> Bool { @shows(cell, :gravel) or @
 
 // Does nothing on the threshold, or under a stone.
 pub fn Garden.lay(edit self, cell: Cell, cover: Cover) {
+  spec is_bare = cell != gate and every stone in old @stones { not stone.covers(cell) }
+  claim @covers == if is_bare { (old @covers).with_item_at(cell, cover) } else { old @covers }
+  claim @stones == old @stones
+
   if cell != gate and @stone_on(cell) is none { @covers[cell] = cover }
+}
+
+// Whether a stone may stand among these others.
+pub spec fn has_room(stone: Stone, others: [Stone]) -> Bool {
+  stone.is_clear_of_walls()
+    and not stone.covers(gate)
+    and every other in others { not other.overlaps(stone) }
 }
 
 // Why a stone can't be added, or none if it can.
@@ -56,7 +72,9 @@ pub fn Garden.refusal_of(self, stone: Stone) -> Refusal? {
 }
 
 pub fn Garden.set_stone(edit self, stone: Stone) {
+  claim succeeds == ((old @stones).size < 15 and has_room(stone, old @stones))
   claim if fails { identical(self, old self) } else { @stones == old @stones + [stone] }
+  claim @covers == old @covers
 
   if @refusal_of(stone) is some(refusal) { fail refusal }
   @stones.push(stone)
@@ -65,6 +83,10 @@ pub fn Garden.set_stone(edit self, stone: Stone) {
 // Moves the stone at this position in `stones`, unless there's no room for it there.
 pub fn Garden.move_stone(edit self, index: Size, cell: Cell) {
   require index < @stones.size
+  spec wanted = Stone { ..(old @stones)[index], cell }
+  spec fits = has_room(wanted, (old @stones).without(index))
+  claim @stones == if fits { (old @stones).with_item_at(index, wanted) } else { old @stones }
+  claim @covers == old @covers
 
   moved = Stone { shape: @stones[index].shape, cell }
   var others = copy self
@@ -73,4 +95,10 @@ pub fn Garden.move_stone(edit self, index: Size, cell: Cell) {
 }
 
 // Takes away the stone that covers a cell, if there is one.
-pub fn Garden.lift_stone(edit self, cell: Cell) -> Stone? { @stones.remove(try @stone_on(cell)) }
+pub fn Garden.lift_stone(edit self, cell: Cell) -> Stone? {
+  claim @stones == (old @stones).filter(stone => not stone.covers(cell))
+  claim result == (old @stones).first_where(stone => stone.covers(cell))
+  claim @covers == old @covers
+
+  @stones.remove(try @stone_on(cell))
+}

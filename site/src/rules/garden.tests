@@ -29,6 +29,38 @@ test "a stone is refused where there's no room for it" {
   expect garden.stones.size == 2
 }
 
+// The claims take these two functions on trust, so this measures them on every cell.
+test "a wide stone covers the cells round its own, and is clear of the walls if there are six" {
+  for shape in Shape.all {
+    reach = if shape is :flat | :mountain { 60.0 } else { 10.0 }
+    for cell in 0..cell_count {
+      placed = Stone { shape, cell }
+      under = grid.cells_where(it => (grid.center_of(it) - grid.center_of(cell)).length() < reach)
+      expect grid.cells_where(it => placed.covers(it)) == under
+      expect placed.is_clear_of_walls() == (under.size is 1 | 7)
+    }
+  }
+}
+
+test "a wide stone can't be dragged against a wall, or over the threshold" {
+  var garden = Garden()
+  garden.set_stone(stone(:flat, 5, 5))
+  for (column, row) in [(0, 5), (24, 5), (5, 0), (5, 15), (19, 1)] {
+    garden.move_stone(0, cell_at(column, row))
+    expect garden.stones == [stone(:flat, 5, 5)]
+  }
+
+  garden.move_stone(0, cell_at(1, 14))
+  expect garden.stones == [stone(:flat, 1, 14)]
+}
+
+test "in a full garden a stone can still be moved" {
+  var garden = Garden()
+  for column in 0..15 { garden.set_stone(stone(:low, column, 3)) }
+  garden.move_stone(7, cell_at(3, 9))
+  expect garden.stones[7] == stone(:low, 3, 9)
+}
+
 test "the sixteenth stone is refused" {
   var garden = Garden()
   for column in 0..15 { garden.set_stone(stone(:low, column, 3)) }
