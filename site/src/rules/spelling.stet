@@ -21,32 +21,147 @@ table shape_letter(shape: Shape) -> Str {
   :mountain => "M"
 }
 
+type Length = Int where 0 <= it <= cell_count
+type Word = run(Cover, Length) | stone(Stone)
+
+// Whatever garden is saved or sent, it's read back as it was.
+pub proof fn reads_back(garden: Garden) {
+  claim read(spell(garden)) == garden
+
+  words = words_of(garden)
+  prove words.size > 0
+  prove read_words(spell_words(words)) == words
+  adds_up(words)
+}
+
 pub fn spell(garden: Garden) -> Text {
-  var words = List<Text>(), start = 0
+  claim never panics
+
+  spell_words(words_of(garden))
+}
+
+pub fn read(text: Str) -> Garden? {
+  claim never panics
+
+  words = try read_words(text)
+  proof adds_up(words)
+
+  // The runs are added up before any is laid out, so a long link can't use much memory.
+  if words.sum(length_of) != cell_count { return none }
+  rebuild(words.flat_map(covers_in), words.flat_map(stones_in))
+}
+
+fn spell_words(words: [Word]) -> Text {
+  claim if words.size > 0 { spells(result, words) }
+
+  texts = words.map(spell_word)
+  proof if words.size > 0 { splits_back(texts) }
+  texts.join("-")
+}
+
+fn read_words(text: Str) -> List<Word>? {
+  claim every words: List<Word> {
+    if spells(text, words) { result == words }
+  }
+
+  var found = List<Word>()
+  parts = text.split('-').list()
+  for at, part in parts {
+    invariant found.size == at and every i, word in found { read_word(parts[i]) == word }
+
+    found.push(try read_word(part))
+  }
+
+  found
+}
+
+fn words_of(garden: Garden) -> List<Word> {
+  claim result.flat_map(covers_in) == garden.covers and result.flat_map(stones_in) == garden.stones
+
+  var words = List<Word>(), start = 0
   for cell, cover in garden.covers {
+    invariant start <= cell and (cell < cell_count or start == cell)
+    invariant words.flat_map(covers_in) == garden.covers[..start]
+    invariant words.flat_map(stones_in).is_empty()
+    invariant every at in start..cell { garden.covers[at] == garden.covers.get(cell) }
+
     if garden.covers.get(cell + 1) == cover { continue }
-    words.push("{cover_letter(cover)}{cell + 1 - start}")
+    words.push(:run(cover, cell + 1 - start))
     start = cell + 1
   }
 
-  (words + garden.stones.map(stone => "{shape_letter(stone.shape)}{stone.cell}")).join("-")
+  for i, stone in garden.stones {
+    invariant words.flat_map(covers_in) == garden.covers
+    invariant words.flat_map(stones_in) == garden.stones[..i]
+
+    words.push(:stone(stone))
+  }
+
+  words
+}
+
+fn length_of(word: Word) -> Length {
+  if word is :run(_, length) { length } else { 0 }
+}
+
+fn covers_in(word: Word) -> List<Cover> {
+  if word is :run(cover, length) { List.filled(length, cover) } else { [] }
+}
+
+fn stones_in(word: Word) -> List<Stone> {
+  if word is :stone(stone) { [stone] } else { [] }
+}
+
+fn spell_word(word: Word) -> Text {
+  claim read_word(result) == word and not result.has('-')
+
+  match word {
+    :run(cover, length) => "{cover_letter(cover)}{length}"
+    :stone(stone) => "{shape_letter(stone.shape)}{stone.cell}"
+  }
+}
+
+fn read_word(text: Str) -> Word? {
+  letter = text.first_bytes(1)
+  number = try text[letter.size..].parse_digits(10)
+  if Cover.all.first_where(it => cover_letter(it) == letter) is some(cover) {
+    return Word.run(cover, try Length.of(number))
+  }
+
+  shape = try Shape.all.first_where(it => shape_letter(it) == letter)
+  Word.stone(Stone { shape, cell: try Cell.of(number) })
 }
 
 // The garden is rebuilt a piece at a time, so no text can make one that a player couldn't have.
-pub fn read(text: Str) -> Garden? {
-  var garden = Garden(), laid = 0
-  for word in text.split('-') {
-    letter = word.first_bytes(1)
-    number = try word[letter.size..].parse_digits(10)
-    if Cover.all.first_where(it => cover_letter(it) == letter) is some(cover) {
-      if number > cell_count - laid { return none }
-      for cell in laid..laid + number { garden.lay(cell, cover) }
-      laid += number
-    } else {
-      shape = try Shape.all.first_where(it => shape_letter(it) == letter)
-      garden.set_stone(Stone { shape, cell: try Cell.of(number) }) catch _ { return none }
-    }
+fn rebuild(covers: [Cover], stones: [Stone]) -> Garden? {
+  proved require covers.size == cell_count
+  claim every garden: Garden {
+    if garden.covers == covers and garden.stones == stones { result == garden }
   }
 
-  if laid == cell_count { garden } else { none }
+  var rebuilt = Garden()
+  for cell, cover in covers { rebuilt.lay(cell, cover) }
+  for stone in stones {
+    rebuilt.set_stone(stone) catch _ { return none }
+  }
+
+  rebuilt
+}
+
+// Whether a text reads as these words, in this order.
+spec fn spells(text: Str, words: [Word]) -> Bool {
+  text.parts('-').size == words.size
+    and every i, word in words { read_word(text.parts('-')[i]) == word }
+}
+
+proof fn adds_up(words: [Word]) {
+  claim words.flat_map(covers_in).size == words.sum(length_of)
+
+  if words.size > 0 { adds_up(words[..words.size - 1]) }
+}
+
+proof fn splits_back(texts: [Text]) {
+  require texts.size > 0 and every text in texts { not text.has('-') }
+  claim texts.join("-").parts('-').size == texts.size
+  claim every i, text in texts { texts.join("-").parts('-')[i] == text }
 }

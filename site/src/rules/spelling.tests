@@ -13,6 +13,14 @@ test "each letter keeps its meaning" {
   expect spell(garden) == "m1-g18-s1-g380-L51-N53-T287-F130-M134"
 }
 
+test "what lies under a stone is saved too" {
+  var garden = Garden()
+  garden.lay(130, :moss)
+  garden.lay(131, :slab)
+  garden.set_stone(Stone { shape: :flat, cell: 130 })
+  expect spell(garden) == "g19-s1-g110-m1-s1-g268-F130" and read(spell(garden)) == garden
+}
+
 test "a text that's damaged, or that breaks the garden's rules, is no garden" {
   for text in [
     "", "g", "g399", "g401", "g400-", "g400-X3", "g400-T400", "g400-T19", "g400-T5-T5", "g400-M0",
