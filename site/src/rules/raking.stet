@@ -8,8 +8,48 @@ pub type Raking {
   pub readonly steps: List<Step>,
   pub readonly cut_off: List<Cell>,
 }
+  // The steps are a route round this garden, and keep all of the route's rules.
+  claim route.leads(@steps, grid.gate) and route.keeps_to(@steps, @garden)
+  claim route.never_treads_on_finished(@steps) and route.rakes_all_in_reach(@steps, @garden)
+  // The cells that are cut off are just this garden's gravel that he doesn't rake, each once.
+  claim every cell: Cell {
+    @cut_off.has(cell) == (@garden.shows(cell, :gravel) and not route.finishes(@steps, cell))
+  }
+  claim every i in 0..@cut_off.size {
+    every j in 0..i { @cut_off[i] != @cut_off[j] }
+  }
+
+// These are worded without `shows` or `is_walkable`, which the route shares with its claims.
+pub proof fn does_no_harm(raking: Raking) {
+  spec garden = raking.garden
+
+  // He never crushes moss or walks through a stone, and never rakes a slab.
+  claim every step in raking.steps {
+    garden.covers[step.to] != :moss and every stone in garden.stones { not stone.covers(step.to) }
+  }
+
+  claim every step in raking.steps {
+    if step.is_raking { garden.covers[step.from] == :gravel }
+  }
+
+  // He never goes back over his work, and wild moss never grows on a slab or where he walks.
+  claim every i, later in raking.steps {
+    every step in raking.steps[..i] {
+      if step.is_raking { later.from != step.from }
+    }
+  }
+
+  claim every cell in raking.cut_off { garden.covers[cell] == :gravel }
+  claim every i, step in raking.steps { not raking.cut_off.has(step.to) } by {
+    route.rakes_where_he_walks(raking.steps, garden, i)
+  }
+}
 
 pub fn Raking.of(garden: Garden) -> Raking {
+  claim result.garden == garden
+  claim terminates
+  claim never panics
+
   steps = route.plan(garden)
   Raking { garden, steps, cut_off: route.cut_off(garden, steps).keys() }
 }

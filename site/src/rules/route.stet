@@ -15,13 +15,7 @@ pub fn plan(garden: Garden) -> List<Step> {
   // He goes from the gate and back to it a cell at a time, on gravel and slabs.
   claim leads(result, gate) and keeps_to(result, garden)
   claim never_treads_on_finished(result)
-
-  // Wherever a walk from the gate can end on gravel, he rakes.
-  claim every walk: List<Cell> {
-    if walk.first() == gate and is_walk(walk) and every cell in walk { garden.is_walkable(cell) } {
-      if garden.shows(walk[walk.size - 1], :gravel) { finishes(result, walk[walk.size - 1]) }
-    }
-  }
+  claim rakes_all_in_reach(result, garden)
 
   // He always finds such a route.
   claim terminates
@@ -41,7 +35,7 @@ pub fn plan(garden: Garden) -> List<Step> {
 }
 
 // Whether the steps make one unbroken walk from the gate to `end`.
-spec fn leads(steps: [Step], end: Cell) -> Bool {
+pub spec fn leads(steps: [Step], end: Cell) -> Bool {
   (if steps.is_empty() {
     end == gate
   } else {
@@ -51,13 +45,13 @@ spec fn leads(steps: [Step], end: Cell) -> Bool {
     and every i in 1..steps.size { steps[i].from == steps[i - 1].to }
 }
 
-spec fn keeps_to(steps: [Step], garden: Garden) -> Bool {
+pub spec fn keeps_to(steps: [Step], garden: Garden) -> Bool {
   every step in steps {
     garden.is_walkable(step.to) and if step.is_raking { garden.shows(step.from, :gravel) }
   }
 }
 
-spec fn never_treads_on_finished(steps: [Step]) -> Bool {
+pub spec fn never_treads_on_finished(steps: [Step]) -> Bool {
   every later in 0..steps.size {
     every i in 0..=later {
       if steps[i].is_raking { steps[later].to != steps[i].from }
@@ -65,8 +59,28 @@ spec fn never_treads_on_finished(steps: [Step]) -> Bool {
   }
 }
 
-spec fn finishes(steps: [Step], cell: Cell) -> Bool {
+// Wherever a walk from the gate can end on gravel, he rakes.
+pub spec fn rakes_all_in_reach(steps: [Step], garden: Garden) -> Bool {
+  every walk: List<Cell> {
+    if walk.first() == gate and is_walk(walk) and every cell in walk { garden.is_walkable(cell) } {
+      if garden.shows(walk[walk.size - 1], :gravel) { finishes(steps, walk[walk.size - 1]) }
+    }
+  }
+}
+
+pub spec fn finishes(steps: [Step], cell: Cell) -> Bool {
   any step in steps { step.is_raking and step.from == cell }
+}
+
+// His own route is a walk from the gate, so any gravel that he crosses gets raked.
+pub proof fn rakes_where_he_walks(steps: [Step], garden: Garden, at: Size) {
+  require at < steps.size and leads(steps, gate) and keeps_to(steps, garden)
+  require rakes_all_in_reach(steps, garden)
+  claim if garden.shows(steps[at].to, :gravel) { finishes(steps, steps[at].to) }
+
+  walk = [gate] + steps[..at + 1].map(step => step.to)
+  prove walk.first() == gate and walk[walk.size - 1] == steps[at].to
+  prove is_walk(walk) and every cell in walk { garden.is_walkable(cell) }
 }
 
 fn spread_along_lanes(open: Set<Cell>, pattern: [lanes.Lane]) -> Flood {
