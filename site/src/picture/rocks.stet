@@ -31,7 +31,7 @@ fn foot_of(shape: Shape, squash: F64) -> List<Point> {
 }
 
 pub fn farthest_first(stones: [Stone], camera: Camera) -> List<Stone> {
-  stones.sorted_by(stone => -camera.distance_to(grid.center_of(stone.cell)).to_int_clamped())
+  stones.sorted_by(stone => -camera.distance_to(grid.center_of(stone.cell)))
 }
 
 // The stone's whole edge, as it appears in the frame.

@@ -31,6 +31,14 @@ test "the view from a seat shows the stones that are counted, and has them all i
   expect hidden > 20
 }
 
+test "the nearer of two stones is painted last, however close they are" (seat: sight.Seat) {
+  viewpoint = camera.from_seat(seat, [])
+  everywhere = List.filled_by(grid.cell_count, cell => Stone { shape: :low, cell })
+  distances =
+    farthest_first(everywhere, viewpoint).map(it => seat.distance_to(grid.center_of(it.cell)))
+  for i in 1..distances.size { expect distances[i - 1] >= distances[i] }
+}
+
 test "a press finds the stone that's painted in front" {
   stones = garden_of([(:tall, 12, 8), (:tall, 12, 6)]).stones
   behind = grid.center_of(stones[1].cell)

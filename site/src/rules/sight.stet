@@ -31,7 +31,8 @@ pub fn Seat.distance_to(self, point: Point) -> F64 { (point - @position()).lengt
 type Ticks = Int where -100_000 <= it <= 100_000
 
 // `tops` has the height of the outline above eye level at each bearing, starting from `left`.
-pub data Silhouette { distance: Int, left: Ticks, tops: List<Ticks> } where tops.size > 0
+// `distance` isn't rounded, since stones that stand side by side can differ by under a centimeter.
+pub data Silhouette { distance: F64, left: Ticks, tops: List<Ticks> } where tops.size > 0
 
 fn to_ticks(radians: F64) -> Ticks {
   (radians * ticks_per_radian).round().to_int_clamped(-100_000, 100_000)
@@ -45,7 +46,7 @@ pub fn silhouette_of(stone: Stone, seat: Seat) -> Silhouette {
   count = max(to_ticks(spread), 1)
   outline = stone.shape.outline()
   Silhouette {
-    distance: distance.round().to_int_clamped(),
+    distance,
     left: to_ticks(seat.bearing_of(center) - spread / 2.0),
     tops: List.filled_by(count, i => {
       height = F64(stone.shape.height) * height_along(outline, (F64(i) + 0.5) / F64(count))

@@ -34,6 +34,27 @@ test "two stones can hide one that neither hides alone" {
   expect seen_from(:middle, [far, left, right]) == [false, true, true]
 }
 
+// The tall stone is beside the low one, and only 8 mm nearer. It hides the low one's right edge,
+// and the leaning one hides the rest.
+test "a stone that's barely nearer still hides what's behind it" {
+  low = (Shape.low, 11, 1)
+  tall = (Shape.tall, 12, 1)
+  leaning = (Shape.leaning, 11, 7)
+  expect seen_from(:middle, [low, tall])[0] and seen_from(:middle, [low, leaning])[0]
+  expect seen_from(:middle, [low, tall, leaning]) == [false, true, true]
+}
+
+// Neither would hide the other, though one has to be painted on top.
+test "stones that could overlap in a view are never just as far from its seat" (seat: Seat) {
+  for a in 0..grid.cell_count {
+    for b in 0..a {
+      (here, there) = (grid.center_of(a), grid.center_of(b))
+      if (here - there).length() > 160.0 { continue }
+      expect (seat.distance_to(here) - seat.distance_to(there)).abs() > 0.000001
+    }
+  }
+}
+
 // How far above a stone's outline a line from the eye passes, in centimeters. It's negative if the
 // line hits the stone. This follows the line over the ground, and uses no silhouettes.
 fn clearance(seat: Seat, heading: F64, slope: F64, stone: Stone) -> F64 {
