@@ -40,6 +40,8 @@ fn to_ticks(radians: F64) -> Ticks {
 
 // A stone is round in plan, so it shows the same outline to every seat.
 pub fn silhouette_of(stone: Stone, seat: Seat) -> Silhouette {
+  claim never panics
+
   center = grid.center_of(stone.cell)
   distance = seat.distance_to(center)
   spread = F64(stone.shape.width) / distance
@@ -57,9 +59,15 @@ pub fn silhouette_of(stone: Stone, seat: Seat) -> Silhouette {
 
 // The outline's height at some way across it. Both are fractions from 0 to 1.
 fn height_along(outline: [(Int, Int)], across: F64) -> F64 {
-  next = outline.partition_point(corner => F64(corner.0) <= across * 100.0)
-  ((x0, y0), (x1, y1)) = (outline[next - 1], outline[next])
-  (F64(y0) + F64(y1 - y0) * (across * 100.0 - F64(x0)) / F64(x1 - x0)) / 100.0
+  for next in 1..outline.size {
+    ((x0, y0), (x1, y1)) = (outline[next - 1], outline[next])
+    if F64(x1) <= across * 100.0 { continue }
+    share = (across * 100.0 - F64(x0)) / (F64(x1) - F64(x0))
+    return (F64(y0) + (F64(y1) - F64(y0)) * share) / 100.0
+  }
+
+  // That's its right foot.
+  0.0
 }
 
 fn Silhouette.reaches(self, bearing: Int, height: Ticks) -> Bool {
@@ -112,14 +120,29 @@ pub proof fn adding_a_stone_reveals_none(stone: Silhouette, all: [Silhouette], a
 // What one seat sees. `is_seen` has an answer for each of the garden's stones, in the same order.
 pub data Sight { seat: Seat, is_seen: List<Bool> }
 
-pub fn Sight.seen_count(self) -> Int { @is_seen.count(it => it) }
+// Whether this is what a seat sees of some stones.
+pub spec fn Sight.is_of(self, stones: [Stone], seat: Seat) -> Bool {
+  all = stones.map(stone => silhouette_of(stone, seat))
+  @seat == seat
+    and @is_seen.size == stones.size
+    and every i, stone in all { @is_seen[i] == shows(stone, all) }
+}
+
+pub fn Sight.seen_count(self) -> Int {
+  claim result == @is_seen.count_of(true)
+
+  @is_seen.count(it => it)
+}
 
 pub fn look(stones: [Stone], seat: Seat) -> Sight {
-  claim result.seat == seat and result.is_seen.size == stones.size
+  claim result.is_of(stones, seat)
+  claim never panics
 
   Sight { seat, is_seen: seen_among(stones.map(stone => silhouette_of(stone, seat))) }
 }
 
 pub fn look_from_each_seat(stones: [Stone]) -> List<Sight> {
+  claim result.size == 3 and every seat: Seat { result[Int(seat)].is_of(stones, seat) }
+
   Seat.all.map(seat => look(stones, seat))
 }
