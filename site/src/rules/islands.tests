@@ -11,3 +11,10 @@ test "moss and slabs join stones into one island" {
   garden.lay(cell_at(5, 4), :slab)
   expect islands_of(garden).map(it => it.size) == [10]
 }
+
+test "the threshold joins nothing, and gravel that's cut off is no island" {
+  var garden = samples.garden_after([:ring(:moss, cell_at(8, 8))])
+  garden.lay(gate - 1, :slab)
+  garden.lay(gate + 1, :slab)
+  expect islands_of(garden).map(it => it.size).sorted() == [1, 1, 6]
+}
