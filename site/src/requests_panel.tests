@@ -1,6 +1,6 @@
 import test_tabs { css, role }
 import ./rules/samples { solution_of }
-import ./visitor { arrive, arrive_at_empty, point, set_stones, text_of }
+import ./visitor { arrive, arrive_at_empty, point, set_stones, stroke, text_of }
 
 with test_tabs
 
@@ -12,6 +12,20 @@ test "a request lists what it asks for, and how the garden compares" {
   tab.click(role(:tab, "Ryōan-ji"))
   expect text_of(tab, ".requests .figure")
     == "7, needs 15 | 5 | 7, needs 14 | 6, needs 14 | 7, needs 14"
+}
+
+test "five stones in full view aren't the open hand until moss makes them one island" {
+  set_time_limit(120s)
+  tab = arrive_at_empty()
+  set_stones(tab, [(:low, 6, 8), (:low, 8, 8), (:low, 10, 8), (:low, 12, 8), (:low, 14, 8)])
+  stroke(tab, "Moss", [(6, 8), (12, 8)])
+  tab.click(role(:tab, "The open hand"))
+  expect text_of(tab, ".requests li > span:not(.figure)")
+    == "Stones | Islands | Seen from the left | Seen from the middle | Seen from the right"
+  expect text_of(tab, ".requests .figure") == "5 | 2, needs 1 | 5 | 5 | 5"
+  expect tab.count(css(".granted")) == 0
+  stroke(tab, "Moss", [(13, 8)])
+  expect tab.is_visible(role(:tab, "The open hand, granted")) and tab.count(css(".granted")) == 1
 }
 
 test "a request is granted when the last stone is let go, and stays granted" {

@@ -20,10 +20,21 @@ pub data Condition { label: Text, wanted: Int, actual: Int }
 
 pub fn Condition.is_met(self) -> Bool { @actual == @wanted }
 
-// The figures that the requests are about. `sights` has one for each seat.
-pub data Survey { stone_count: Int, island_count: Int, sights: List<Sight> }
+// The figures that the requests are about.
+pub type Survey {
+  pub readonly stone_count: Int,
+  pub readonly island_count: Int,
+  pub readonly sights: List<Sight>,
+}
+  // There's a sight from each seat, from left to right, and each has an answer for every stone.
+  claim @sights.size == 3
+  claim every i, sight in @sights { Int(sight.seat) == i and sight.is_seen.size == @stone_count }
 
 pub fn survey(garden: Garden) -> Survey {
+  claim result.stone_count == garden.stones.size
+  claim result.island_count == islands.islands_of(garden).size
+  claim every seat: Seat { result.sights[Int(seat)].is_of(garden.stones, seat) }
+
   Survey {
     stone_count: garden.stones.size,
     island_count: islands.islands_of(garden).size,
@@ -42,7 +53,41 @@ pub fn Request.conditions(self, survey: Survey) -> List<Condition> {
   }
 }
 
-pub fn Request.is_met(self, survey: Survey) -> Bool { @conditions(survey).all(it => it.is_met()) }
+pub fn Request.is_met(self, survey: Survey) -> Bool {
+  claim result == is_as_wished(self, survey)
+
+  prove every sight in survey.sights {
+    sight.is_seen.count_of(true) + sight.is_seen.count_of(false) == survey.stone_count
+  }
+
+  @conditions(survey).all(it => it.is_met())
+}
+
+// Each guest's wish, put as they put it. This shares nothing with the conditions.
+spec fn is_as_wished(request: Request, survey: Survey) -> Bool {
+  (stones, sights) = (survey.stone_count, survey.sights)
+  (left, middle, right) = (sights[0].is_seen, sights[1].is_seen, sights[2].is_seen)
+  match request {
+    :seven_stones => stones == 7 and every sight in sights { sight.is_seen.count_of(false) == 1 }
+    :open_hand => stones == 5
+      and survey.island_count == 1
+      and every sight in sights { not sight.is_seen.has(false) }
+    :secret => survey.secret_count() == 1
+    :leaving => stones == 5
+      and left.count_of(true) == 5
+      and middle.count_of(true) == 4
+      and right.count_of(true) == 3
+    :mother =>
+      stones == 4 and middle.count_of(true) == 1 and not left.has(false) and not right.has(false)
+    :ryoanji => stones == 15
+      and survey.island_count == 5
+      and every sight in sights { sight.is_seen.count_of(true) == 14 }
+  }
+}
+
+spec fn Survey.secret_count(self) -> Int {
+  range_list(0, @stone_count).count(i => every sight in @sights { sight.is_seen.get(i) == false })
+}
 
 fn Survey.stones(self, wanted: Int) -> Condition {
   Condition { label: "Stones", wanted, actual: @stone_count }
@@ -53,6 +98,8 @@ fn Survey.islands(self, wanted: Int) -> Condition {
 }
 
 fn Survey.secrets(self, wanted: Int) -> Condition {
+  claim result.wanted == wanted and result.actual == @secret_count()
+
   is_secret = List.filled_by(@stone_count, i => @sights.all(sight => not sight.is_seen[i]))
   Condition { label: "Hidden from every seat", wanted, actual: is_secret.count(it => it) }
 }

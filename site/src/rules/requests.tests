@@ -24,3 +24,43 @@ test "a stone that only two seats miss is no secret" {
 
   expect not Request.secret.is_met(Survey { stone_count: 2, island_count: 2, sights })
 }
+
+// The figures are the stones, the islands, and how many stones each seat sees, from left to right.
+fn survey_of(figures: [Int]) -> Survey {
+  sights = Seat.all.map(seat => Sight {
+    seat,
+    is_seen: List.filled_by(figures[0], i => i < figures[2 + Int(seat)]),
+  })
+
+  Survey { stone_count: figures[0], island_count: figures[1], sights }
+}
+
+test "a request is refused when just one of its figures is out by one" {
+  for (request, figures) in [
+    (Request.seven_stones, [7, 3, 6, 6, 6]),
+    (Request.open_hand, [5, 1, 5, 5, 5]),
+    (Request.leaving, [5, 3, 5, 4, 3]),
+    (Request.mother, [4, 3, 4, 1, 4]),
+    (Request.ryoanji, [15, 5, 14, 14, 14]),
+  ] {
+    expect request.is_met(survey_of(figures))
+    for at in 0..5 {
+      for error in [-1, 1] {
+        var near = copy figures
+        near[at] += error
+
+        // No seat can see more stones than there are.
+        if near[2..].any(seen => seen > near[0]) { continue }
+        is_free = at == 1 and request is not :open_hand | :ryoanji
+        found = survey_of(near)
+        expect request.is_met(found) == is_free
+        expect request.conditions(found).count(it => not it.is_met()) == if is_free { 0 } else { 1 }
+      }
+    }
+  }
+}
+
+test "the poet wants one secret, and not two" {
+  expect Request.secret.is_met(survey_of([4, 4, 1, 3, 2]))
+  expect not Request.secret.is_met(survey_of([4, 4, 1, 2, 2]))
+}
