@@ -1,6 +1,7 @@
 // A small view from each seat, with its count of stones.
 import ./picture/brush
 import ./picture/camera
+import ./picture/glimpse
 import ./picture/rocks
 import ./picture/scenery
 import ./rules/grid { Point }
@@ -41,12 +42,14 @@ view SeatButton(sight: Sight) {
 // A hidden stone is drawn in the seat's color, on top of whatever hides it.
 view Glimpse(sight: Sight, stones: [Stone]) {
   live viewpoint = camera.from_seat(sight.seat, stones)
-  live boards = brush.rectangle(-600.0, grid.depth, grid.width + 600.0, grid.depth + 150.0)
-    .map(point => @viewpoint.project(point))
   live floor = brush.floor().map(point => @viewpoint.project(point))
+  live strip = glimpse.strip_around(stones, @viewpoint)
 
-  <svg viewBox="0 {camera.horizon - 70.0} {camera.frame_width} 390" aria-hidden="true">
-    <polygon class="boards" points={listed(@boards)}/>
+  <svg
+    viewBox="{@strip.corner.x} {@strip.corner.y} {@strip.size.x} {@strip.size.y}"
+    aria-hidden="true"
+  >
+    <polygon class="boards" points={listed(glimpse.boards(@viewpoint))}/>
     <polygon class="floor" points={listed(@floor)}/>
     for stone in rocks.farthest_first(stones, @viewpoint) key stone.cell {
       <polygon class="stone" points={listed(rocks.silhouette(stone, @viewpoint))}/>

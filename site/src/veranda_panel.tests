@@ -1,5 +1,5 @@
 import test_tabs { BrowserTab, TestColor, css, wait }
-import ./visitor { arrive_at_empty, canvas, set_stones, spot_of, stroke, tally, text_of }
+import ./visitor { arrive, arrive_at_empty, canvas, set_stones, spot_of, stroke, tally, text_of }
 
 with test_tabs
 
@@ -55,5 +55,17 @@ test "a hidden stone gets a shut eye in the color of the seat that misses it" {
     tab.hover(css(seat))
     wait(1s)
     expect (tab.color_at(canvas(), x, y) == TestColor { r: 63, g: 95, b: 148, a: 255 }) == is_marked
+  }
+}
+
+test "a stone at the foot of a seat is inside its small view" {
+  set_time_limit(120s)
+  tab = arrive(address: "/?garden=g19-s1-g380-L387")
+  expect counts(tab) == "1 of 1 seen | 1 of 1 seen | 1 of 1 seen"
+  for seat in ["left", "middle", "right"] {
+    frame = tab.bounding_box(css("#seat-{seat} svg"))
+    stone = tab.bounding_box(css("#seat-{seat} .stone"))
+    expect frame.x < stone.x and stone.x + stone.width < frame.x + frame.width
+    expect frame.y < stone.y and stone.y + stone.height < frame.y + frame.height
   }
 }

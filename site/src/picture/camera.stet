@@ -18,6 +18,9 @@ pub type Camera = overhead | seated(Outlook)
 // Eye level, in the view from a seat.
 pub const horizon = 370.0
 
+// In radians. In a narrower view, the foot of the nearest stone would be below the frame.
+const least_half_angle = 0.92
+
 // The overhead view has a little perspective, as if from a long way off.
 const overhead_distance = 4200.0
 const overhead_height = 3860.0
@@ -26,7 +29,7 @@ const overhead_front = 778.0
 // Looks toward the middle of the garden, as widely as it takes to have every stone in the frame.
 pub fn from_seat(seat: Seat, stones: [Stone]) -> Camera {
   ahead = seat.bearing_of(vec2(grid.width / 2.0, grid.depth / 3.0))
-  var left = ahead - 0.9, right = ahead + 0.9
+  var left = ahead - least_half_angle, right = ahead + least_half_angle
   for stone in stones {
     center = grid.center_of(stone.cell)
     half = F64(stone.shape.width) / 2.0 / seat.distance_to(center) + 0.05
