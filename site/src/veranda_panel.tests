@@ -1,4 +1,5 @@
 import test_tabs { BrowserTab, TestColor, css, wait }
+import ./rules/sight { Seat }
 import ./visitor { arrive, arrive_at_empty, canvas, set_stones, spot_of, stroke, tally, text_of }
 
 with test_tabs
@@ -68,4 +69,58 @@ test "a stone at the foot of a seat is inside its small view" {
     expect frame.x < stone.x and stone.x + stone.width < frame.x + frame.width
     expect frame.y < stone.y and stone.y + stone.height < frame.y + frame.height
   }
+}
+
+// A tall stone on cell 287 is 353 in front of the seats, and 392, 12 and -368 to their right. So
+// its bearings are 0.84, 0.04 and -0.81. The seats face 0.55, 0 and -0.55, and a view is 1.84 wide,
+// which puts it this far across each one.
+const lone_stone = "/?garden=g400-T287"
+
+table share_across(seat: Seat) -> F64 {
+  :left   => 0.656
+  :middle => 0.519
+  :right  => 0.362
+}
+
+// A tall stone is a dark, bluish gray, and the gravel, the walls and the boards are all warm.
+fn shows_tall_stone(tab: BrowserTab, across: F64) -> Bool {
+  size = tab.bounding_box(canvas())
+  color = tab.color_at(canvas(), size.width * across, size.height * 0.52)
+  color.r < 160 and color.b >= color.r
+}
+
+test "each small view is drawn from its own seat" {
+  set_time_limit(120s)
+  tab = arrive(address: lone_stone)
+  for seat in Seat.all {
+    frame = tab.bounding_box(css("#seat-{seat.name} svg"))
+    stone = tab.bounding_box(css("#seat-{seat.name} .stone"))
+    expect ((stone.x + stone.width / 2.0 - frame.x) / frame.width).is_near(share_across(seat), 0.01)
+    expect text_of(tab, "#seat-{seat.name} .name").lower_ascii() == "{seat.name} seat"
+  }
+}
+
+test "the large view is drawn from the seat that's taken" {
+  set_time_limit(120s)
+  tab = arrive(address: lone_stone)
+  tab.type("Steps taken", "0")
+  for taken in Seat.all {
+    tab.click(css("#seat-{taken.name}"))
+    wait(1s)
+    expect Seat.all.filter(seat => shows_tall_stone(tab, share_across(seat))) == [taken]
+  }
+}
+
+// The corner is 0.85 to the left of the left seat, whose usual view ends at 0.37.
+test "the large view widens for a stone in a corner, even while the visitor is sitting" {
+  set_time_limit(120s)
+  tab = arrive_at_empty()
+  stroke(tab, "Tall", [(0, 15)])
+  tab.click("Undo")
+  tab.click(css("#seat-left"))
+  wait(1s)
+  expect not shows_tall_stone(tab, 0.07)
+  tab.click("Redo")
+  wait(1s)
+  expect shows_tall_stone(tab, 0.07)
 }

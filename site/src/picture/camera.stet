@@ -28,6 +28,8 @@ const overhead_front = 778.0
 
 // Looks toward the middle of the garden, as widely as it takes to have every stone in the frame.
 pub fn from_seat(seat: Seat, stones: [Stone]) -> Camera {
+  claim result is :seated(outlook) and outlook.seat == seat
+
   ahead = seat.bearing_of(vec2(grid.width / 2.0, grid.depth / 3.0))
   var left = ahead - least_half_angle, right = ahead + least_half_angle
   for stone in stones {
