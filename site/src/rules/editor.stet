@@ -12,6 +12,11 @@ type Motion = carrying(Size) | laying(Cover, Cell)
 data Gesture { before: Garden, motion: Motion }
 
 pub type Editor { pub readonly garden: Garden, history: undo.History<Garden>, gesture: Gesture? }
+  // A stone that's being carried is in the garden.
+  claim if @gesture?.motion is some(:carrying(index)) { index < @garden.stones.size }
+
+// The garden as it was before the gesture that's under way, if there is one.
+pub spec fn Editor.settled(self) -> Garden { @gesture?.before else @garden }
 
 // A garden is small, so there's room to keep far more steps than anyone will take.
 pub fn Editor.new(take garden: Garden) -> Editor {
@@ -23,12 +28,16 @@ pub fn Editor.can_undo(self) -> Bool { @history.can_undo() }
 pub fn Editor.can_redo(self) -> Bool { @history.can_redo() }
 
 pub fn Editor.carried(self) -> Stone? {
+  claim never panics
+
   :carrying(index) = (try @gesture).motion else return none
   @garden.stones[index]
 }
 
 // A stone tool picks up the stone that's there, or else sets a new one, which may be refused.
 pub fn Editor.begin(edit self, tool: Tool, cell: Cell) {
+  claim @settled() == old @garden and @is_busy() == succeeds
+
   @finish()
   before = copy @garden
   match tool {
@@ -46,6 +55,8 @@ pub fn Editor.begin(edit self, tool: Tool, cell: Cell) {
 
 // A stone that has no room at this cell stays where it last had some.
 pub fn Editor.move_to(edit self, cell: Cell) {
+  claim @settled() == old @settled() and @is_busy() == old @is_busy()
+
   edit gesture = @gesture else return
   match copy gesture.motion {
     :carrying(index) => @garden.move_stone(index, cell)
@@ -63,16 +74,22 @@ fn lay(edit garden: Garden, cell: Cell, cover: Cover) {
 }
 
 pub fn Editor.finish(edit self) {
+  claim @garden == old @garden and not @is_busy()
+
   gesture = @gesture.take() else return
   if gesture.before != @garden { @history.record(gesture.before) }
 }
 
 pub fn Editor.cancel(edit self) {
+  claim @garden == old @settled() and not @is_busy()
+
   if @gesture.take() is some(gesture) { @garden = gesture.before }
 }
 
 // In the middle of a gesture, this takes back just that gesture.
 pub fn Editor.undo(edit self) {
+  claim if old @is_busy() { @garden == old @settled() }
+
   if @is_busy() { @cancel() } else { @history.undo(edit @garden) }
 }
 

@@ -53,21 +53,46 @@ type Move = begin(Tool, Near) | move_to(Near) | finish | cancel | undo | redo | 
 
 fn cell_of(near: Near) -> Cell { cell_at(17 + near % 4, near / 4) }
 
+fn Editor.make(edit self, move: Move) {
+  match move {
+    :begin(tool, near) => @begin(tool, cell_of(near)) catch _ {}
+    :move_to(near) => @move_to(cell_of(near))
+    :finish => @finish()
+    :cancel => @cancel()
+    :undo => @undo()
+    :redo => @redo()
+    :start_over => @start_over(Garden())
+  }
+}
+
 test "whatever is done, it can all be undone" (moves: List<Move>) {
   first = garden_of([(:low, 18, 2)])
   var editor = Editor(first)
-  for move in moves {
-    match move {
-      :begin(tool, near) => editor.begin(tool, cell_of(near)) catch _ {}
-      :move_to(near) => editor.move_to(cell_of(near))
-      :finish => editor.finish()
-      :cancel => editor.cancel()
-      :undo => editor.undo()
-      :redo => editor.redo()
-      :start_over => editor.start_over(Garden())
-    }
-  }
-
+  for move in moves { editor.make(move) }
   while editor.is_busy() or editor.can_undo() { editor.undo() }
   expect editor.garden == first
+}
+
+test "undo and redo agree with a plain list of gardens" (moves: List<Move>) {
+  var editor = Editor(garden_of([(:low, 18, 2)]))
+  var gardens: List<Garden> = [editor.garden]
+  var at = 0
+  for move in moves {
+    was_busy = editor.is_busy()
+    var kept = List<Garden>()
+    if move is :begin(_, _) | :finish | :start_over { kept.push(editor.garden) }
+    if move is :start_over { kept.push(Garden()) }
+    for garden in kept {
+      if garden == gardens[at] { continue }
+      gardens.truncate(at + 1)
+      gardens.push(garden)
+      at += 1
+    }
+
+    if move is :undo and not was_busy and at > 0 { at -= 1 }
+    if move is :redo and at < gardens.size - 1 { at += 1 }
+    editor.make(move)
+    expect editor.can_undo() == (at > 0) and editor.can_redo() == (at < gardens.size - 1)
+    expect editor.is_busy() or editor.garden == gardens[at]
+  }
 }
