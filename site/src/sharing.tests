@@ -15,6 +15,27 @@ test "the garden is still there after a reload, without a gesture that was left 
   expect tally(tab) == "1 stone, 1 island"
 }
 
+test "a wide stone that's dragged at a wall stops short of it, and is there after a reload" {
+  set_time_limit(120s)
+  tab = arrive_at_empty()
+  stroke(tab, "Flat", [(5, 8), (1, 8), (0, 8)])
+  tab.reload()
+  expect tally(tab) == "1 stone, 1 island"
+  expect tab.stored(:local, "garden") == `"g19-s1-g380-F201"`
+}
+
+test "if the browser can't save, the garden stays, and is saved by the next change that can be" {
+  set_time_limit(120s)
+  tab = arrive_at_empty()
+  tab.set_storage_full(true)
+  stroke(tab, "Tall", [(12, 11)])
+  expect tally(tab) == "1 stone, 1 island" and tab.stored(:local, "garden") == `"g19-s1-g380"`
+  expect tab.has_text(css("body"), "Your changes couldn't be saved on this device.")
+  tab.set_storage_full(false)
+  stroke(tab, "Low", [(0, 4)])
+  expect tab.stored(:local, "garden") == `"g19-s1-g380-T287-L100"`
+}
+
 test "a link carries the garden" {
   set_time_limit(120s)
   tab = arrive_at_empty()

@@ -30,6 +30,9 @@ pub live current = @editor.garden
 pub live survey = requests.survey(@current)
 pub live hint = hint_at_cursor()
 
+// Between gestures, a reload would bring back just the garden that's shown.
+tested claim if not @is_visiting and not @editor.is_busy() { @current == own_garden() }
+
 fn hint_at_cursor() -> Hint? {
   if @editor.carried() is some(stone) { return Hint.grasp(stone) }
   cell = try @cursor
