@@ -1,6 +1,8 @@
 import test_tabs { BrowserTab, TestColor, css, wait }
 import ./rules/sight { Seat }
-import ./visitor { arrive, arrive_at_empty, canvas, set_stones, spot_of, stroke, tally, text_of }
+import ./visitor {
+  arrive, arrive_at_empty, canvas, point, set_stones, spot_of, stroke, tally, text_of,
+}
 
 with test_tabs
 
@@ -123,4 +125,74 @@ test "the large view widens for a stone in a corner, even while the visitor is s
   tab.click("Redo")
   wait(1s)
   expect shows_tall_stone(tab, 0.07)
+}
+
+// In columns 4, 12 and 20, a tall stone hides a low one from the seat that's in line with them.
+const three_pairs = "/?garden=g400-L129-T279-L137-T287-L145-T295"
+
+test "pointing at the garden shuts an eye over each hidden stone, for just the seat that misses it" {
+  set_time_limit(120s)
+  tab = arrive(address: three_pairs)
+  expect counts(tab) == "5 of 6 seen | 5 of 6 seen | 5 of 6 seen"
+  tab.type("Steps taken", "0")
+  point(tab, 8, 14)
+  wait(1s)
+  scale = tab.bounding_box(canvas()).width / 1440.0
+  colors = [(63, 95, 148), (194, 86, 47), (125, 74, 124)]
+  for pair, column in [4, 12, 20] {
+    top = spot_of(tab, column, 5, height: 36.0)
+    for seat, color in colors {
+      found = tab.color_at(canvas(), top.x + F64(seat - 1) * 27.0 * scale, top.y - 24.0 * scale)
+      expect ((found.r, found.g, found.b) == color) == (seat == pair)
+    }
+  }
+}
+
+test "a small view marks the stone that's behind another" {
+  set_time_limit(120s)
+  tab = arrive(address: three_pairs)
+  for seat in Seat.all {
+    marked = tab.bounding_box(css("#seat-{seat.name} .hidden"))
+    expect tab.bounding_boxes(css("#seat-{seat.name} .stone")).any(stone => {
+      stone.overlaps(marked) and stone.height > 3.0 * marked.height
+    })
+  }
+}
+
+// The tall stone's top is 16 above the eyes and 354 away, which is 0.349 of the way down the view.
+// The low one reaches from 0.497 to 0.546.
+test "the large view paints a stone to its full height, and over the one that it hides" {
+  set_time_limit(120s)
+  tab = arrive_at_empty()
+  stroke(tab, "Tall", [(12, 11)])
+  stroke(tab, "Low", [(12, 5)])
+  tab.click(css("#seat-middle"))
+  size = tab.bounding_box(canvas())
+  var pictures = List<List<TestColor>>()
+  for _ in 0..3 {
+    wait(1s)
+    pictures.push(
+      [0.34, 0.358, 0.525].map(
+        down => tab.color_at(canvas(), size.width * 0.517, size.height * down)
+      )
+    )
+    tab.click("Undo")
+  }
+
+  [both, tall_alone, neither] = pictures else panic("there are three")
+  expect both == tall_alone
+  expect tall_alone[0] == neither[0] and tall_alone[1] != neither[1] and tall_alone[2] != neither[2]
+}
+
+test "each cushion is its own seat" {
+  set_time_limit(120s)
+  tab = arrive_at_empty()
+  size = tab.bounding_box(canvas())
+  for (seat, across) in [("left", 0.225), ("middle", 0.5), ("right", 0.775)] {
+    tab.point_at(canvas(), size.width * across, size.height * 0.92)
+    tab.pointer_down()
+    tab.pointer_up()
+    expect tab.name_of(canvas()) == "The courtyard, from the {seat} seat"
+    tab.click("Stand up")
+  }
 }
