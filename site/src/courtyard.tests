@@ -29,6 +29,15 @@ test "moss joins two stones into one island, and clearing it parts them" {
   expect tally(tab) == "2 stones, 2 islands" and looks(tab, 10, 8) == :gravel
 }
 
+test "a slab is drawn where it's laid, and goes when it's cleared" {
+  set_time_limit(120s)
+  tab = arrive_at_empty()
+  stroke(tab, "Slab", [(10, 8)])
+  expect tally(tab) == "0 stones, 1 island" and looks(tab, 10, 8) == :stone
+  stroke(tab, "Clear", [(10, 8)])
+  expect tally(tab) == "0 stones, 0 islands" and looks(tab, 10, 8) == :gravel
+}
+
 test "a stone can be dragged by its top" {
   set_time_limit(120s)
   tab = arrive_at_empty()

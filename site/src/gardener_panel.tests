@@ -55,6 +55,19 @@ test "the picture shows the cells that his route has finished, going forward or 
   }
 }
 
+test "gravel that he has only walked over doesn't look finished" {
+  set_time_limit(120s)
+  tab = arrive_at_empty()
+  tab.hover(css("h1"))
+  steps = route.plan(garden_of([]))
+  expect steps[..12].all(step => not step.is_raking)
+  tab.type("Steps taken", "12")
+  wait(1s)
+  for step in steps[2..8] {
+    expect not looks_raked(tab, grid.column_of(step.from), grid.row_of(step.from))
+  }
+}
+
 test "a change smooths the gravel, and undoing it brings his work back" {
   set_time_limit(120s)
   tab = arrive_at_empty()

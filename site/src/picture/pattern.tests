@@ -1,3 +1,4 @@
+import ../rules/garden { Cover }
 import ../rules/samples { garden_of }
 
 test "an empty courtyard has only straight furrows" {
@@ -20,4 +21,30 @@ test "a stone has six round rings, and the furrows keep outside them" {
 test "stones that touch share their rings, and distant ones have their own" {
   expect Pattern.of(garden_of([(:low, 12, 8), (:low, 13, 8)])).rings().size == 6
   expect Pattern.of(garden_of([(:low, 5, 8), (:low, 18, 8)])).rings().size == 12
+}
+
+test "moss has six rings as a stone does, and a slab has three" {
+  for (cover, count) in [(Cover.moss, 6), (Cover.slab, 3)] {
+    var garden = Garden()
+    garden.lay(grid.cell_at(12, 8), cover)
+
+    // A ring that's within 22 of the center lies under the slab.
+    center = grid.center_of(grid.cell_at(12, 8))
+    expect Pattern.of(garden).rings().count(ring => (ring[0] - center).length() > 22.0) == count
+  }
+}
+
+test "furrows bend outward to pass a stone, and are straight again far from it" {
+  center = grid.center_of(grid.cell_at(12, 8))
+  passing = Pattern.of(garden_of([(:low, 12, 8)]))
+      .furrows()
+      .filter(line => line.any(it => it.x < 10.0) and line.any(it => it.x > grid.width - 10.0))
+      .min_by(line => (line[0].y - center.y).abs())
+    else panic("some furrows cross the courtyard")
+  straight = (passing[0].y - center.y).abs()
+  for point in passing {
+    (along, aside) = ((point.x - center.x).abs(), (point.y - center.y).abs())
+    if along < 20.0 { expect aside > straight + 10.0 }
+    if along > 300.0 { expect aside.is_near(straight, 0.01) }
+  }
 }

@@ -63,3 +63,12 @@ test "he spends most of his steps raking" {
   steps = plan(garden)
   expect steps.count(it => it.is_raking) * 3 > steps.size * 2
 }
+
+test "he begins with the rings round a stone, and rakes each in one stroke" {
+  center = cell_at(12, 8)
+  finished = follow(garden_of([(:low, 12, 8)]))
+  for (ring, cells) in [(1, finished[..6]), (2, finished[6..18])] {
+    expect cells.all(cell => grid.steps_between(center, cell) == ring)
+    for i in 1..cells.size { expect touches(cells[i - 1], cells[i]) }
+  }
+}
