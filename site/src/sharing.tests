@@ -88,3 +88,13 @@ test "a change in another tab shows here, and can't be undone from here" {
   tab.reload()
   expect tally(tab) == "7 stones, 5 islands" and tab.stored(:local, "garden") == `"nonsense"`
 }
+
+test "a change in another tab leaves a shared garden in view, and is there on going back" {
+  set_time_limit(120s)
+  tab = arrive(address: two_stones)
+  tab.store(:local, "garden", `"g400-T287"`)
+  wait(1s)
+  expect tally(tab) == "2 stones, 2 islands"
+  tab.click("Back to mine")
+  expect tally(tab) == "1 stone, 1 island"
+}

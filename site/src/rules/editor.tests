@@ -47,6 +47,15 @@ test "clearing takes the stone, and then the moss that was under it" {
   expect editor.garden == Garden()
 }
 
+test "a stroke of moss or slabs leaves a stone standing" {
+  for cover in [Cover.moss, Cover.slab] {
+    var editor = Editor(garden_of([(:tall, 5, 4)]))
+    editor.drag(:lay(cover), [(3, 4), (7, 4)])
+    expect editor.garden.stones == garden_of([(:tall, 5, 4)]).stones
+    expect editor.garden.shows(cell_at(6, 4), cover)
+  }
+}
+
 // The cells are few, so that the moves often run into each other.
 type Near = Int where 0 <= it < 12
 type Move = begin(Tool, Near) | move_to(Near) | finish | cancel | undo | redo | start_over
