@@ -80,6 +80,8 @@ pub proof fn rakes_where_he_walks(steps: [Step], garden: Garden, at: Size) {
 
   walk = [gate] + steps[..at + 1].map(step => step.to)
   prove walk.first() == gate and walk[walk.size - 1] == steps[at].to
+
+  // That's just the kind of walk that `rakes_all_in_reach` is about.
   prove is_walk(walk) and every cell in walk { garden.is_walkable(cell) }
 }
 

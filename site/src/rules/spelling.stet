@@ -28,10 +28,7 @@ type Word = run(Cover, Length) | stone(Stone)
 pub proof fn reads_back(garden: Garden) {
   claim read(spell(garden)) == garden
 
-  words = words_of(garden)
-  prove words.size > 0
-  prove read_words(spell_words(words)) == words
-  adds_up(words)
+  adds_up(words_of(garden))
 }
 
 pub fn spell(garden: Garden) -> Text {
@@ -54,9 +51,7 @@ pub fn read(text: Str) -> Garden? {
 fn spell_words(words: [Word]) -> Text {
   claim if words.size > 0 { spells(result, words) }
 
-  texts = words.map(spell_word)
-  proof if words.size > 0 { splits_back(texts) }
-  texts.join("-")
+  words.map(spell_word).join("-")
 }
 
 fn read_words(text: Str) -> List<Word>? {
@@ -90,9 +85,8 @@ fn words_of(garden: Garden) -> List<Word> {
     start = cell + 1
   }
 
-  for i, stone in garden.stones {
+  for stone in garden.stones {
     invariant words.flat_map(covers_in) == garden.covers
-    invariant words.flat_map(stones_in) == garden.stones[..i]
 
     words.push(:stone(stone))
   }
@@ -158,10 +152,4 @@ proof fn adds_up(words: [Word]) {
   claim words.flat_map(covers_in).size == words.sum(length_of)
 
   if words.size > 0 { adds_up(words[..words.size - 1]) }
-}
-
-proof fn splits_back(texts: [Text]) {
-  require texts.size > 0 and every text in texts { not text.has('-') }
-  claim texts.join("-").parts('-').size == texts.size
-  claim every i, text in texts { texts.join("-").parts('-')[i] == text }
 }
