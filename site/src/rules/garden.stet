@@ -44,7 +44,11 @@ pub fn Garden.shows(self, cell: Cell, cover: Cover) -> Bool {
   @covers[cell] == cover and not @stones.any(stone => stone.covers(cell))
 }
 
-pub fn Garden.is_walkable(self, cell: Cell) -> Bool { @shows(cell, :gravel) or @shows(cell, :slab) }
+pub fn Garden.is_walkable(self, cell: Cell) -> Bool {
+  claim result == (@covers[cell] != :moss and every stone in @stones { not stone.covers(cell) })
+
+  @shows(cell, :gravel) or @shows(cell, :slab)
+}
 
 // Does nothing on the threshold, or under a stone.
 pub fn Garden.lay(edit self, cell: Cell, cover: Cover) {

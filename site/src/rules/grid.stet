@@ -63,6 +63,9 @@ pub fn cells_where(is_wanted: pure fn(Cell) -> Bool) -> Set<Cell> {
 
   var found = Set<Cell>()
   for cell in 0..cell_count {
+    // The prover can find this for some callers' tests, but not for every one.
+    invariant every other: Cell { found.has(other) == (other < cell and is_wanted(other)) }
+
     if is_wanted(cell) { found.add(cell) }
   }
 
