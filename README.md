@@ -16,9 +16,10 @@ It's written in Stet, whose pages are experimental. It has only been tried in Ch
 - Choose a stone, moss or a slab, and press the gravel. Drag a stone to move it. **Clear** takes
   things away.
 - **Rake** sends the gardener out. The slider goes to any moment of his route. A change smooths the
-  gravel again, and undoing it brings his work back.
+  gravel again, and undoing it brings his work back, unless he has been sent out since.
 - Press a cushion, or one of the three small views, to sit there. While you point at the garden, a
-  hidden stone has a shut eye in the color of the seat that can't see it.
+  hidden stone has a shut eye in the color of the seat that can't see it. Every view draws back as
+  far as it takes to hold all the stones.
 - The garden and the granted requests are saved in the browser. A copied link carries the garden,
   and opening one doesn't replace your own unless you keep it.
 - The **?** button lists the keys. Sound is off until you turn it on.
@@ -30,27 +31,46 @@ he likes, but never moss or a stone. He finishes a cell as he steps off it.
 
 **Proved, for every garden:**
 
-- Planning his route always ends, and never panics.
-- The route goes from the gate and back to it, one neighboring cell at a time, on gravel and slabs.
-- It rakes every gravel cell that a walk from the gate could reach.
-- It never steps on a cell that's already finished.
-- The cells that are left to grow moss are just the gravel that it doesn't rake.
-- A garden has at most fifteen stones. No two share a cell, and nothing covers the gate's threshold.
-- Given the stones' silhouettes from a seat, a stone is marked as seen just when some part of it
-  rises above every nearer one. A stone is never hidden by those behind it or by those that all
-  look lower, and adding a stone never reveals another.
+- *The gardener.* Planning his route always ends, and never panics. The route goes from the gate and
+  back to it, one neighboring cell at a time, and never onto moss or a stone. It rakes every gravel
+  cell that a walk from the gate could reach, rakes no slab, and never steps on a cell that's
+  already finished. The cells that are left to grow moss are just the gravel that it doesn't rake.
+  The plan that the page holds keeps all this for the garden that it was made from.
+- *The garden.* It has at most fifteen stones. No two share a cell, no wide one stands at an edge,
+  and nothing covers the gate's threshold. A stone can be set or moved whenever that would still
+  hold. Canceling a gesture brings back the garden as it was.
+- *Saving.* The text that's saved, or put in a link, reads back as the same garden. Reading any
+  other text never panics, and can't make a garden that breaks the rules above.
+- *The seats.* Given the stones' silhouettes from a seat, a stone is seen just when some part of it
+  rises above every nearer one. Each seat's count is the number that are seen from that seat. A
+  stone is never hidden by those behind it or by those that all look lower, and adding a stone never
+  reveals another.
+- *The islands.* They hold just the cells that have a stone, moss or a slab, apart from the
+  threshold. Each is in one piece, and no two touch.
+- *The requests.* Each is met just when the garden's stones, islands and sights are as its guest
+  wished.
+
+**Where the proofs stop, and tests take over:**
+
+- Turning a stone's position and height into its silhouette. A separate calculation follows lines
+  from the eye in forty gardens, and agrees wherever they don't pass within a centimeter of an edge.
+  Another test compares the outlines that are drawn with the count.
+- Which cells are neighbors, which ones a stone covers, and which are at an edge. These are measured
+  on every cell.
+- That the page gives the rules the garden that's shown, prints their answers, and grants a request
+  once it's met.
+- That the page saves each change. The page tests check after every event that the garden that's
+  shown is the one that's saved, unless a gesture or a visit is under way.
 
 **Only tested:**
 
-- Turning a stone's position and height into its silhouette, and adding up each seat's count. A
-  separate calculation follows lines from the eye, and agrees wherever they don't pass within a
-  centimeter of an edge. Another test compares the outlines that are drawn with the count.
-- That the cells which count as neighbors are those that lie side by side.
-- The islands, the rings and furrows, and that the route mostly follows them.
-- The requests, and that each one can be met.
-- Undo, saving, links, the pointer and the keys.
-- The picture. Tests read its pixels back for stones, moss, finished lines, the gardener and the
-  shut eyes.
+- The rings and furrows, and that the route follows them in an empty courtyard and round one stone.
+- That each request can be met.
+- Undo and redo, against a plain list of gardens. Links, other tabs, the pointer and the keys.
+- That each view is drawn from its own seat, and has all of every stone in its frame. The frames are
+  tried with each shape on each cell, and with full gardens.
+- The picture. Tests read its pixels back for stones, moss, slabs, finished lines, the gardener and
+  the shut eyes. Nothing checks whether he's painted in front of a stone or behind it.
 
 The sounds are only checked to play without an error. Nobody has listened to them.
 
