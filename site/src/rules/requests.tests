@@ -1,3 +1,4 @@
+import ./grid
 import ./samples { garden_of, solution_of }
 
 test "each request can be met" (request: Request) {
@@ -63,4 +64,18 @@ test "a request is refused when just one of its figures is out by one" {
 test "the poet wants one secret, and not two" {
   expect Request.secret.is_met(survey_of([4, 4, 1, 3, 2]))
   expect not Request.secret.is_met(survey_of([4, 4, 1, 2, 2]))
+}
+
+test "a stepping slab that's far from the stones doesn't spoil the open hand" {
+  var garden = garden_of(solution_of(:open_hand))
+  garden.lay(grid.cell_at(19, 1), :slab)
+  expect Request.open_hand.is_met(survey(garden))
+}
+
+test "fifteen stones on four islands aren't Ryōan-ji, even with a tuft of moss for a fifth" {
+  var garden = garden_of(solution_of(:ryoanji))
+  garden.lay(grid.cell_at(17, 11), :moss)
+  expect islands.islands_of(garden).size == 4
+  garden.lay(grid.cell_at(0, 0), :moss)
+  expect not Request.ryoanji.is_met(survey(garden))
 }
