@@ -38,7 +38,7 @@ view Page() {
 
 view Tally() {
   stones = studio.survey.stone_count.with_noun("stone", "stones")
-  islands = studio.survey.island_count.with_noun("island", "islands")
+  islands = studio.survey.stones_by_island.size.with_noun("island", "islands")
 
   <p class="tally">"{stones}, {islands}"</p>
 }

@@ -20,10 +20,11 @@ pub data Condition { label: Text, wanted: Int, actual: Int }
 
 pub fn Condition.is_met(self) -> Bool { @actual == @wanted }
 
-// The figures that the requests are about.
+// The figures that the requests are about. `stones_by_island` has how many stones stand on each
+// island, which is 0 for one that's all moss or slabs.
 pub type Survey {
   pub readonly stone_count: Int,
-  pub readonly island_count: Int,
+  pub readonly stones_by_island: List<Int>,
   pub readonly sights: List<Sight>,
 }
   // There's a sight from each seat, from left to right, and each has an answer for every stone.
@@ -32,12 +33,17 @@ pub type Survey {
 
 pub fn survey(garden: Garden) -> Survey {
   claim result.stone_count == garden.stones.size
-  claim result.island_count == islands.islands_of(garden).size
+  claim result.stones_by_island.size == islands.islands_of(garden).size
+  claim every i, island in islands.islands_of(garden) {
+    (result.stones_by_island[i] > 0) == any stone in garden.stones { island.has(stone.cell) }
+  }
+
   claim every seat: Seat { result.sights[Int(seat)].is_of(garden.stones, seat) }
 
   Survey {
     stone_count: garden.stones.size,
-    island_count: islands.islands_of(garden).size,
+    stones_by_island: islands.islands_of(garden)
+      .map(island => garden.stones.count(stone => island.has(stone.cell))),
     sights: sight.look_from_each_seat(garden.stones),
   }
 }
@@ -67,10 +73,11 @@ pub fn Request.is_met(self, survey: Survey) -> Bool {
 spec fn is_as_wished(request: Request, survey: Survey) -> Bool {
   (stones, sights) = (survey.stone_count, survey.sights)
   (left, middle, right) = (sights[0].is_seen, sights[1].is_seen, sights[2].is_seen)
+  islands_stood_on = survey.stones_by_island.filter(count => count > 0).size
   match request {
     :seven_stones => stones == 7 and every sight in sights { sight.is_seen.count_of(false) == 1 }
     :open_hand => stones == 5
-      and survey.island_count == 1
+      and islands_stood_on == 1
       and every sight in sights { not sight.is_seen.has(false) }
     :secret => survey.secret_count() == 1
     :leaving => stones == 5
@@ -80,7 +87,7 @@ spec fn is_as_wished(request: Request, survey: Survey) -> Bool {
     :mother =>
       stones == 4 and middle.count_of(true) == 1 and not left.has(false) and not right.has(false)
     :ryoanji => stones == 15
-      and survey.island_count == 5
+      and islands_stood_on == 5
       and every sight in sights { sight.is_seen.count_of(true) == 14 }
   }
 }
@@ -94,7 +101,7 @@ fn Survey.stones(self, wanted: Int) -> Condition {
 }
 
 fn Survey.islands(self, wanted: Int) -> Condition {
-  Condition { label: "Islands", wanted, actual: @island_count }
+  Condition { label: "Islands", wanted, actual: @stones_by_island.size }
 }
 
 fn Survey.secrets(self, wanted: Int) -> Condition {

@@ -23,7 +23,7 @@ test "a stone that only two seats miss is no secret" {
     Sight { seat: :right, is_seen: [true, false] },
   ]
 
-  expect not Request.secret.is_met(Survey { stone_count: 2, island_count: 2, sights })
+  expect not Request.secret.is_met(Survey { stone_count: 2, stones_by_island: [1, 1], sights })
 }
 
 // The figures are the stones, the islands, and how many stones each seat sees, from left to right.
@@ -33,7 +33,9 @@ fn survey_of(figures: [Int]) -> Survey {
     is_seen: List.filled_by(figures[0], i => i < figures[2 + Int(seat)]),
   })
 
-  Survey { stone_count: figures[0], island_count: figures[1], sights }
+  stones_by_island =
+    List.filled_by(figures[1], i => if i == 0 { figures[0] - figures[1] + 1 } else { 1 })
+  Survey { stone_count: figures[0], stones_by_island, sights }
 }
 
 test "a request is refused when just one of its figures is out by one" {
