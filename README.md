@@ -79,6 +79,7 @@ The sounds are only checked to play without an error. Nobody has listened to the
 - A stone shows the same outline to every seat, and the smallest sliver counts as seen. Only stones
   hide stones, so the gardener doesn't.
 - "One is always hidden from each seat" means exactly one, and it needn't be the same stone.
+- A guest who asks for stones on some number of islands doesn't count an island that has no stone.
 - Moss that grows on cut-off gravel is still gravel underneath. It isn't part of an island, and is
   raked as soon as a slab or a gap lets the gardener in.
 

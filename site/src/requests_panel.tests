@@ -11,7 +11,7 @@ test "a request lists what it asks for, and how the garden compares" {
   expect tab.count(css(".requests .met")) == 2 and tab.count(css(".granted")) == 0
   tab.click(role(:tab, "Ryōan-ji"))
   expect text_of(tab, ".requests .figure")
-    == "7, needs 15 | 5 | 7, needs 14 | 6, needs 14 | 7, needs 14"
+    == "7, needs 15 | 4, needs 5 | 7, needs 14 | 6, needs 14 | 7, needs 14"
 }
 
 test "five stones in full view aren't the open hand until moss makes them one island" {
@@ -21,7 +21,7 @@ test "five stones in full view aren't the open hand until moss makes them one is
   stroke(tab, "Moss", [(6, 8), (12, 8)])
   tab.click(role(:tab, "The open hand"))
   expect text_of(tab, ".requests li > span:not(.figure)")
-    == "Stones | Islands | Seen from the left | Seen from the middle | Seen from the right"
+    == "Stones | Islands with stones | Seen from the left | Seen from the middle | Seen from the right"
   expect text_of(tab, ".requests .figure") == "5 | 2, needs 1 | 5 | 5 | 5"
   expect tab.count(css(".granted")) == 0
   stroke(tab, "Moss", [(13, 8)])

@@ -101,7 +101,7 @@ fn Survey.stones(self, wanted: Int) -> Condition {
 }
 
 fn Survey.islands(self, wanted: Int) -> Condition {
-  Condition { label: "Islands", wanted, actual: @stones_by_island.size }
+  Condition { label: "Islands with stones", wanted, actual: @stones_by_island.count(it => it > 0) }
 }
 
 fn Survey.secrets(self, wanted: Int) -> Condition {
