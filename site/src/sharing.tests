@@ -54,6 +54,30 @@ test "changing a shared garden leaves the visitor's own alone" {
   expect tally(tab) == "0 stones, 0 islands" and tab.address() == "/" and tab.is_disabled("Undo")
 }
 
+test "changes to a shared garden are still there after a reload" {
+  set_time_limit(120s)
+  tab = arrive(address: two_stones)
+  stroke(tab, "Low", [(4, 10)])
+  tab.reload()
+  expect tally(tab) == "3 stones, 3 islands" and tab.is_visible("Back to mine")
+  expect tab.stored(:local, "garden") is none
+}
+
+test "after going home, a visitor can go back to the shared garden that they changed" {
+  set_time_limit(120s)
+  tab = arrive_at_empty()
+  tab.visit(two_stones)
+  stroke(tab, "Low", [(4, 10)])
+  tab.click("Back to mine")
+  stroke(tab, "Tall", [(12, 11)])
+  tab.back()
+  expect tally(tab) == "3 stones, 3 islands" and tab.is_visible("Back to mine")
+  stroke(tab, "Low", [(20, 10)])
+  tab.forward()
+  expect tally(tab) == "1 stone, 1 island" and not tab.is_visible("Back to mine")
+  expect tab.stored(:local, "garden") == `"g19-s1-g380-T287"`
+}
+
 test "a shared garden can be kept, and Undo brings back the one that it replaced" {
   set_time_limit(120s)
   tab = arrive(address: two_stones)
