@@ -16,7 +16,7 @@ live saved = storage.slot("garden", "", on.outside_change: follow_other_tab())
 
 // While the player is visiting a garden from a link, nothing is saved over their own.
 pub var is_visiting = linked_garden() is not none
-pub var editor = Editor(linked_garden() else own_garden())
+pub var editor = Editor(garden_to_open())
 pub var tool: Tool = :set(:leaning)
 
 // The cell that the player is pointing at.
@@ -31,7 +31,7 @@ pub live survey = requests.survey(@current)
 pub live hint = hint_at_cursor()
 
 // Between gestures, a reload would bring back just the garden that's shown.
-tested claim if not @is_visiting and not @editor.is_busy() { @current == own_garden() }
+tested claim if not @editor.is_busy() { @current == garden_to_open() }
 
 fn hint_at_cursor() -> Hint? {
   if @editor.carried() is some(stone) { return Hint.grasp(stone) }
@@ -98,6 +98,7 @@ pub fn start_over() {
 
 fn own_garden() -> Garden { spelling.read(@saved.value) else starter.garden() }
 fn linked_garden() -> Garden? { spelling.read(try router.query("garden")) }
+fn garden_to_open() -> Garden { linked_garden() else own_garden() }
 
 fn save() {
   if not @is_visiting and @current != own_garden() { @saved.set(spelling.spell(@current)) }
