@@ -21,7 +21,8 @@ It's written in Stet, whose pages are experimental. It has only been tried in Ch
   hidden stone has a shut eye in the color of the seat that can't see it. Every view draws back as
   far as it takes to hold all the stones.
 - The garden and the granted requests are saved in the browser. A copied link carries the garden,
-  and opening one doesn't replace your own unless you keep it.
+  and opening one doesn't replace your own unless you keep it. Changes to a shared garden are kept
+  in its address, so they outlast a reload, and the browser's Back returns to them.
 - The **?** button lists the keys. Sound is off until you turn it on.
 
 ## The rules
@@ -60,7 +61,7 @@ he likes, but never moss or a stone. He finishes a cell as he steps off it.
 - That the page gives the rules the garden that's shown, prints their answers, and grants a request
   once it's met.
 - That the page saves each change. The page tests check after every event that the garden that's
-  shown is the one that's saved, unless a gesture or a visit is under way.
+  shown is the one that a reload would open, unless a gesture is under way.
 
 **Only tested:**
 

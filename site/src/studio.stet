@@ -14,7 +14,8 @@ import ./rules/stones { Stone }
 
 live saved = storage.slot("garden", "", on.outside_change: follow_other_tab())
 
-// While the player is visiting a garden from a link, nothing is saved over their own.
+// While the player is visiting a garden from a link, it's saved in the address and not over their
+// own.
 pub var is_visiting = linked_garden() is not none
 pub var editor = Editor(garden_to_open())
 pub var tool: Tool = :set(:leaning)
@@ -101,7 +102,18 @@ fn linked_garden() -> Garden? { spelling.read(try router.query("garden")) }
 fn garden_to_open() -> Garden { linked_garden() else own_garden() }
 
 fn save() {
-  if not @is_visiting and @current != own_garden() { @saved.set(spelling.spell(@current)) }
+  if @current == garden_to_open() { return }
+  text = spelling.spell(@current)
+  if @is_visiting { router.replace("/?garden={text}") } else { @saved.set(text) }
+}
+
+// The browser's Back and Forward go between a visit and the player's own garden.
+task follow_address {
+  restart on router.url
+
+  if router.arrival != :back_forward { return }
+  @is_visiting = linked_garden() is not none
+  @editor = Editor(garden_to_open())
 }
 
 // The history is dropped, or Undo here would erase the other tab's work.
@@ -118,7 +130,7 @@ task report_damaged_link {
 pub fn go_home() {
   @is_visiting = false
   @editor = Editor(own_garden())
-  router.replace("/")
+  router.step("/")
 }
 
 pub fn keep_visited() {
