@@ -47,6 +47,15 @@ test "clearing takes the stone, and then the moss that was under it" {
   expect editor.garden == Garden()
 }
 
+test "clearing across a wide stone leaves the moss that was under it" {
+  var editor = Editor(Garden())
+  editor.drag(:lay(:moss), [(9, 8), (11, 8)])
+  mossy = copy editor.garden
+  editor.drag(:set(:flat), [(10, 8)])
+  editor.drag(:lay(:gravel), [(7, 8), (13, 8)])
+  expect editor.garden == mossy
+}
+
 test "a stroke of moss or slabs leaves a stone standing" {
   for cover in [Cover.moss, Cover.slab] {
     var editor = Editor(garden_of([(:tall, 5, 4)]))
