@@ -14,6 +14,16 @@ data Gesture { before: Garden, motion: Motion }
 pub type Editor { pub readonly garden: Garden, history: undo.History<Garden>, gesture: Gesture? }
   // A stone that's being carried is in the garden.
   claim if @gesture?.motion is some(:carrying(index)) { index < @garden.stones.size }
+  // No gesture changes ground that a stone was hiding when it began.
+  claim if @gesture is some(gesture) { spares_hidden_ground(gesture.before, @garden) }
+
+spec fn spares_hidden_ground(before: Garden, after: Garden) -> Bool {
+  every cell: Cell {
+    if any stone in before.stones { stone.covers(cell) } {
+      after.covers[cell] == before.covers[cell]
+    }
+  }
+}
 
 // The garden as it was before the gesture that's under way, if there is one.
 pub spec fn Editor.settled(self) -> Garden { @gesture?.before else @garden }
