@@ -57,7 +57,7 @@ pub fn Editor.begin(edit self, tool: Tool, cell: Cell) {
       @gesture = Gesture { before, motion: :carrying(index) }
     }
     :lay(cover) => {
-      lay(edit @garden, cell, cover)
+      lay(edit @garden, before, cell, cover)
       @gesture = Gesture { before, motion: :laying(cover, cell) }
     }
   }
@@ -71,16 +71,19 @@ pub fn Editor.move_to(edit self, cell: Cell) {
   match copy gesture.motion {
     :carrying(index) => @garden.move_stone(index, cell)
     :laying(cover, last) => {
-      for passed in grid.line_between(last, cell) { lay(edit @garden, passed, cover) }
+      for passed in grid.line_between(last, cell) {
+        lay(edit @garden, gesture.before, passed, cover)
+      }
+
       gesture.motion = :laying(cover, cell)
     }
   }
 }
 
-// Clearing takes away a stone first, and leaves what was under it for another pass.
-fn lay(edit garden: Garden, cell: Cell, cover: Cover) {
-  if cover == :gravel and garden.lift_stone(cell) is not none { return }
-  garden.lay(cell, cover)
+// Clearing takes away a stone first, and leaves what was under it for another gesture.
+fn lay(edit garden: Garden, before: Garden, cell: Cell, cover: Cover) {
+  if cover == :gravel { _ = garden.lift_stone(cell) }
+  if before.stone_on(cell) is none { garden.lay(cell, cover) }
 }
 
 pub fn Editor.finish(edit self) {
