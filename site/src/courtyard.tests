@@ -50,6 +50,18 @@ test "a stone can be dragged by its top" {
   expect looks(tab, 6, 8) == :gravel and looks(tab, 16, 8) == :stone
 }
 
+test "a press at the foot of a wide stone leaves it there, though the hand slips a pixel" {
+  set_time_limit(120s)
+  tab = arrive_at_empty()
+  stroke(tab, "Flat", [(10, 8)])
+  foot = spot_of(tab, 10, 9)
+  tab.point_at(canvas(), foot.x, foot.y)
+  tab.pointer_down()
+  tab.point_at(canvas(), foot.x + 1.0, foot.y)
+  tab.pointer_up()
+  expect tab.stored(:local, "garden") == `"g19-s1-g380-F210"`
+}
+
 test "a stone that's refused says why, and a press on the wall sets nothing" {
   set_time_limit(120s)
   tab = arrive_at_empty()

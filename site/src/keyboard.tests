@@ -33,6 +33,16 @@ test "a stone that's carried by the keys ignores the mouse, and is put down when
   expect tab.stored(:local, "garden") == `"g19-s1-g380-T211"`
 }
 
+test "a wide stone that's picked up by its edge moves one cell for one arrow" {
+  set_time_limit(120s)
+  tab = arrive_at_empty()
+  tab.focus(canvas())
+  press_all(tab, "4 enter enter")
+  expect tab.stored(:local, "garden") == `"g19-s1-g380-F212"`
+  press_all(tab, "left enter left enter")
+  expect tab.stored(:local, "garden") == `"g19-s1-g380-F211"`
+}
+
 test "Escape takes back a drag, and the pointer then carries nothing" {
   set_time_limit(120s)
   tab = arrive_at_empty()
