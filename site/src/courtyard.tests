@@ -1,5 +1,9 @@
 import test_tabs { css, open_blank_tab, wait }
-import ./visitor { arrive, arrive_at_empty, canvas, looks, spot_of, point, stroke, tally }
+import ./rules/grid
+import ./rules/stones { Shape, Stone }
+import ./visitor {
+  saved_garden, arrive, arrive_at_empty, canvas, looks, spot_of, point, stroke, tally,
+}
 
 with test_tabs
 
@@ -60,6 +64,27 @@ test "a press at the foot of a wide stone leaves it there, though the hand slips
   tab.point_at(canvas(), foot.x + 1.0, foot.y)
   tab.pointer_up()
   expect tab.stored(:local, "garden") == `"g19-s1-g380-F210"`
+}
+
+test "a stone goes just as far as the hand does, by whichever of its cells it's held" {
+  set_time_limit(240s)
+  tab = arrive()
+  for shape in Shape.all {
+    tab.click("Start over")
+    stroke(tab, shape.title, [(10, 8)])
+    stone = Stone { shape, cell: grid.cell_at(10, 8) }
+    for held in stone.footprint() {
+      (column, row) = (grid.column_of(held), grid.row_of(held))
+      stroke(tab, shape.title, [(column, row), (column + 1, row)])
+      expect saved_garden(tab).stones == [Stone { shape, cell: grid.cell_at(11, 8) }]
+
+      // The keys take over where the pointer is, and carry it back.
+      point(tab, 0, 0)
+      point(tab, column + 1, row)
+      for key in ["enter", "left", "enter"] { tab.press(key) }
+      expect saved_garden(tab).stones == [stone]
+    }
+  }
 }
 
 test "a stone that's refused says why, and a press on the wall sets nothing" {

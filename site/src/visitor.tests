@@ -1,7 +1,9 @@
 // What a visitor does in the courtyard, for the page tests.
 import test_tabs { BrowserTab, TestColor, css, open_blank_tab, wait }
 import ./picture/camera { Camera }
+import ./rules/garden { Garden }
 import ./rules/grid { Point }
+import ./rules/spelling
 import ./rules/stones { Shape }
 
 pub fn canvas() -> Text { css("#courtyard") }
@@ -50,6 +52,11 @@ pub fn set_stones(tab: BrowserTab, stones: [(Shape, Int, Int)]) {
 
 pub fn text_of(tab: BrowserTab, selector: Str) -> Text { tab.texts(css(selector)).join(" | ") }
 pub fn tally(tab: BrowserTab) -> Text { text_of(tab, ".tally") }
+
+pub fn saved_garden(tab: BrowserTab) -> Garden {
+  text = tab.stored(:local, "garden") else panic("a garden has been saved")
+  spelling.read(text.replace(`"`, "")) else panic("what's saved is a garden")
+}
 
 // The average color round a cell's center, which evens out the furrows and the grain.
 pub fn color_of(tab: BrowserTab, column: Int, row: Int) -> TestColor {
