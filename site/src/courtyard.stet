@@ -9,6 +9,7 @@ import ./picture/painter { Painter, Scene }
 import ./picture/rocks
 import ./picture/scenery
 import ./rules/grid { Point }
+import ./rules/stones { Stone }
 import ./studio
 import ./work
 
@@ -45,10 +46,19 @@ fn place_of(event: PointerEvent) -> Point { vec2(event.x, event.y) * (frame_widt
 
 // The point on the ground that a place in the picture stands for. On a stone, that's its foot.
 fn target_at(place: Point) -> Point? {
-  if studio.takes_stones and rocks.stone_at(studio.current.stones, place) is some(stone) {
-    return grid.center_of(stone.cell)
-  }
+  if stone_at(place) is some(stone) { grid.center_of(stone.cell) } else { floor_at(place) }
+}
 
+// The stone that a press would take, by its body or by the ground that it covers.
+fn stone_at(place: Point) -> Stone? {
+  if not studio.takes_stones { return none }
+  stones = studio.current.stones
+  if rocks.stone_at(stones, place) is some(stone) { return stone }
+  cell = grid.cell_under(try floor_at(place))
+  stones.first_where(stone => stone.covers(cell))
+}
+
+fn floor_at(place: Point) -> Point? {
   ground = camera.ground_at(place)
   if grid.is_inside(ground) { ground } else { none }
 }

@@ -71,8 +71,10 @@ pub fn point_at(cell: Cell?) {
 
 pub fn begin(cell: Cell) {
   finish()
-  @cursor = cell
   @editor.begin(@tool, cell) catch refusal { toasts.show(refusal.message) }
+
+  // A stone is carried by its middle, whichever of its cells it was picked up by.
+  @cursor = @editor.carried()?.cell else cell
 }
 
 pub fn finish() {
