@@ -87,6 +87,17 @@ test "a stone goes just as far as the hand does, by whichever of its cells it's 
   }
 }
 
+test "clearing from the top of a stone goes on under the pointer, and not along the stone's row" {
+  set_time_limit(120s)
+  tab = arrive_at_empty()
+  stroke(tab, "Moss", [(8, 6), (12, 6)])
+  stroke(tab, "Moss", [(8, 8), (12, 8)])
+  stroke(tab, "Tall", [(5, 8)])
+  stroke(tab, "Clear", [(5, 6), (15, 6)])
+  expect looks(tab, 10, 8) == :moss and looks(tab, 10, 6) == :gravel
+  expect tally(tab) == "0 stones, 1 island"
+}
+
 test "a stone that's refused says why, and a press on the wall sets nothing" {
   set_time_limit(120s)
   tab = arrive_at_empty()
