@@ -1,6 +1,8 @@
 import test_tabs { css, open_blank_tab, wait }
+import ./rules/garden { Cover }
 import ./rules/grid
 import ./rules/stones { Shape, Stone }
+import ./toolbar
 import ./visitor {
   saved_garden, arrive, arrive_at_empty, canvas, looks, spot_of, point, stroke, tally,
 }
@@ -96,6 +98,37 @@ test "clearing from the top of a stone goes on under the pointer, and not along 
   stroke(tab, "Clear", [(5, 6), (15, 6)])
   expect looks(tab, 10, 8) == :moss and looks(tab, 10, 6) == :gravel
   expect tally(tab) == "0 stones, 1 island"
+}
+
+// Moss covers rows 4 to 9, and the stone is in row 8. Each stroke begins on its body or its foot.
+test "a stroke that begins on a stone changes just the ground that the pointer passes over" {
+  set_time_limit(240s)
+  for (letter, rows) in [("T", [6, 8]), ("M", [7, 9])] {
+    tab = arrive(address: "/?garden=g100-m150-g150-{letter}205")
+    tab.click("Keep this instead")
+    before = saved_garden(tab)
+    for row in rows {
+      for cover in [Cover.gravel, Cover.slab] {
+        var wanted = copy before
+        for column in 5..=12 { wanted.lay(grid.cell_at(column, row), cover) }
+        stroke(tab, toolbar.title_of(:lay(cover)), [(5, row), (12, row)])
+        expect saved_garden(tab).covers == wanted.covers
+        tab.click("Undo")
+      }
+
+      // A slip of the hand isn't a stroke.
+      tab.click("Clear")
+      spot = spot_of(tab, 5, row)
+      tab.point_at(canvas(), spot.x, spot.y)
+      tab.pointer_down()
+      tab.point_at(canvas(), spot.x + 3.0, spot.y + 3.0)
+      tab.pointer_up()
+      expect saved_garden(tab).covers == before.covers and saved_garden(tab).stones.is_empty()
+      tab.click("Undo")
+    }
+
+    tab.close()
+  }
 }
 
 test "a stone that's refused says why, and a press on the wall sets nothing" {
