@@ -8,13 +8,17 @@ import ./picture/marks { SightLine }
 import ./picture/painter { Painter, Scene }
 import ./picture/rocks
 import ./picture/scenery
-import ./rules/grid { Point }
+import ./rules/grid { Cell, Point }
 import ./rules/stones { Stone }
 import ./studio
 import ./work
 
-// A pointer that's held down. `offset` is from the ground under it to what it has hold of.
-data Grip { pointer: Int, offset: Point }
+// A pointer that's held down. `start` is the ground that was under it when it was pressed, and
+// `stone` is the one that it was pressed on, until it goes on to clear the ground.
+data Grip { pointer: Int, start: Point, stone: Stone? }
+
+// A press that clears a stone can slip this far, and not clear the ground behind it.
+const slip = grid.cell_width / 2.0
 
 var grip: Grip? = none
 var canvas_width = 0
@@ -44,9 +48,9 @@ fn lines_to_show() -> List<SightLine> {
 
 fn place_of(event: PointerEvent) -> Point { vec2(event.x, event.y) * (frame_width / event.width) }
 
-// The point on the ground that a place in the picture stands for. On a stone, that's its foot.
-fn target_at(place: Point) -> Point? {
-  if stone_at(place) is some(stone) { grid.center_of(stone.cell) } else { floor_at(place) }
+// The cell that a place in the picture stands for. On a stone, that's its foot.
+fn target_at(place: Point) -> Cell? {
+  if stone_at(place) is some(stone) { stone.cell } else { floor_at(place) }
 }
 
 // The stone that a press would take, by its body or by the ground that it covers.
@@ -54,34 +58,42 @@ fn stone_at(place: Point) -> Stone? {
   if not studio.takes_stones { return none }
   stones = studio.current.stones
   if rocks.stone_at(stones, place) is some(stone) { return stone }
-  cell = grid.cell_under(try floor_at(place))
+  cell = try floor_at(place)
   stones.first_where(stone => stone.covers(cell))
 }
 
-fn floor_at(place: Point) -> Point? {
+fn floor_at(place: Point) -> Cell? {
   ground = camera.ground_at(place)
-  if grid.is_inside(ground) { ground } else { none }
+  if grid.is_inside(ground) { grid.cell_under(ground) } else { none }
 }
 
 fn press(event: PointerEvent) {
   if event.button != 0 or @grip is not none or studio.seat is not none { return }
-  if scenery.seat_at(place_of(event)) is some(seat) { return studio.sit(seat) }
-  target = target_at(place_of(event)) else return
-  @grip = Grip { pointer: event.id, offset: target - camera.ground_at(place_of(event)) }
-  studio.begin(grid.cell_under(target))
+  place = place_of(event)
+  if scenery.seat_at(place) is some(seat) { return studio.sit(seat) }
+  target = target_at(place) else return
+  @grip = Grip { pointer: event.id, start: camera.ground_at(place), stone: stone_at(place) }
+  studio.begin(target)
 }
 
 fn move(event: PointerEvent) {
   if studio.seat is not none { return }
   held = @grip else return hover(place_of(event))
   if held.pointer != event.id { return }
-  studio.point_at(grid.cell_under(camera.ground_at(place_of(event)) + held.offset))
+  ground = camera.ground_at(place_of(event))
+  stone = held.stone else return studio.point_at(grid.cell_under(ground))
+  if studio.editor.carried() is not none {
+    studio.point_at(grid.cell_under(grid.center_of(stone.cell) + ground - held.start))
+  } else if (ground - held.start).length() > slip {
+    @grip = Grip { ..held, stone: none }
+    for point in [held.start, ground] { studio.point_at(grid.cell_under(point)) }
+  }
 }
 
 // A stone that's being carried with the keys doesn't follow the mouse.
 fn hover(place: Point) {
   if studio.editor.is_busy() { return }
-  studio.point_at(target_at(place).map(grid.cell_under))
+  studio.point_at(target_at(place))
   studio.consider(scenery.seat_at(place))
 }
 

@@ -7,8 +7,9 @@ import ./stones { Shape, Stone }
 // Laying gravel is how things are cleared away.
 pub type Tool = set(Shape) | lay(Cover)
 
-// `carrying` has the stone's position in the garden's list.
-type Motion = carrying(Size) | laying(Cover, Cell)
+// `carrying` has the stone's position in the garden's list. `laying` has the cell that the stroke
+// has got to, or none if all it has done is take away a stone, whose foot may be far from the hand.
+type Motion = carrying(Size) | laying(Cover, Cell?)
 data Gesture { before: Garden, motion: Motion }
 
 pub type Editor { pub readonly garden: Garden, history: undo.History<Garden>, gesture: Gesture? }
@@ -58,7 +59,8 @@ pub fn Editor.begin(edit self, tool: Tool, cell: Cell) {
     }
     :lay(cover) => {
       lay(edit @garden, before, cell, cover)
-      @gesture = Gesture { before, motion: :laying(cover, cell) }
+      reached = if @garden.stones == before.stones { some(cell) } else { none }
+      @gesture = Gesture { before, motion: :laying(cover, reached) }
     }
   }
 }
@@ -71,10 +73,8 @@ pub fn Editor.move_to(edit self, cell: Cell) {
   match copy gesture.motion {
     :carrying(index) => @garden.move_stone(index, cell)
     :laying(cover, last) => {
-      for passed in grid.line_between(last, cell) {
-        lay(edit @garden, gesture.before, passed, cover)
-      }
-
+      line: List<Cell> = if last is some(from) { grid.line_between(from, cell) } else { [cell] }
+      for passed in line { lay(edit @garden, gesture.before, passed, cover) }
       gesture.motion = :laying(cover, cell)
     }
   }
