@@ -122,3 +122,14 @@ test "a change in another tab leaves a shared garden in view, and is there on go
   tab.click("Back to mine")
   expect tally(tab) == "1 stone, 1 island"
 }
+
+test "a saved garden that can't be read is set aside, and not written over" {
+  set_time_limit(120s)
+  tab = arrive()
+  tab.store(:local, "garden", `"g400-T287-X12"`)
+  tab.reload()
+  stroke(tab, "Low", [(4, 13)])
+  expect tab.stored(:local, "garden.unread") == `"g400-T287-X12"`
+  tab.reload()
+  expect tally(tab) == "8 stones, 6 islands"
+}
