@@ -1,4 +1,5 @@
 // The garden that's being arranged, and the player's hand in it.
+import json
 import router
 import storage
 import widgets/toasts
@@ -12,7 +13,7 @@ import ./rules/spelling
 import ./rules/starter
 import ./rules/stones { Stone }
 
-live saved = storage.slot("garden", "", on.outside_change: follow_other_tab())
+live saved = storage.slot("garden", "", from_text: readable_spelling, on.outside_change: follow_other_tab())
 
 // While the player is visiting a garden from a link, it's saved in the address and not over their
 // own.
@@ -97,6 +98,12 @@ pub fn redo() {
 pub fn start_over() {
   @editor.start_over(Garden())
   save()
+}
+
+// The slot keeps a copy of whatever this refuses, before it saves over it.
+fn readable_spelling(stored: Str) -> Text? {
+  text = try json.try_decode<Text>(stored)
+  if spelling.read(text) is none { none } else { text }
 }
 
 fn own_garden() -> Garden { spelling.read(@saved.value) else starter.garden() }
