@@ -61,6 +61,32 @@ test "a hidden stone gets a shut eye in the color of the seat that misses it" {
   }
 }
 
+// The line from the middle seat to a stone in column 12 is orange, and runs straight up the
+// picture.
+fn shows_middle_line(tab: BrowserTab) -> Bool {
+  wait(1s)
+  spot = spot_of(tab, 12, 11)
+  any across in -8..=2 {
+    color = tab.color_at(canvas(), spot.x + F64(across), spot.y)
+    color.r > color.g + 30
+  }
+}
+
+test "a seat shows its lines of sight to the keys, as it does to the pointer" {
+  set_time_limit(120s)
+  tab = arrive_at_empty()
+  set_stones(tab, [(:low, 12, 5)])
+  tab.hover(css("#seat-middle"))
+  expect shows_middle_line(tab)
+  tab.hover(css("h1"))
+  tab.focus(css("#seat-left"))
+  expect not shows_middle_line(tab)
+  tab.press("tab")
+  expect shows_middle_line(tab)
+  tab.focus("Hurry")
+  expect not shows_middle_line(tab)
+}
+
 test "a stone at the foot of a seat is inside its small view" {
   set_time_limit(120s)
   tab = arrive(address: "/?garden=g19-s1-g380-L387")
