@@ -87,6 +87,29 @@ test "a seat shows its lines of sight to the keys, as it does to the pointer" {
   expect not shows_middle_line(tab)
 }
 
+// A row of pixels that the lines from all three seats cross, just in front of a stone on cell 137.
+fn strip_before_stone(tab: BrowserTab) -> List<TestColor> {
+  wait(1s)
+  spot = spot_of(tab, 12, 5, height: -40.0)
+  List.filled_by(29, i => tab.color_at(canvas(), spot.x + F64(i - 14), spot.y))
+}
+
+test "each seat's picture is the same with the focus on it as with the pointer on it" {
+  set_time_limit(240s)
+  tab = arrive_at_empty()
+  set_stones(tab, [(:low, 12, 5)])
+  tab.hover(css("h1"))
+  plain = strip_before_stone(tab)
+  for seat in Seat.all {
+    tab.hover(css("#seat-{seat.name}"))
+    pointed_at = strip_before_stone(tab)
+    tab.hover(css("h1"))
+    tab.focus(css("#seat-{seat.name}"))
+    expect pointed_at != plain
+    expect strip_before_stone(tab) == pointed_at
+  }
+}
+
 test "a stone at the foot of a seat is inside its small view" {
   set_time_limit(120s)
   tab = arrive(address: "/?garden=g19-s1-g380-L387")
