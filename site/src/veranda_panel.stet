@@ -30,6 +30,8 @@ view SeatButton(sight: Sight) {
     on.click={if @is_taken { studio.stand_up() } else { studio.sit(sight.seat) }}
     on.pointerenter={studio.consider(sight.seat)}
     on.pointerleave={studio.consider(none)}
+    on.focus={studio.consider(sight.seat)}
+    on.blur={studio.consider(none)}
   >
     <Glimpse sight={sight} stones={studio.current.stones}/>
     <span class="caption">
