@@ -73,7 +73,7 @@ he likes, but never moss or a stone. He finishes a cell as he steps off it.
 - That each view is drawn from its own seat, and has all of every stone in its frame. The frames are
   tried with each shape on each cell, and with full gardens.
 - The picture. Tests read its pixels back for stones, moss, slabs, finished lines, the gardener and
-  the shut eyes. Nothing checks whether he's painted in front of a stone or behind it.
+  the shut eyes, and to see that he passes in front of a stone and behind it.
 
 The sounds are only checked to play without an error. Nobody has listened to them.
 

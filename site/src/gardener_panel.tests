@@ -1,5 +1,6 @@
 import test_tabs { BrowserTab, css, open_blank_tab, wait }
-import ./rules/grid
+import vectors { vec2 }
+import ./rules/grid { Point }
 import ./rules/route
 import ./rules/samples { garden_of }
 import ./visitor { arrive, arrive_at_empty, canvas, looks, spot_of, stroke, text_of }
@@ -135,4 +136,27 @@ test "the gardener is drawn where his route has got to" {
       expect (color.b > color.r + 30) == (at == taken)
     }
   }
+}
+
+// Sends him to a cell of the garden that has one tall stone, and looks for his jacket at some
+// spots.
+fn shows_jacket(tab: BrowserTab, column: Int, row: Int, spots: [Point]) -> Bool {
+  steps = route.plan(garden_of([(:tall, 12, 11)]))
+  taken = steps.find_where(step => step.from == grid.cell_at(column, row))
+  tab.type("Steps taken", "{taken else panic("he goes everywhere")}")
+  wait(1s)
+  spots.map(spot => tab.color_at(canvas(), spot.x, spot.y)).any(color => color.b > color.r + 30)
+}
+
+test "the gardener is painted over a stone that he's in front of, and under one that he's behind" {
+  set_time_limit(120s)
+  tab = arrive(address: "/?garden=g400-T287")
+
+  // These are all on the stone, down its right side from above and down its middle from the seat.
+  side = List.filled_by(21, i => spot_of(tab, 12, 11, height: F64(i * 5 - 10)) + vec2(10.0, 0.0))
+  size = tab.bounding_box(canvas())
+  middle = List.filled_by(17, i => vec2(size.width * 0.52, size.height * F64(48 + i) / 100.0))
+  expect shows_jacket(tab, 13, 12, side) and not shows_jacket(tab, 13, 10, side)
+  tab.click(css("#seat-middle"))
+  expect shows_jacket(tab, 12, 13, middle) and not shows_jacket(tab, 12, 9, middle)
 }
