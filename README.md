@@ -57,7 +57,8 @@ he likes, but never moss or a stone. He finishes a cell as he steps off it.
 
 - Turning a stone's position and height into its silhouette. A separate calculation follows lines
   from the eye in forty gardens, and agrees wherever they don't pass within a centimeter of an edge.
-  Another test compares the outlines that are drawn with the count.
+  It also measures each shape on each cell from each seat. Another test compares the outlines that
+  are drawn with the count.
 - Which cells are neighbors, which ones a stone covers, and which are at an edge. These are measured
   on every cell.
 - That the page gives the rules the garden that's shown, prints their answers, and grants a request

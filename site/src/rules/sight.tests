@@ -117,3 +117,24 @@ test "the stones that are seen are those that a line from the eye can reach" {
 
   expect hidden > 100 and seen + hidden > 1750
 }
+
+// The claims take silhouettes on trust, so this measures all that there can be, at nine bearings
+// each.
+test "a line along any silhouette's edge passes within a centimeter of its stone's outline" {
+  set_time_limit(120s)
+  for seat in Seat.all {
+    for shape in Shape.all {
+      for cell in 0..grid.cell_count {
+        stone = Stone { shape, cell }
+        found = silhouette_of(stone, seat)
+        expect found.distance.is_near((grid.center_of(cell) - seat.position()).length(), 0.000001)
+        expect (F64(found.tops.size) / 2000.0 * found.distance).is_near(F64(shape.width), 1.0)
+        for part in 0..=8 {
+          at = (found.tops.size - 1) * part / 8
+          heading = (F64(found.left + at) + 0.5) / 2000.0
+          expect clearance(seat, heading, F64(found.tops[at]) / 2000.0, stone).abs() < 1.0
+        }
+      }
+    }
+  }
+}
