@@ -133,3 +133,16 @@ test "a saved garden that can't be read is set aside, and not written over" {
   tab.reload()
   expect tally(tab) == "8 stones, 6 islands"
 }
+
+test "two open tabs build on each other's changes, and both show what's granted" {
+  set_time_limit(120s)
+  first = arrive_at_empty()
+  second = arrive(address: "/?garden=g400-M364-L43-L166-L265")
+  second.click("Keep this instead")
+  stroke(first, "Low", [(2, 4)])
+  stroke(second, "Low", [(2, 10)])
+  wait(1s)
+  for tab in [first, second] {
+    expect tally(tab) == "6 stones, 6 islands" and tab.count(css(".granted")) == 1
+  }
+}
