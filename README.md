@@ -14,12 +14,12 @@ It's written in Stet, whose pages are experimental. It has only been tried in Ch
 ## Using it
 
 - Choose a stone, moss or a slab, and press the gravel. Drag a stone to move it. **Clear** takes
-  things away.
+  things away, and leaves what was under a stone for another stroke.
 - **Rake** sends the gardener out. The slider goes to any moment of his route. A change smooths the
   gravel again, and undoing it brings his work back, unless he has been sent out since.
 - Press a cushion, or one of the three small views, to sit there. While you point at the garden, a
   hidden stone has a shut eye in the color of the seat that can't see it. Every view draws back as
-  far as it takes to hold all the stones.
+  far as it takes to hold all the stones. Point at a small view, or Tab to it, for its lines of sight.
 - The garden and the granted requests are saved in the browser. A copied link carries the garden,
   and opening one doesn't replace your own unless you keep it. Changes to a shared garden are kept
   in its address, so they outlast a reload, and the browser's Back returns to them.
@@ -41,7 +41,8 @@ he likes, but never moss or a stone. He finishes a cell as he steps off it.
   The plan that the page holds keeps all this for the garden that it was made from.
 - *The garden.* It has at most fifteen stones. No two share a cell, no wide one stands at an edge,
   and nothing covers the gate's threshold. A stone can be set or moved whenever that would still
-  hold. Canceling a gesture brings back the garden as it was.
+  hold. Canceling a gesture brings back the garden as it was, and no gesture changes ground that a
+  stone covered when it began.
 - *Saving.* The text that's saved, or put in a link, reads back as the same garden. Reading any
   other text never panics, and can't make a garden that breaks the rules above.
 - *The seats.* Given the stones' silhouettes from a seat, a stone is seen just when some part of it
@@ -80,8 +81,10 @@ The sounds are only checked to play without an error. Nobody has listened to the
 
 ## What the brief left open
 
-- A stone shows the same outline to every seat, and the smallest sliver counts as seen. Only stones
-  hide stones, so the gardener doesn't.
+- A stone shows the same outline to every seat, and a sliver counts as seen, though one that's under
+  a centimeter wide may go either way. Only stones hide stones, so the gardener doesn't.
+- Room is counted in cells. A narrow stone is up to 20 cm wider than its cell, so it can lean into a
+  wall or a neighbor.
 - "One is always hidden from each seat" means exactly one, and it needn't be the same stone.
 - A guest who asks for stones on some number of islands doesn't count an island that has no stone.
 - Moss that grows on cut-off gravel is still gravel underneath. It isn't part of an island, and is

@@ -13,7 +13,8 @@ import ./rules/spelling
 import ./rules/starter
 import ./rules/stones { Stone }
 
-live saved = storage.slot("garden", "", from_text: readable_spelling, on.outside_change: follow_other_tab())
+live saved =
+  storage.slot("garden", "", from_text: readable_spelling, on.outside_change: follow_other_tab())
 
 // While the player is visiting a garden from a link, it's saved in the address and not over their
 // own.
@@ -24,7 +25,8 @@ pub var tool: Tool = :set(:leaning)
 // The cell that the player is pointing at.
 pub var cursor: Cell? = none
 
-// The seat that the player is sitting in, and the one that they're only pointing at.
+// The seat that the player is sitting in, and the one that they're only pointing at or have tabbed
+// to.
 pub var seat: Seat? = none
 pub var considered_seat: Seat? = none
 

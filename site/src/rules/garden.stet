@@ -20,7 +20,7 @@ pub type Garden { pub readonly covers: List<Cover>, pub readonly stones: List<St
   // The gardener can always stand at the gate.
   claim @covers[gate] == :slab
   claim every stone in @stones { not stone.covers(gate) }
-  // No stone reaches into a wall.
+  // No wide stone stands at an edge. A narrow one may, though it's a little wider than its cell.
   claim every stone in @stones { stone.is_clear_of_walls() }
   // No two stones share a cell.
   claim every i, a in @stones {
