@@ -11,6 +11,15 @@ It's written in Stet, whose pages are experimental. It has only been tried in Ch
     stet test --thorough --scripts     # the page tests need Chromium
     stet release                       # writes the site to site/dist
 
+## Questions for the owner
+
+- Should **Start over** and **Keep this instead** ask first? Undo brings the old garden back, but
+  only until a reload, or a change in another tab.
+- Does "one is always hidden from each seat" mean exactly one, as it does here, or at least one?
+- Should a stone have to show more than a sliver to be counted? Now it can count when a player can
+  barely make it out.
+- Should a stone that's set with the keys knock? Now only the pointer's does, or one that's carried.
+
 ## Using it
 
 - Choose a stone, moss or a slab, and press the gravel. Drag a stone to move it. **Clear** takes
@@ -77,7 +86,8 @@ he likes, but never moss or a stone. He finishes a cell as he steps off it.
 - The picture. Tests read its pixels back for stones, moss, slabs, finished lines, the gardener and
   the shut eyes, and to see that he passes in front of a stone and behind it.
 
-The sounds are only checked to play without an error. Nobody has listened to them.
+The tests only check that the sounds play without an error. Measured by hand, they don't clip, and
+the rake is silent while he's paused. Nobody has listened to them.
 
 ## What the brief left open
 

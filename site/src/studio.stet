@@ -25,8 +25,7 @@ pub var tool: Tool = :set(:leaning)
 // The cell that the player is pointing at.
 pub var cursor: Cell? = none
 
-// The seat that the player is sitting in, and the one that they're only pointing at or have tabbed
-// to.
+// The seat that the player is sitting in, and the one that only has the pointer or the focus.
 pub var seat: Seat? = none
 pub var considered_seat: Seat? = none
 
