@@ -197,6 +197,26 @@ test "pointing at the garden shuts an eye over each hidden stone, for just the s
   }
 }
 
+test "a stone that shows only a sliver isn't counted, and gets that seat's shut eye" {
+  set_time_limit(120s)
+  for (words, column, row, height) in [
+    ("T338-N15", 15, 0, 76.0),
+    ("T288-L16", 16, 0, 36.0),
+    ("T262-L186", 11, 7, 36.0),
+    ("F237-L187", 12, 7, 36.0),
+  ] {
+    tab = arrive(address: "/?garden=g19-s1-g380-{words}")
+    expect counts(tab) == "2 of 2 seen | 1 of 2 seen | 2 of 2 seen"
+    expect tab.count(css("#seat-middle .hidden")) == 1 and tab.count(css(".seat .hidden")) == 1
+    point(tab, 3, 14)
+    wait(1s)
+    top = spot_of(tab, column, row, height: height)
+    eye = tab.color_at(canvas(), top.x, top.y - 24.0 * tab.bounding_box(canvas()).width / 1440.0)
+    expect (eye.r, eye.g, eye.b) == (194, 86, 47)
+    tab.close()
+  }
+}
+
 test "a small view marks the stone that's behind another" {
   set_time_limit(120s)
   tab = arrive(address: three_pairs)

@@ -1,5 +1,6 @@
 import random
 import ./samples { garden_of }
+import ./spelling
 import ./stones { Shape }
 
 fn seen_from(seat: Seat, stones: [(Shape, Int, Int)]) -> List<Bool> {
@@ -42,6 +43,24 @@ test "a stone that's barely nearer still hides what's behind it" {
   leaning = (Shape.leaning, 11, 7)
   expect seen_from(:middle, [low, tall])[0] and seen_from(:middle, [low, leaning])[0]
   expect seen_from(:middle, [low, tall, leaning]) == [false, true, true]
+}
+
+// What the left, middle and right seats see of some stones that are spelled as in a link.
+fn seen_in(words: Str) -> List<List<Bool>> {
+  garden = spelling.read("g19-s1-g380-{words}") else panic("it's a garden")
+  look_from_each_seat(garden.stones).map(sight => sight.is_seen)
+}
+
+// From the middle, the largest squares that show are about 0.05, 0.19, 0.33 and 0.28 degrees.
+test "a stone that shows only a sliver is hidden" {
+  words = each("T338-N15", "T288-L16", "T262-L186", "F237-L187")
+  expect seen_in(words) == [[true, true], [true, false], [true, true]]
+}
+
+// These are about 0.79, 0.78 and 0.88 degrees.
+test "a stone that shows a little more than half a degree is seen" {
+  words = each("T288-L188", "T338-L39", "F237-L162")
+  expect seen_in(words) == [[true, true], [true, true], [true, true]]
 }
 
 // Neither would hide the other, though one has to be painted on top.
