@@ -1,16 +1,16 @@
 import ../rules/samples { garden_of, scattered }
 import ../rules/sight
+import ../rules/squares
 
-// Whether some place just inside a stone's top edge isn't painted over by a nearer stone.
-fn shows_in_picture(stone: Stone, stones: [Stone], viewpoint: Camera) -> Bool {
+// Whether there's room for half a degree in the part of a stone that no nearer one is painted over.
+fn shows_in_picture(stone: Stone, stones: [Stone], viewpoint: Camera) -> Bool? {
+  :seated(outlook) = viewpoint else panic("it's the view from a seat")
+  to_degrees = vec2(1.0, -1.0) * (180.0 / pi / outlook.zoom)
   painted = farthest_first(stones, viewpoint)
-  nearer = painted[(painted.find(stone) else 0) + 1..].map(it => silhouette(it, viewpoint))
-  edge = silhouette(stone, viewpoint)
-  any i in 1..stone.shape.outline().size {
-    any part in 0..40 {
-      not nearer.any(other => encloses(other, edge[i - 1].mix(edge[i], (F64(part) + 0.5) / 40.0)))
-    }
-  }
+  edges = painted[painted.find(stone) else 0..].map(
+    it => silhouette(it, viewpoint).map(place => place.times(to_degrees))
+  )
+  squares.verdict_on(edges[0], edges[1..])
 }
 
 test "the view from a seat shows the stones that are counted, and has them all in the frame" {
@@ -22,13 +22,35 @@ test "the view from a seat shows the stones that are counted, and has them all i
       viewpoint = camera.from_seat(view.seat, stones)
       hidden += stones.size - view.seen_count()
       for i, stone in stones {
-        expect shows_in_picture(stone, stones, viewpoint) == view.is_seen[i]
+        if shows_in_picture(stone, stones, viewpoint) is some(shows) {
+          expect view.is_seen[i] == shows
+        }
+
         expect silhouette(stone, viewpoint).all(place => 0.0 < place.x < camera.frame_width)
       }
     }
   }
 
   expect hidden > 20
+}
+
+// Few stones in a scattered garden are nearly hidden, so these are put in line with the seat.
+test "a stone that's partly hidden is counted just when enough of it is painted" (
+  seat: sight.Seat,
+) {
+  set_time_limit(120s)
+  var rng = random.new(Int(seat)), seen = 0, hidden = 0
+  for _ in 0..150 {
+    stones = samples.lined_up(edit rng, seat, 5).stones
+    view = sight.look(stones, seat)
+    for i, stone in stones {
+      is_seen = shows_in_picture(stone, stones, camera.from_seat(seat, stones)) else continue
+      expect view.is_seen[i] == is_seen
+      if is_seen { seen += 1 } else { hidden += 1 }
+    }
+  }
+
+  expect hidden > 100 and seen + hidden > 700
 }
 
 test "the nearer of two stones is painted last, however close they are" (seat: sight.Seat) {

@@ -3,6 +3,7 @@ import random { Rng }
 import ./garden { Cover, Garden }
 import ./grid { Cell }
 import ./requests { Request }
+import ./sight { Seat }
 import ./stones { Shape, Stone }
 
 // Long strokes cut off gravel and make narrow passages far more often than single cells would.
@@ -38,6 +39,19 @@ pub fn scattered(edit rng: Rng, count: Int) -> Garden {
   while garden.stones.size < count {
     stone = Stone { shape: Shape.all[rng.below(5)], cell: rng.below(grid.cell_count) }
     if garden.refusal_of(stone) is none { garden.set_stone(stone) }
+  }
+
+  garden
+}
+
+// The stones are all within six degrees of one line from a seat.
+pub fn lined_up(edit rng: Rng, seat: Seat, count: Int) -> Garden {
+  line = seat.bearing_of(grid.center_of(rng.below(grid.cell_count / 2)))
+  var garden = Garden()
+  while garden.stones.size < count {
+    stone = Stone { shape: Shape.all[rng.below(5)], cell: rng.below(grid.cell_count) }
+    is_in_line = (seat.bearing_of(grid.center_of(stone.cell)) - line).abs() < 0.1
+    if is_in_line and garden.refusal_of(stone) is none { garden.set_stone(stone) }
   }
 
   garden

@@ -1,6 +1,8 @@
+import math { pi }
 import random
 import ./samples { garden_of }
 import ./spelling
+import ./squares
 import ./stones { Shape }
 
 fn seen_from(seat: Seat, stones: [(Shape, Int, Int)]) -> List<Bool> {
@@ -98,38 +100,29 @@ fn corners_of(shape: Shape) -> List<Point> {
   shape.outline().map(((x, y)) => vec2(F64((x - 50) * shape.width), F64(y * shape.height)) / 100.0)
 }
 
-// The clearance of the best line to any point on a stone's outline.
-fn best_clearance(seat: Seat, stone: Stone, stones: [Stone]) -> F64 {
+// A stone's outline in degrees from the eye, worked out with no silhouettes.
+fn outline_from(seat: Seat, stone: Stone) -> List<Point> {
   toward = grid.center_of(stone.cell) - seat.position()
-  nearer =
-    stones.filter(it => (grid.center_of(it.cell) - seat.position()).length() < toward.length())
-  corners = corners_of(stone.shape)
-  var best = -F64.infinity()
-  for i in 1..corners.size {
-    for part in 0..=24 {
-      point = corners[i - 1].mix(corners[i], F64(part) / 24.0)
-      heading = toward.x.atan2(-toward.y) + point.x / toward.length()
-      slope = (point.y - 120.0) / toward.length()
-      best = max(best, nearer.map(it => clearance(seat, heading, slope, it)).min() else 100.0)
-    }
-  }
-
-  best
+  foot = vec2(toward.x.atan2(-toward.y), -120.0 / toward.length())
+  corners_of(stone.shape).map(corner => (foot + corner / toward.length()) * (180.0 / pi))
 }
 
-test "the stones that are seen are those that a line from the eye can reach" {
+fn verdict_from(seat: Seat, stone: Stone, stones: [Stone]) -> Bool? {
+  distance = (grid.center_of(stone.cell) - seat.position()).length()
+  nearer = stones.filter(it => (grid.center_of(it.cell) - seat.position()).length() < distance)
+  squares.verdict_on(outline_from(seat, stone), nearer.map(it => outline_from(seat, it)))
+}
+
+test "the stones that are seen are those with room for half a degree past the nearer ones" {
   set_time_limit(120s)
   var rng = random.new(7), seen = 0, hidden = 0
   for _ in 0..40 {
     stones = samples.scattered(edit rng, 15).stones
     for sight in look_from_each_seat(stones) {
       for i, stone in stones {
-        margin = best_clearance(sight.seat, stone, stones)
-
-        // A line that only grazes a stone could go either way.
-        if margin.abs() < 1.0 { continue }
-        expect sight.is_seen[i] == (margin > 0.0)
-        if margin > 0.0 { seen += 1 } else { hidden += 1 }
+        is_seen = verdict_from(sight.seat, stone, stones) else continue
+        expect sight.is_seen[i] == is_seen
+        if is_seen { seen += 1 } else { hidden += 1 }
       }
     }
   }
