@@ -15,9 +15,6 @@ It's written in Stet, whose pages are experimental. It has only been tried in Ch
 
 - Should **Start over** and **Keep this instead** ask first? Undo brings the old garden back, but
   only until a reload, or a change in another tab.
-- Does "one is always hidden from each seat" mean exactly one, as it does here, or at least one?
-- Should a stone have to show more than a sliver to be counted? Now it can count when a player can
-  barely make it out.
 - Should a stone that's set with the keys knock? Now only the pointer's does, or one that's carried.
 
 ## Using it
@@ -41,6 +38,11 @@ It's written in Stet, whose pages are experimental. It has only been tried in Ch
 The floor is a honeycomb of 400 cells. The gardener may cross unraked gravel and slabs as often as
 he likes, but never moss or a stone. He finishes a cell as he steps off it.
 
+A stone is seen from a seat just when an upright square, half a degree wide and half a degree high,
+fits wholly in the part of its silhouette that no nearer stone covers. Otherwise it's hidden, however
+long the sliver that shows. Within a tenth of a degree of that size, it may go either way. The
+counts, the shut eyes, the lines of sight and the requests all follow this.
+
 **Proved, for every garden:**
 
 - *The gardener.* Planning his route always ends, and never panics. The route goes from the gate and
@@ -54,10 +56,10 @@ he likes, but never moss or a stone. He finishes a cell as he steps off it.
   stone covered when it began.
 - *Saving.* The text that's saved, or put in a link, reads back as the same garden. Reading any
   other text never panics, and can't make a garden that breaks the rules above.
-- *The seats.* Given the stones' silhouettes from a seat, a stone is seen just when some part of it
-  rises above every nearer one. Each seat's count is the number that are seen from that seat. A
-  stone is never hidden by those behind it or by those that all look lower, and adding a stone never
-  reveals another.
+- *The seats.* Given the stones' silhouettes from a seat, a stone is seen just when the square fits
+  in it, clear of every nearer one. Each seat's count is the number that are seen from that seat. A
+  stone is never hidden by those behind it, or by nearer ones if it has room for the square above
+  them all. Adding a stone never reveals another.
 - *The islands.* They hold just the cells that have a stone, moss or a slab, apart from the
   threshold. Each is in one piece, and no two touch.
 - *The requests.* Each is met just when the garden's stones, islands and sights are as its guest
@@ -65,10 +67,10 @@ he likes, but never moss or a stone. He finishes a cell as he steps off it.
 
 **Where the proofs stop, and tests take over:**
 
-- Turning a stone's position and height into its silhouette. A separate calculation follows lines
-  from the eye in forty gardens, and agrees wherever they don't pass within a centimeter of an edge.
-  It also measures each shape on each cell from each seat. Another test compares the outlines that
-  are drawn with the count.
+- Turning a stone's position and height into its silhouette, and that the square is half a degree.
+  A slow model slides a square over the outlines, both as the eye sees them and as they're drawn, in
+  some 500 gardens. It agrees with the count, outside that tenth of a degree. Each shape is also
+  measured on each cell from each seat, and is seen there when it stands alone.
 - Which cells are neighbors, which ones a stone covers, and which are at an edge. These are measured
   on every cell.
 - That the page gives the rules the garden that's shown, prints their answers, and grants a request
@@ -91,8 +93,8 @@ the rake is silent while he's paused. Nobody has listened to them.
 
 ## What the brief left open
 
-- A stone shows the same outline to every seat, and a sliver counts as seen, though one that's under
-  a centimeter wide may go either way. Only stones hide stones, so the gardener doesn't.
+- A stone shows the same outline to every seat. Only stones hide stones, so the gardener doesn't.
+- Degrees are measured in the view from the seat, which has one scale both across and up.
 - Room is counted in cells. A narrow stone is up to 20 cm wider than its cell, so it can lean into a
   wall or a neighbor.
 - "One is always hidden from each seat" means exactly one, and it needn't be the same stone.

@@ -27,7 +27,7 @@ pub view HelpButton() {
       </p>
       <p>
         <strong>"Looking."</strong>
-        " A stone is seen if any of it shows past the nearer stones. One that's hidden gets a shut eye, in the color of the seat that can't see it. Press a cushion to sit there."
+        " A stone is seen if enough of it shows past the nearer stones to be made out, so a sliver doesn't count. One that's hidden gets a shut eye, in the color of the seat that can't see it. Press a cushion to sit there."
       </p>
       <p>
         <strong>"Keys."</strong>

@@ -1,8 +1,16 @@
 import ./grid
 import ./samples { garden_of, solution_of }
+import ./spelling
 
 test "each request can be met" (request: Request) {
   expect request.is_met(survey(garden_of(solution_of(request))))
+}
+
+test "five low stones in a row are the open hand, and a mountain still hides three cubs" {
+  hand = spelling.read("g19-s1-g380-L210-L211-L212-L213-L214") else panic("it's a garden")
+  expect Request.open_hand.is_met(survey(hand))
+  mother = survey(spelling.read("g19-s1-g380-M364-L43-L166-L265") else panic("it's a garden"))
+  expect Request.mother.is_met(mother) and mother.sights.map(it => it.seen_count()) == [4, 1, 4]
 }
 
 test "an empty courtyard meets no request" (request: Request) {

@@ -57,23 +57,21 @@ pub fn lined_up(edit rng: Rng, seat: Seat, count: Int) -> Garden {
   garden
 }
 
-// A way to meet each request. A random search found them.
+// A way to meet each request. A random search found most of them.
 pub fn solution_of(request: Request) -> List<(Shape, Int, Int)> {
   match request {
     :seven_stones => [
       (:mountain, 21, 10), (:low, 21, 1), (:leaning, 20, 13), (:leaning, 6, 4), (:tall, 10, 13),
       (:leaning, 16, 0), (:tall, 7, 0),
     ]
-    :open_hand => [
-      (:flat, 5, 13), (:leaning, 5, 11), (:tall, 7, 14), (:low, 7, 15), (:mountain, 8, 13),
-    ]
+    :open_hand => [(:low, 10, 8), (:low, 11, 8), (:low, 12, 8), (:low, 13, 8), (:low, 14, 8)]
     :secret => [(:tall, 15, 1), (:low, 5, 1), (:mountain, 6, 4), (:tall, 16, 15)]
     :leaving => [(:low, 13, 4), (:tall, 14, 7), (:flat, 11, 1), (:tall, 13, 6), (:flat, 6, 8)]
     :mother => [(:mountain, 14, 14), (:low, 18, 1), (:low, 16, 6), (:low, 15, 10)]
     :ryoanji => [
       (:low, 22, 11), (:tall, 18, 8), (:flat, 23, 13), (:leaning, 22, 0), (:tall, 22, 10),
       (:low, 17, 8), (:mountain, 15, 9), (:tall, 18, 11), (:low, 19, 11), (:low, 16, 11),
-      (:flat, 15, 6), (:leaning, 19, 10), (:low, 9, 13), (:low, 13, 7), (:mountain, 19, 7),
+      (:flat, 15, 6), (:tall, 19, 10), (:low, 9, 13), (:tall, 13, 7), (:mountain, 19, 7),
     ]
   }
 }

@@ -1,7 +1,7 @@
 // Which stones can be seen from each seat on the veranda.
 //
-// Each stone is turned into its silhouette, as it looks from the seat. It's seen if any part of
-// that rises above the silhouettes of all the nearer stones.
+// Each stone is turned into its silhouette, as it looks from the seat. It's seen if an upright
+// square, half a degree each way, fits in the part of that which no nearer stone covers.
 import vectors { vec2 }
 import ./grid { Point }
 import ./stones { Stone }
@@ -19,6 +19,9 @@ const setback = 160.0
 // Angles are counted in whole ticks, which are finer than a pixel of the view from a seat.
 pub const ticks_per_radian = 2000.0
 
+// Half a degree, rounded up to whole ticks.
+const square_side = 18
+
 pub fn Seat.position(self) -> Point { vec2(grid.width / 2.0 + @offset, grid.depth + setback) }
 
 // In radians, clockwise from straight ahead.
@@ -31,8 +34,10 @@ pub fn Seat.distance_to(self, point: Point) -> F64 { (point - @position()).lengt
 type Ticks = Int where -100_000 <= it <= 100_000
 
 // `tops` has the height of the outline above eye level at each bearing, starting from `left`.
+// `foot` is the height of the ground that it stands on.
 // `distance` isn't rounded, since stones that stand side by side can differ by under a centimeter.
-pub data Silhouette { distance: F64, left: Ticks, tops: List<Ticks> } where tops.size > 0
+pub data Silhouette { distance: F64, left: Ticks, foot: Ticks, tops: List<Ticks> }
+  where tops.size > 0
 
 fn to_ticks(radians: F64) -> Ticks {
   (radians * ticks_per_radian).round().to_int_clamped(-100_000, 100_000)
@@ -50,6 +55,7 @@ pub fn silhouette_of(stone: Stone, seat: Seat) -> Silhouette {
   Silhouette {
     distance,
     left: to_ticks(seat.bearing_of(center) - spread / 2.0),
+    foot: to_ticks(-eye_height / distance),
     tops: List.filled_by(count, i => {
       height = F64(stone.shape.height) * height_along(outline, (F64(i) + 0.5) / F64(count))
       to_ticks((height - eye_height) / distance)
@@ -70,8 +76,8 @@ fn height_along(outline: [(Int, Int)], across: F64) -> F64 {
   0.0
 }
 
-fn Silhouette.reaches(self, bearing: Int, height: Ticks) -> Bool {
-  @left <= bearing < @left + @tops.size and @tops[bearing - @left] >= height
+fn Silhouette.rises_above(self, bearing: Int, height: Int) -> Bool {
+  @left <= bearing < @left + @tops.size and @tops[bearing - @left] > height
 }
 
 fn seen_among(all: [Silhouette]) -> List<Bool> {
@@ -83,34 +89,84 @@ fn seen_among(all: [Silhouette]) -> List<Bool> {
 fn is_seen(stone: Silhouette, all: [Silhouette]) -> Bool {
   claim result == shows(stone, all)
 
-  nearer = all.filter(other => other.distance < stone.distance)
-  for i, top in stone.tops {
-    if not nearer.any(other => other.reaches(stone.left + i, top)) { return true }
+  for start in 0..stone.tops.size {
+    if has_room_at(stone, all, start) { return true }
   }
 
   false
 }
 
-// Whether there's a bearing at which the stone stands higher than each nearer one that's there.
+fn has_room_at(stone: Silhouette, all: [Silhouette], start: Size) -> Bool {
+  claim result == shows_at(stone, all, start)
+
+  if start > stone.tops.size - square_side { return false }
+
+  // A square that hangs as high as it can has the best chance of clearing the nearer stones.
+  top = stone.tops[start..start + square_side].min() else panic("a square has some width")
+  bottom = top - square_side
+  if bottom < stone.foot { return false }
+  for i in start..start + square_side {
+    if all.any(
+      other => other.distance < stone.distance and other.rises_above(stone.left + i, bottom)
+    ) {
+      return false
+    }
+  }
+
+  prove holds_square(stone, start, bottom) and is_clear(stone, all, start, bottom)
+  true
+}
+
+// Whether some square is all inside the stone's silhouette, and clear of the nearer ones.
 spec fn shows(stone: Silhouette, all: [Silhouette]) -> Bool {
-  any i in 0..stone.tops.size {
+  any start in 0..stone.tops.size { shows_at(stone, all, start) }
+}
+
+spec fn shows_at(stone: Silhouette, all: [Silhouette], start: Int) -> Bool {
+  any bottom: Int {
+    holds_square(stone, start, bottom) and is_clear(stone, all, start, bottom)
+  }
+}
+
+// The square's bottom left corner is `start` ticks from the stone's left, at the height `bottom`.
+spec fn holds_square(stone: Silhouette, start: Int, bottom: Int) -> Bool {
+  0 <= start <= stone.tops.size - square_side
+    and bottom >= stone.foot
+    and every i in start..start + square_side { bottom + square_side <= stone.tops[i] }
+}
+
+// A nearer stone stands lower in the view, so it covers all that's below its top.
+spec fn is_clear(stone: Silhouette, all: [Silhouette], start: Int, bottom: Int) -> Bool {
+  every i in start..start + square_side {
     every other in all {
       at = stone.left + i - other.left
-      if other.distance < stone.distance and 0 <= at < other.tops.size {
-        other.tops[at] < stone.tops[i]
-      }
+      if other.distance < stone.distance and 0 <= at < other.tops.size { other.tops[at] <= bottom }
     }
   }
 }
 
-// A stone isn't hidden by what's behind it, or by stones that all look lower than it does.
-pub proof fn is_not_hidden_without_cause(stone: Silhouette, all: [Silhouette], peak: Size) {
-  require peak < stone.tops.size
+// A stone isn't hidden by what's behind it, or by stones that it clears by a whole square.
+pub proof fn is_not_hidden_without_cause(
+  stone: Silhouette,
+  all: [Silhouette],
+  start: Int,
+  bottom: Int,
+) {
+  require holds_square(stone, start, bottom)
   require every other in all {
-    other.distance >= stone.distance or every top in other.tops { top < stone.tops[peak] }
+    other.distance >= stone.distance or every top in other.tops { top <= bottom }
   }
 
   claim shows(stone, all)
+}
+
+pub proof fn a_stone_behind_changes_nothing(
+  stone: Silhouette,
+  all: [Silhouette],
+  added: Silhouette,
+) {
+  require added.distance >= stone.distance
+  claim shows(stone, all + [added]) == shows(stone, all)
 }
 
 pub proof fn adding_a_stone_reveals_none(stone: Silhouette, all: [Silhouette], added: Silhouette) {

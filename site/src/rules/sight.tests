@@ -11,6 +11,10 @@ fn seen_from(seat: Seat, stones: [(Shape, Int, Int)]) -> List<Bool> {
 
 test "an empty garden has nothing to see" { expect look([], :left).seen_count() == 0 }
 
+test "a stone that stands alone is seen, wherever it is" (seat: Seat, shape: Shape) {
+  for cell in 0..grid.cell_count { expect look([Stone { shape, cell }], seat).is_seen == [true] }
+}
+
 test "a tall stone hides a low one behind it, but only from the seat that's in line" {
   stones = [(Shape.tall, 12, 11), (Shape.low, 12, 5)]
   expect seen_from(:middle, stones) == [true, false]
@@ -38,13 +42,13 @@ test "two stones can hide one that neither hides alone" {
 }
 
 // The tall stone is beside the low one, and only 8 mm nearer. It hides the low one's right edge,
-// and the leaning one hides the rest.
+// and the one in front hides the rest.
 test "a stone that's barely nearer still hides what's behind it" {
   low = (Shape.low, 11, 1)
   tall = (Shape.tall, 12, 1)
-  leaning = (Shape.leaning, 11, 7)
-  expect seen_from(:middle, [low, tall])[0] and seen_from(:middle, [low, leaning])[0]
-  expect seen_from(:middle, [low, tall, leaning]) == [false, true, true]
+  front = (Shape.tall, 11, 11)
+  expect seen_from(:middle, [low, tall])[0] and seen_from(:middle, [low, front])[0]
+  expect seen_from(:middle, [low, tall, front]) == [false, true, true]
 }
 
 // What the left, middle and right seats see of some stones that are spelled as in a link.
@@ -141,6 +145,7 @@ test "a line along any silhouette's edge passes within a centimeter of its stone
         found = silhouette_of(stone, seat)
         expect found.distance.is_near((grid.center_of(cell) - seat.position()).length(), 0.000001)
         expect (F64(found.tops.size) / 2000.0 * found.distance).is_near(F64(shape.width), 1.0)
+        expect (F64(found.foot) / 2000.0 * found.distance).is_near(-120.0, 1.0)
         for part in 0..=8 {
           at = (found.tops.size - 1) * part / 8
           heading = (F64(found.left + at) + 0.5) / 2000.0
