@@ -103,6 +103,21 @@ test "gravel that's cut off grows moss, unless a slab lets him across" {
   expect text_of(tab, ".doings") == "He's finished, without a footprint."
 }
 
+test "cut-off gravel is counted by the patch, and a slab joins nothing" {
+  set_time_limit(120s)
+  for (garden, patches) in [
+    ("g19-s1-g109-m2-g23-m1-g1-m1-g22-m2-g119-m25-g75", "2 patches are"),
+    ("g19-s1-g280-m25-g75", "1 patch is"),
+    ("g19-s1-g280-m25-g12-s1-g24-s1-g24-s1-g12", "2 patches are"),
+  ] {
+    tab = arrive(address: "/?garden={garden}")
+    finish(tab)
+    expect text_of(tab, ".doings")
+      == "He's finished, without a footprint. {patches} cut off, and left to grow moss."
+    tab.close()
+  }
+}
+
 test "with the gate walled in, there's nothing to rake" {
   set_time_limit(120s)
   tab = arrive_at_empty()
