@@ -1,8 +1,11 @@
+import random
 import test_tabs { BrowserTab, css, open_blank_tab, wait }
 import vectors { vec2 }
-import ./rules/grid { Point }
+import ./rules/garden { Cover }
+import ./rules/grid { Cell, Point }
 import ./rules/route
-import ./rules/samples { garden_of }
+import ./rules/samples { Change, garden_after, garden_of }
+import ./rules/spelling
 import ./visitor { arrive, arrive_at_empty, canvas, looks, spot_of, stroke, text_of }
 
 with test_tabs
@@ -116,6 +119,39 @@ test "cut-off gravel is counted by the patch, and a slab joins nothing" {
       == "He's finished, without a footprint. {patches} cut off, and left to grow moss."
     tab.close()
   }
+}
+
+// Each cell starts with its own number, and any two that touch are given the same one.
+fn count_pieces(cells: [Cell]) -> Int {
+  var numbers = cells.map(cell => Int(cell))
+  for i, a in cells {
+    for j, b in cells[..i] {
+      if (grid.center_of(a) - grid.center_of(b)).length() > 60.0 { continue }
+      (low, high) = (min(numbers[i], numbers[j]), max(numbers[i], numbers[j]))
+      numbers = numbers.map(it => if it == high { low } else { it })
+    }
+  }
+
+  Set.of(numbers).size
+}
+
+test "the page names as many patches as there are pieces of gravel that he doesn't rake" {
+  set_time_limit(240s)
+  var rng = random.new(3), counts = Set<Int>()
+  tab = arrive()
+  for _ in 0..12 {
+    garden = garden_after(List.filled_by(18, i => {
+      cover = if i % 6 == 0 { Cover.slab } else { Cover.moss }
+      Change.stroke(cover, rng.below(grid.cell_count), rng.below(grid.cell_count))
+    }))
+
+    count = count_pieces(route.cut_off(garden, route.plan(garden)).keys())
+    tab.visit("/?garden={spelling.spell(garden)}")
+    expect tab.has_text(css(".doings"), ". {count.with_noun("patch is", "patches are")} cut off")
+    counts.add(count)
+  }
+
+  expect counts.size > 5
 }
 
 test "with the gate walled in, there's nothing to rake" {
