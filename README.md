@@ -62,6 +62,8 @@ counts, the shut eyes, the lines of sight and the requests all follow this.
   them all. Adding a stone never reveals another.
 - *The islands.* They hold just the cells that have a stone, moss or a slab, apart from the
   threshold. Each is in one piece, and no two touch.
+- *The patches.* They hold just the gravel that's cut off, so a slab joins nothing. Each is in one
+  piece, and no two touch.
 - *The requests.* Each is met just when the garden's stones, islands and sights are as its guest
   wished.
 

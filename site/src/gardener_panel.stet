@@ -20,7 +20,7 @@ table doings_in(phase: Phase) -> Str {
 
 pub view GardenerPanel() {
   live step_count = work.plan.steps.size
-  live cut_off = work.plan.cut_off.size
+  live patch_count = work.plan.patches().size
 
   <section class="gardener">
     <header>
@@ -54,8 +54,8 @@ pub view GardenerPanel() {
     </div>
     <p role="status" class="doings">
       {doings_in(work.phase)}
-      if @cut_off > 0 {
-        " {@cut_off.with_noun("patch is", "patches are")} cut off, and left to grow moss."
+      if @patch_count > 0 {
+        " {@patch_count.with_noun("patch is", "patches are")} cut off, and left to grow moss."
       }
     </p>
   </section>

@@ -99,7 +99,7 @@ test "gravel that's cut off grows moss, unless a slab lets him across" {
   stroke(tab, "Moss", [(0, 11), (24, 11)])
   finish(tab)
   expect text_of(tab, ".raked") == "274 of 274 raked" and looks(tab, 12, 14) == :moss
-  expect tab.has_text(css(".doings"), " 100 patches are cut off, and left to grow moss.")
+  expect tab.has_text(css(".doings"), " 1 patch is cut off, and left to grow moss.")
   stroke(tab, "Slab", [(8, 11)])
   finish(tab)
   expect text_of(tab, ".raked") == "374 of 374 raked" and looks(tab, 12, 14) == :gravel
@@ -159,7 +159,7 @@ test "with the gate walled in, there's nothing to rake" {
   tab = arrive_at_empty()
   stroke(tab, "Moss", [(18, 0), (18, 1), (19, 1), (20, 0)])
   expect text_of(tab, ".doings")
-    == "There's no gravel that he can reach. 395 patches are cut off, and left to grow moss."
+    == "There's no gravel that he can reach. 1 patch is cut off, and left to grow moss."
   expect tab.is_disabled("Rake") and looks(tab, 12, 8) == :moss
 }
 

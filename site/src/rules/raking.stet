@@ -1,6 +1,7 @@
 // A garden together with the gardener's plan for it.
 import ./garden { Garden }
 import ./grid { Cell, Point }
+import ./pieces { are_apart, is_one_piece, pieces_of }
 import ./route { Step }
 
 pub type Raking {
@@ -52,6 +53,18 @@ pub fn Raking.of(garden: Garden) -> Raking {
 
   steps = route.plan(garden)
   Raking { garden, steps, cut_off: route.cut_off(garden, steps).keys() }
+}
+
+// A patch is one piece of the gravel that's cut off. A slab isn't gravel, so it joins nothing.
+pub fn Raking.patches(self) -> List<List<Cell>> {
+  claim every cell: Cell {
+    @cut_off.has(cell) == any patch in result { patch.has(cell) }
+  }
+
+  // Each is in one piece, and no two meet, so there can be neither more of them nor fewer.
+  claim are_apart(result) and every patch in result { is_one_piece(patch) }
+
+  pieces_of(Set.of(@cut_off))
 }
 
 // How many cells are finished after this many steps.
