@@ -134,6 +134,21 @@ test "a saved garden that can't be read is set aside, and not written over" {
   expect tally(tab) == "8 stones, 6 islands"
 }
 
+const unread_warning = "Your saved garden couldn't be read, so this is a new one."
+
+test "a saved garden that can't be read gets a warning, until a new one is saved" {
+  set_time_limit(120s)
+  tab = arrive()
+  expect not tab.is_visible(unread_warning)
+  tab.store(:local, "garden", `"g400-T287-X12"`, is_heard: false)
+  tab.reload()
+  expect tab.is_visible(unread_warning) and tally(tab) == "7 stones, 5 islands"
+  expect tab.attribute(css(".toast"), "data-kind") == "warning"
+  stroke(tab, "Low", [(4, 13)])
+  tab.reload()
+  expect not tab.is_visible(unread_warning) and tally(tab) == "8 stones, 6 islands"
+}
+
 test "two open tabs build on each other's changes, and both show what's granted" {
   set_time_limit(120s)
   first = arrive_at_empty()
