@@ -1,4 +1,4 @@
-import test_tabs { css, open_blank_tab, wait }
+import test_tabs { BrowserTab, css, open_blank_tab, wait }
 import ./visitor { arrive, arrive_at_empty, point, stroke, tally }
 
 with test_tabs
@@ -147,6 +147,45 @@ test "a saved garden that can't be read gets a warning, until a new one is saved
   stroke(tab, "Low", [(4, 13)])
   tab.reload()
   expect not tab.is_visible(unread_warning) and tally(tab) == "8 stones, 6 islands"
+}
+
+// The ways in which the page comes to open the player's own garden.
+type Opening = arrival | damaged_link | back_to_mine | forward | keep | other_tab
+
+fn open_own(opening: Opening, stored: Str) -> BrowserTab {
+  tab = open_blank_tab()
+  tab.set_frame_rate(4)
+  if opening is not :other_tab { tab.store(:local, "garden", stored) }
+  tab.visit(match opening {
+    :arrival | :other_tab => "/"
+    :damaged_link => "/?garden=g12"
+    :back_to_mine | :forward | :keep => two_stones
+  })
+
+  // A friend's garden isn't a new one of the player's.
+  if tab.address() == two_stones { expect not tab.is_visible(unread_warning) }
+  match opening {
+    :arrival | :damaged_link => {}
+    :back_to_mine => tab.click("Back to mine")
+    :keep => tab.click("Keep this instead")
+    :other_tab => tab.store(:local, "garden", stored)
+    :forward => {
+      tab.click("Back to mine")
+      tab.back()
+      wait(10s)
+      expect not tab.is_visible(unread_warning)
+      tab.forward()
+    }
+  }
+
+  tab
+}
+
+test "however the player's garden is opened, they're warned just if it can't be read" {
+  set_time_limit(120s)
+  (stored, is_readable) = each((`"g400"`, true), (`"g400-T287-X12"`, false))
+  tab = open_own(each(Opening.all), stored)
+  expect tab.count(css(".toast"), showing: unread_warning) == if is_readable { 0 } else { 1 }
 }
 
 test "two open tabs build on each other's changes, and both show what's granted" {
