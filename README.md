@@ -29,8 +29,9 @@ It's written in Stet, whose pages are experimental. It has only been tried in Ch
 - The garden and the granted requests are saved in the browser. A copied link carries the garden,
   and opening one doesn't replace your own unless you keep it. Changes to a shared garden are kept
   in its address, so they outlast a reload, and the browser's Back returns to them.
-- If the saved garden can't be read, the page opens on the first one. The next change sets the old
-  text aside in the browser's storage, as `garden.unread`.
+- If the saved garden can't be read, the page opens on the first one, and warns you. On a visit, the
+  warning waits until you go back or keep the shared garden. The next change sets the old text aside
+  in the browser's storage, as `garden.unread`.
 - The **?** button lists the keys. Sound is off until you turn it on.
 
 ## The rules

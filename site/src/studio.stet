@@ -124,11 +124,25 @@ task follow_address {
   if router.arrival != :back_forward { return }
   @is_visiting = linked_garden() is not none
   @editor = Editor(garden_to_open())
+  warn_if_unread()
 }
 
 // The history is dropped, or Undo here would erase the other tab's work.
 fn follow_other_tab() {
   if not @is_visiting { @editor = Editor(own_garden()) }
+}
+
+task report_unread_garden {
+  restart on @saved.is_unreadable
+
+  warn_if_unread()
+}
+
+// A visitor is told once they leave the shared garden.
+fn warn_if_unread() {
+  if @saved.is_unreadable and not @is_visiting {
+    toasts.show("Your saved garden couldn't be read, so this is a new one.", kind: :warning)
+  }
 }
 
 task report_damaged_link {
@@ -141,6 +155,7 @@ pub fn go_home() {
   @is_visiting = false
   @editor = Editor(own_garden())
   router.step("/")
+  warn_if_unread()
 }
 
 pub fn keep_visited() {
