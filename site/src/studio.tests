@@ -1,4 +1,6 @@
 import test_tabs { BrowserTab, css, open_blank_tab }
+import ./rules/spelling
+import ./rules/starter
 import ./visitor { arrive, tally }
 
 with test_tabs
@@ -60,4 +62,47 @@ test "starting over doesn't ask on a first visit, or in a shared garden" {
   tab.visit("/?garden={shared}")
   tab.click("Start over")
   expect not is_asking(tab) and tally(tab) == "0 stones, 0 islands" and has_saved(tab, one_stone)
+}
+
+// Gardens that a player may have, and whether they'd miss each one if it were emptied, or replaced
+// by the shared garden. The order in which the stones were set doesn't show.
+fn own_gardens() -> List<(Text, Bool, Bool)> {
+  first = spelling.spell(starter.garden())
+  [
+    ("g19-s1-g380", false, false),
+    (first, false, false),
+    (first.replace("-M130", "") + "-M130", false, false),
+    (first.replace("-M130", ""), true, true),
+    (first + "-L0", true, true),
+    ("g19-s1-g379-m1", true, true),
+    ("g19-s2-g379", true, true),
+    (shared, true, false),
+    ("g19-s1-g380-L43-M364", true, false),
+    ("g19-s1-g380-M364", true, true),
+    ("g19-s1-g380-M364-T43", true, true),
+    // Its moss is hidden under a stone.
+    ("g19-s1-g23-m1-g356-M364-L43", true, true),
+  ]
+}
+
+test "either button asks just when something of the player's would be lost" (is_keeping: Bool) {
+  set_time_limit(240s)
+  (button, address, replacement) = if is_keeping {
+    ("Keep this instead", "/?garden={shared}", shared)
+  } else {
+    ("Start over", "/", "g19-s1-g380")
+  }
+
+  for (own, is_lost_by_emptying, is_lost_by_keeping) in own_gardens() {
+    tab = arrive_with(own, address)
+    tab.click(button)
+    expect is_asking(tab) == if is_keeping { is_lost_by_keeping } else { is_lost_by_emptying }
+    if is_asking(tab) {
+      expect has_saved(tab, own)
+      tab.click("Replace it")
+    }
+
+    expect has_saved(tab, replacement) and tab.address() == "/"
+    tab.close()
+  }
 }
