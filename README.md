@@ -13,8 +13,6 @@ It's written in Stet, whose pages are experimental. It has only been tried in Ch
 
 ## Questions for the owner
 
-- Should **Start over** and **Keep this instead** ask first? Undo brings the old garden back, but
-  only until a reload, or a change in another tab.
 - Should a stone that's set with the keys knock? Now only the pointer's does, or one that's carried.
 
 ## Using it
@@ -29,6 +27,9 @@ It's written in Stet, whose pages are experimental. It has only been tried in Ch
 - The garden and the granted requests are saved in the browser. A copied link carries the garden,
   and opening one doesn't replace your own unless you keep it. Changes to a shared garden are kept
   in its address, so they outlast a reload, and the browser's Back returns to them.
+- **Start over** and **Keep this instead** ask before they replace your own garden, and can be undone.
+  They don't ask if yours is empty, is the first one, or is the same as its replacement, in whatever
+  order the stones were set. On a visit, Start over empties just the shared garden, without asking.
 - If the saved garden can't be read, the page opens on the first one, and warns you. On a visit, the
   warning waits until you go back or keep the shared garden. The next change sets the old text aside
   in the browser's storage, as `garden.unread`.
@@ -85,6 +86,7 @@ counts, the shut eyes, the lines of sight and the requests all follow this.
 
 - The rings and furrows, and that the route follows them in an empty courtyard and round one stone.
 - That each request can be met.
+- That the page asks before it replaces your garden, and warns when the saved one can't be read.
 - Undo and redo, against a plain list of gardens. Links, other tabs, the pointer and the keys.
 - That each view is drawn from its own seat, and has all of every stone in its frame. The frames are
   tried with each shape on each cell, and with full gardens.

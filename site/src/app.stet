@@ -1,3 +1,4 @@
+import widgets/dialog
 import widgets/toasts
 import widgets/tooltips
 import ./courtyard { Courtyard }
@@ -31,6 +32,7 @@ view Page() {
       <VerandaPanel/>
       <RequestsPanel/>
     </aside>
+    <dialog.ConfirmDialog/>
     <toasts.ToastList/>
     <tooltips.Tooltips/>
   </main>

@@ -70,9 +70,8 @@ test "a press at the foot of a wide stone leaves it there, though the hand slips
 
 test "a stone goes just as far as the hand does, by whichever of its cells it's held" {
   set_time_limit(240s)
-  tab = arrive()
+  tab = arrive_at_empty()
   for shape in Shape.all {
-    tab.click("Start over")
     stroke(tab, shape.title, [(10, 8)])
     stone = Stone { shape, cell: grid.cell_at(10, 8) }
     for held in stone.footprint() {
@@ -86,6 +85,9 @@ test "a stone goes just as far as the hand does, by whichever of its cells it's 
       for key in ["enter", "left", "enter"] { tab.press(key) }
       expect saved_garden(tab).stones == [stone]
     }
+
+    tab.click("Start over")
+    tab.click("Replace it")
   }
 }
 
@@ -106,6 +108,9 @@ test "a stroke that begins on a stone changes just the ground that the pointer p
   for (letter, rows) in [("T", [6, 8]), ("M", [7, 9])] {
     tab = arrive(address: "/?garden=g100-m150-g150-{letter}205")
     tab.click("Keep this instead")
+
+    // The second of these gardens takes the place of the first.
+    if letter == "M" { tab.click("Replace it") }
     before = saved_garden(tab)
     for row in rows {
       for cover in [Cover.gravel, Cover.slab] {

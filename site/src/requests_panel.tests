@@ -44,6 +44,7 @@ test "a request is granted when the last stone is let go, and stays granted" {
   tab.click("Redo")
   expect tab.count(css(".toast")) == 1
   tab.click("Start over")
+  tab.click("Replace it")
   tab.reload()
   expect tab.is_visible(role(:tab, "Seven stones, granted")) and tab.count(css(".granted")) == 1
   expect text_of(tab, ".requests strong") == "The open hand"

@@ -2,6 +2,7 @@
 import json
 import router
 import storage
+import widgets/dialog
 import widgets/toasts
 import ./picture/marks { Hint }
 import ./rules/editor { Editor, Tool }
@@ -97,7 +98,29 @@ pub fn redo() {
 }
 
 pub fn start_over() {
+  if not @is_visiting { return replace_own(Garden()) }
   @editor.start_over(Garden())
+  save()
+}
+
+// This ends any visit. It asks first, unless nothing of the player's would be lost.
+action replace_own(replacement: Garden) {
+  skip if running
+
+  own = if @is_visiting { own_garden() } else { @current }
+  if not [Garden(), starter.garden(), replacement].any(other => own.is_same_as(other)) {
+    is_agreed = await dialog.confirm(
+      "Replace your garden?",
+      detail: "Your own garden will be replaced. Undo can bring it back, but not after a reload.",
+      accept: "Replace it",
+      is_destructive: true,
+    )
+
+    if not is_agreed { return }
+  }
+
+  if @is_visiting { go_home() }
+  @editor.start_over(replacement)
   save()
 }
 
@@ -158,9 +181,4 @@ pub fn go_home() {
   warn_if_unread()
 }
 
-pub fn keep_visited() {
-  visited = copy @current
-  go_home()
-  @editor.start_over(visited)
-  save()
-}
+pub fn keep_visited() { replace_own(@current) }

@@ -1,7 +1,7 @@
-import test_tabs { BrowserTab, css, open_blank_tab }
+import test_tabs { BrowserTab, css, open_blank_tab, wait }
 import ./rules/spelling
 import ./rules/starter
-import ./visitor { arrive, tally }
+import ./visitor { arrive, arrive_at_empty, stroke, tally, text_of }
 
 with test_tabs
 
@@ -64,6 +64,78 @@ test "starting over doesn't ask on a first visit, or in a shared garden" {
   expect not is_asking(tab) and tally(tab) == "0 stones, 0 islands" and has_saved(tab, one_stone)
 }
 
+fn try_shortcuts(tab: BrowserTab) {
+  for key in ["1", "r", "s", "ctrl+z", "ctrl+shift+z"] {
+    tab.press(key)
+    expect is_asking(tab) and has_saved(tab, one_stone)
+  }
+}
+
+test "the shortcuts do nothing while it asks, wherever the focus has gone" {
+  set_time_limit(120s)
+  tab = arrive_at_empty()
+  stroke(tab, "Tall", [(12, 11)])
+  stroke(tab, "Tall", [(4, 4)])
+  tab.click("Undo")
+
+  // A notice is the one thing outside the dialog that can still take the focus.
+  stroke(tab, "Tall", [(19, 0)])
+  tab.click(css("#seat-left"))
+  tab.click("Start over")
+  try_shortcuts(tab)
+  tab.focus(css(".toast button"))
+  try_shortcuts(tab)
+  tab.click(css(".toast button"))
+  try_shortcuts(tab)
+  tab.click(css("dialog p"))
+  try_shortcuts(tab)
+
+  // This is a press outside the dialog.
+  tab.point_at(css("dialog"), -40.0, -40.0)
+  tab.pointer_down()
+  tab.pointer_up()
+  try_shortcuts(tab)
+  tab.press("escape")
+  expect text_of(tab, ".tool[aria-pressed=true]") == "Tall" and tab.is_visible("Rake")
+  expect not is_asking(tab) and tab.attribute(css("#seat-left"), "aria-pressed") == "true"
+  tab.press("ctrl+z")
+  expect tally(tab) == "0 stones, 0 islands"
+}
+
+test "it asks about a garden that the browser couldn't save" {
+  set_time_limit(120s)
+  is_keeping = each(false, true)
+  tab = arrive_with("g19-s1-g380", "/?garden={shared}")
+  tab.click("Back to mine")
+  tab.set_storage_full(true)
+  stroke(tab, "Tall", [(12, 11)])
+  if is_keeping { tab.back() }
+  tab.click(if is_keeping { "Keep this instead" } else { "Start over" })
+  expect is_asking(tab)
+}
+
+test "if another tab changes the garden while it asks, Undo brings back that change" {
+  set_time_limit(120s)
+  tab = arrive_with(one_stone, "/?garden={shared}")
+  tab.click("Keep this instead")
+  other = arrive()
+  stroke(other, "Low", [(0, 4)])
+  wait(1s)
+  tab.click("Replace it")
+  expect has_saved(tab, shared)
+  tab.click("Undo")
+  expect has_saved(tab, "{one_stone}-L100")
+}
+
+test "going back while it asks replaces nothing" {
+  set_time_limit(120s)
+  tab = arrive_with(one_stone, "/?garden={shared}")
+  tab.click("Back to mine")
+  tab.click("Start over")
+  tab.back()
+  expect not is_asking(tab) and tally(tab) == "2 stones, 2 islands" and has_saved(tab, one_stone)
+}
+
 // Gardens that a player may have, and whether they'd miss each one if it were emptied, or replaced
 // by the shared garden. The order in which the stones were set doesn't show.
 fn own_gardens() -> List<(Text, Bool, Bool)> {
@@ -85,8 +157,9 @@ fn own_gardens() -> List<(Text, Bool, Bool)> {
   ]
 }
 
-test "either button asks just when something of the player's would be lost" (is_keeping: Bool) {
+test "either button asks just when something of the player's would be lost" {
   set_time_limit(240s)
+  is_keeping = each(false, true)
   (button, address, replacement) = if is_keeping {
     ("Keep this instead", "/?garden={shared}", shared)
   } else {

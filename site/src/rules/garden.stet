@@ -36,6 +36,15 @@ pub fn Garden.new() -> Garden {
   Garden { covers, stones: [] }
 }
 
+// Unlike `==`, this ignores the order in which the stones were set, which doesn't show.
+pub fn Garden.is_same_as(self, other: Garden) -> Bool {
+  claim result == (@covers == other.covers and every stone: Stone { @stones.has(stone) == other.stones.has(stone) })
+
+  @covers == other.covers
+    and @stones.all(stone => other.stones.has(stone))
+    and other.stones.all(stone => @stones.has(stone))
+}
+
 // The position in `stones` of the one that covers a cell.
 pub fn Garden.stone_on(self, cell: Cell) -> Size? { @stones.find_where(it => it.covers(cell)) }
 
