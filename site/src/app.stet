@@ -6,9 +6,12 @@ import ./gardener_panel { GardenerPanel }
 import ./keyboard
 import ./requests_panel { RequestsPanel }
 import ./sharing { VisitNotice }
+import ./sound { Speaker, WebAudio }
 import ./studio
 import ./toolbar { Toolbar }
 import ./veranda_panel { VerandaPanel }
+
+with Speaker = WebAudio {}
 
 view Page() {
   <main on.keydown={keyboard.press_shortcut(event)}>

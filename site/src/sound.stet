@@ -5,29 +5,36 @@ import random
 import ./studio
 import ./work
 
+pub type Sound = scrape | knock
+
+// Every sound starts here, so that a test can listen.
+pub port Speaker {
+  play(sound: Sound)
+}
+
 var is_on = false
 
-// A browser only allows sound after a press, so this is made by the first one.
+// A browser only allows sound after a press, so these are made by the first one.
 var audio: AudioContext? = none
+var noise: AudioBuffer? = none
 
 live is_scraping = work.phase == :raking and work.plan.step_at(work.progress)?.is_raking == true
 live carried_to = studio.editor.carried()?.cell
 
 fn toggle() {
-  if @audio is none and window.supports("AudioContext") { @audio = AudioContext() }
+  if @audio is none and window.supports("AudioContext") {
+    @audio = AudioContext()
+    @noise = gravel_noise()
+  }
+
   @is_on = not @is_on
 }
 
 task scrape {
   run while @is_on and @is_scraping
 
-  context = @audio else return
-  noise = gravel_noise()
   loop {
-    source = AudioBufferSourceNode(context, buffer: noise)
-    filter = BiquadFilterNode(context, type: :bandpass, frequency: 1700 + Random.below(700), q: 0.7)
-    source.connect(filter)
-    play(context, source, filter, 0.09, 0.22, 0.9)
+    Speaker.play(:scrape)
 
     // Waiting for a frame keeps a hidden tab quiet, where the gardener is standing still.
     await sleep(440ms)
@@ -39,9 +46,30 @@ task knock {
   run while @is_on and @carried_to is not none
   restart on @carried_to
 
+  Speaker.play(:knock)
+}
+
+pub data WebAudio {}
+
+pub WebAudio is Speaker {
+  fn play(self, sound: Sound) { synthesize(sound) }
+}
+
+fn synthesize(sound: Sound) {
   context = @audio else return
-  tone = OscillatorNode(context, frequency: 130 + Random.below(50), type: :triangle)
-  play(context, tone, tone, 0.2, 0.005, 0.14)
+  match sound {
+    :scrape => {
+      source = AudioBufferSourceNode(context, buffer: @noise else return)
+      filter =
+        BiquadFilterNode(context, type: :bandpass, frequency: 1700 + Random.below(700), q: 0.7)
+      source.connect(filter)
+      play(context, source, filter, 0.09, 0.22, 0.9)
+    }
+    :knock => {
+      tone = OscillatorNode(context, frequency: 130 + Random.below(50), type: :triangle)
+      play(context, tone, tone, 0.2, 0.005, 0.14)
+    }
+  }
 }
 
 // A second of hiss, with the odd louder click of one pebble on another.
