@@ -1,5 +1,5 @@
 import test_tabs { becomes_true, wait }
-import ./visitor { arrive, point, stroke, text_of }
+import ./visitor { arrive, point, stroke, tally, text_of }
 
 with test_tabs
 
@@ -41,9 +41,12 @@ test "the rake and the stones sound when they should, and not once Sound is off"
   tab.pointer_up()
   wait(2s)
   expect heard(:knock) == 1
+  for key in ["right", "right", "enter"] { tab.press(key) }
+  expect tally(tab) == "9 stones, 7 islands" and heard(:knock) == 2
+  wait(2s)
   stroke(tab, "Low", [(19, 0)])
   expect tab.is_visible("The gardener needs the gate's threshold kept clear.")
-  expect heard(:knock) == 1 and heard(:scrape) == scrapes
+  expect heard(:knock) == 2 and heard(:scrape) == scrapes
 
   tab.click("Rake")
   expect becomes_true(20s, () => heard(:scrape) > scrapes)
