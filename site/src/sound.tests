@@ -1,5 +1,6 @@
-import test_tabs { becomes_true, wait }
-import ./visitor { arrive, point, stroke, tally, text_of }
+import test_tabs { BrowserTab, becomes_true, wait }
+import ./toolbar
+import ./visitor { arrive, canvas, point, stroke, tally, text_of }
 
 with test_tabs
 
@@ -56,4 +57,48 @@ test "the rake and the stones sound when they should, and not once Sound is off"
   expect text_of(tab, ".raked") != raked and Speaker.play.calls.size == sounds
   stroke(tab, "Low", [(8, 13), (10, 13)])
   expect Speaker.play.calls.size == sounds
+}
+
+type Hand = pointer | enter | space
+
+fn press_at(tab: BrowserTab, hand: Hand, column: Int, row: Int) {
+  point(tab, column, row)
+  if hand is not :pointer { return tab.press_in(canvas(), hand.name) }
+  tab.pointer_down()
+  tab.pointer_up()
+}
+
+// The threshold refuses every stone, and the edge refuses the wide ones.
+test "a press knocks once if it sets a stone while Sound is on, and otherwise doesn't"
+    with Speaker = Listener {} {
+  set_time_limit(240s)
+  hand = each(Hand.all)
+  tab = arrive(address: "/?garden=g400")
+  tab.click("Pause")
+  for is_on in [true, false] {
+    tab.click("Sound")
+    for tool in toolbar.tools {
+      tab.click(toolbar.title_of(tool))
+      for (column, row) in [(12, 8), (19, 0), (0, 8)] {
+        knocks = heard(:knock)
+        press_at(tab, hand, column, row)
+        is_set = tally(tab).starts_with("1 stone")
+        if tab.is_enabled("Undo") { tab.click("Undo") }
+        expect heard(:knock) - knocks == if is_set and is_on { 1 } else { 0 }
+      }
+    }
+  }
+
+  expect heard(:knock) == 8 and heard(:scrape) == 0
+}
+
+test "a stone that's carried knocks as it's picked up, and on each cell that it comes to"
+    with Speaker = Listener {} {
+  set_time_limit(120s)
+  tab = arrive(address: "/?garden=g400-T287")
+  tab.click("Sound")
+  stroke(tab, "Low", [(12, 11), (13, 11), (14, 11)])
+  expect heard(:knock) == 3
+  for key in ["enter", "left", "left", "enter"] { tab.press(key) }
+  expect heard(:knock) == 6
 }
