@@ -11,10 +11,6 @@ It's written in Stet, whose pages are experimental. It has only been tried in Ch
     stet test --thorough --scripts     # the page tests need Chromium
     stet release                       # writes the site to site/dist
 
-## Questions for the owner
-
-- Should a stone that's set with the keys knock? Now only the pointer's does, or one that's carried.
-
 ## Using it
 
 - Choose a stone, moss or a slab, and press the gravel. Drag a stone to move it. **Clear** takes
@@ -33,7 +29,8 @@ It's written in Stet, whose pages are experimental. It has only been tried in Ch
 - If the saved garden can't be read, the page opens on the first one, and warns you. On a visit, the
   warning waits until you go back or keep the shared garden. The next change sets the old text aside
   in the browser's storage, as `garden.unread`.
-- The **?** button lists the keys. Sound is off until you turn it on.
+- The **?** button lists the keys. Sound is off until you turn it on. Then a stone knocks as it's set,
+  by the pointer or the keys, and as it's carried.
 
 ## The rules
 
@@ -92,9 +89,11 @@ counts, the shut eyes, the lines of sight and the requests all follow this.
   tried with each shape on each cell, and with full gardens.
 - The picture. Tests read its pixels back for stones, moss, slabs, finished lines, the gardener and
   the shut eyes, and to see that he passes in front of a stone and behind it.
+- When each sound starts. Tests listen at the `Speaker` port for the rake, for one knock as a stone
+  is set and none if it's refused, and for silence while Sound is off.
 
-The tests only check that the sounds play without an error. Measured by hand, they don't clip, and
-the rake is silent while he's paused. Nobody has listened to them.
+Past that port, the tests only check that the sounds play without an error. Measured by hand, they
+don't clip. Nobody has listened to them.
 
 ## What the brief left open
 

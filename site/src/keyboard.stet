@@ -3,6 +3,7 @@ import widgets/shortcuts { Command }
 import ./rules/editor { Tool }
 import ./rules/grid { Cell }
 import ./rules/sight { Seat }
+import ./sound
 import ./studio
 import ./toolbar
 import ./work
@@ -69,7 +70,9 @@ fn use_tool() {
   cell = studio.cursor else return move_cursor(0, 0)
   picks_up = studio.tool is :set(_) and studio.current.stone_on(cell) is not none
   studio.begin(cell)
-  if not picks_up { studio.finish() }
+  if picks_up { return }
+  sound.knock_before_letting_go()
+  studio.finish()
 }
 
 // What's at a cell, for someone who can't see it.
