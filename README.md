@@ -98,7 +98,8 @@ don't clip. Nobody has listened to them.
 ## What the brief left open
 
 - A stone shows the same outline to every seat. Only stones hide stones, so the gardener doesn't.
-- Degrees are measured in the view from the seat, which has one scale both across and up.
+- Degrees are measured in the view from the seat, which has one scale both across and up. The count
+  takes a stone's foot to be straight, though it's painted with a slight bulge.
 - Room is counted in cells. A narrow stone is up to 20 cm wider than its cell, so it can lean into a
   wall or a neighbor.
 - "One is always hidden from each seat" means exactly one, and it needn't be the same stone.

@@ -38,7 +38,9 @@ pub fn Garden.new() -> Garden {
 
 // Unlike `==`, this ignores the order in which the stones were set, which doesn't show.
 pub fn Garden.is_same_as(self, other: Garden) -> Bool {
-  claim result == (@covers == other.covers and every stone: Stone { @stones.has(stone) == other.stones.has(stone) })
+  claim result
+    == (@covers == other.covers
+      and every stone: Stone { @stones.has(stone) == other.stones.has(stone) })
 
   @covers == other.covers
     and @stones.all(stone => other.stones.has(stone))

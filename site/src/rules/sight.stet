@@ -76,8 +76,11 @@ fn height_along(outline: [(Int, Int)], across: F64) -> F64 {
   0.0
 }
 
-fn Silhouette.rises_above(self, bearing: Int, height: Int) -> Bool {
-  @left <= bearing < @left + @tops.size and @tops[bearing - @left] > height
+// Whether this stone is in front of another, and rises above some height at this bearing.
+fn Silhouette.covers(self, other: Silhouette, bearing: Int, height: Int) -> Bool {
+  @distance < other.distance
+    and @left <= bearing < @left + @tops.size
+    and @tops[bearing - @left] > height
 }
 
 fn seen_among(all: [Silhouette]) -> List<Bool> {
@@ -106,11 +109,7 @@ fn has_room_at(stone: Silhouette, all: [Silhouette], start: Size) -> Bool {
   bottom = top - square_side
   if bottom < stone.foot { return false }
   for i in start..start + square_side {
-    if all.any(
-      other => other.distance < stone.distance and other.rises_above(stone.left + i, bottom)
-    ) {
-      return false
-    }
+    if all.any(other => other.covers(stone, stone.left + i, bottom)) { return false }
   }
 
   prove holds_square(stone, start, bottom) and is_clear(stone, all, start, bottom)
