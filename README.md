@@ -15,8 +15,10 @@ It's written in Stet, whose pages are experimental. It has only been tried in Ch
 
 - Choose a stone, moss or a slab, and press the gravel. Drag a stone to move it. **Clear** takes
   things away, and leaves what was under a stone for another stroke.
-- **Rake** sends the gardener out. The slider goes to any moment of his route. A change smooths the
-  gravel again, and undoing it brings his work back, unless he has been sent out since.
+- The gardener's work stays, and he comes by himself to repair what you spoil. **Rake** sends him at
+  once, and **Rake again** smooths everything and starts him from the gate. The slider goes to any
+  moment of his present outing, and never smooths a cell that was kept from before it. His work
+  isn't saved.
 - Press a cushion, or one of the three small views, to sit there. While you point at the garden, a
   hidden stone has a shut eye in the color of the seat that can't see it. Every view draws back as
   far as it takes to hold all the stones. Point at a small view, or Tab to it, for its lines of sight.
@@ -36,6 +38,29 @@ It's written in Stet, whose pages are experimental. It has only been tried in Ch
 
 The floor is a honeycomb of 400 cells. The gardener may cross unraked gravel and slabs as often as
 he likes, but never moss or a stone. He finishes a cell as he steps off it.
+
+- *What's spoiled.* The garden is compared with the one that he last worked on. A cell has changed if
+  it shows another of these three: gravel, a slab, or moss or stone. A finished cell goes smooth if
+  it's within three steps of a changed one, counted across anything, or if moss and stones now cut it
+  off. So Escape or Undo brings all his work back, unless he has set out since. Moving the slider
+  counts as setting out. Undo, Redo, Start over, leaving a visit and another tab's save are changes
+  like any other.
+- *Where he stands.* From the start of a gesture he stands still. He's put back at the gate only if
+  moss or a stone covers his cell, or cuts it off.
+- *His way.* Take all that's joined to the gate by slabs and unraked gravel. If that leaves out his
+  cell, or unraked gravel that isn't cut off, the fewest finished cells that join some of it are
+  smoothed. That's repeated until all is joined.
+- *When he comes.* Two seconds after the last gesture or change has ended, and never during a
+  gesture. If you've paused him, or left the slider short of its end, he waits for the button through
+  any changes. With nothing to rake, he stays at the gate. If you prefer reduced motion, the work is
+  shown finished where he would have set out by himself.
+- *Wild moss* that has grown stays while its gravel is cut off.
+
+These must always hold:
+
+- A change smooths no finished cell but those that it spoils or cuts off, and his way.
+- However often he's interrupted, he never steps on a finished cell, moss or a stone.
+- Whenever he finishes, he's at the gate, and all the gravel that isn't cut off is raked.
 
 A stone is seen from a seat just when an upright square, half a degree wide and half a degree high,
 fits wholly in the part of its silhouette that no nearer stone covers. Otherwise it's hidden, however
