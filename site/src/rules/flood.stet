@@ -133,7 +133,7 @@ pub fn Flood.way(self, open: Set<Cell>, from: Size, to: Size) -> List<Cell> {
 pub fn Flood.newest(self) -> Cell { @order[@order.size - 1].cell }
 
 // The walk from the newest cell back to the start.
-fn Flood.way_back(self) -> List<Cell> {
+pub fn Flood.way_back(self) -> List<Cell> {
   claim result.first() == @newest() and result.last() == @order[0].cell
   claim is_walk(result) and every cell in result { @open.has(cell) }
   claim terminates

@@ -1,0 +1,62 @@
+// A slow model of the gardener's way, from the ticket's words. It measures between the cells'
+// centers, so that it shares nothing with the floods.
+import ./garden { Garden }
+import ./grid { Cell, cell_count, gate }
+
+const cells: List<Cell> = grid.cells_where(_ => true).keys()
+const beside: List<List<Cell>> = cells.map(cell => {
+  cells.filter(it => it != cell and (grid.center_of(it) - grid.center_of(cell)).length() < 60.0)
+})
+
+// How many finished cells have to be crossed to get to each cell, unless it's cut off.
+pub fn crossings(garden: Garden, finished: Set<Cell>) -> Map<Cell, Int> {
+  open = Set.of(cells.filter(cell => garden.is_walkable(cell)))
+  var fewest = Map<Cell, Int>()
+  fewest[gate] = 0
+  var is_settled = false
+  while not is_settled {
+    is_settled = true
+    for cell in open {
+      least = beside[cell].filter_map(it => fewest.get(it)).min() else continue
+      count = least + if finished.has(cell) { 1 } else { 0 }
+      if count < (fewest.get(cell) else cell_count) {
+        fewest[cell] = count
+        is_settled = false
+      }
+    }
+  }
+
+  fewest
+}
+
+// The fewest finished cells that would join his cell or some unraked gravel, if any is left out.
+pub fn fewest_to_join(garden: Garden, finished: Set<Cell>, here: Cell) -> Int? {
+  crossings(garden, finished)
+    .filter((cell, count) => {
+      count > 0 and (cell == here or (garden.shows(cell, :gravel) and not finished.has(cell)))
+    })
+    .values()
+    .min()
+}
+
+// Whether the rule could leave just `kept` of the finished cells, however its ties went.
+pub fn could_keep(garden: Garden, finished: Set<Cell>, here: Cell, kept: Set<Cell>) -> Bool {
+  fewest = fewest_to_join(garden, finished, here) else return finished.same_as(kept)
+  counts = crossings(garden, finished)
+
+  // A cheapest way has one cell at each depth, and each brings what's left out one nearer.
+  finished.any(cell => {
+    if kept.has(cell) or counts.get(cell) != 1 { return false }
+    rest = finished.filter(it => it != cell)
+    is_nearer = if fewest > 1 {
+      fewest_to_join(garden, rest, here) == fewest - 1
+    } else {
+      crossings(garden, rest).any((other, count) => {
+        is_wanted = other == here or garden.shows(other, :gravel)
+        is_wanted and other != cell and count == 0 and counts.get(other) == 1
+      })
+    }
+
+    is_nearer and could_keep(garden, rest, here, kept)
+  })
+}
