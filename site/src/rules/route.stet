@@ -1,4 +1,4 @@
-// The gardener's route, from the gate and back to it.
+// The gardener's route, from wherever he stands to the gate.
 //
 // A flood from the gate puts the cells in an order in which each touches an earlier one. He rakes
 // them from the last to the first. So whatever is left is always joined to the gate, and he can
@@ -7,39 +7,36 @@ import ./flood { Flood, is_walk }
 import ./garden { Garden }
 import ./grid { Cell, gate, touches }
 import ./lanes
+import ./way
 
 // One pace to a neighboring cell. If he's raking, it finishes the cell that he leaves.
 pub data Step { from: Cell, to: Cell, is_raking: Bool }
 
-pub fn plan(garden: Garden) -> List<Step> {
-  // He goes from the gate and back to it a cell at a time, on gravel and slabs.
-  claim leads(result, gate) and keeps_to(result, garden)
-  claim never_treads_on_finished(result)
-  claim rakes_all_in_reach(result, garden)
+// `kept` has the cells that are finished before he sets out.
+pub fn plan(garden: Garden, start: Cell = gate, kept: Set<Cell> = Set<Cell>()) -> List<Step> {
+  proved require way.is_all_joined(start, garden, kept)
+
+  // He goes from where he stands to the gate a cell at a time, on gravel and slabs.
+  claim leads(result, start, gate) and keeps_to(result, garden)
+  claim never_treads_on_finished(result) and keeps_off(result, kept)
+  claim rakes_all_in_reach(result, garden, kept)
 
   // He always finds such a route.
   claim terminates
   claim never panics
 
-  open = grid.cells_where(cell => garden.is_walkable(cell))
+  open = way.open_cells(garden, kept)
   reach = spread_along_lanes(open, lanes.lanes_of(garden))
-  prove every walk: List<Cell> {
-    if walk.first() == gate and is_walk(walk) and every cell in walk { garden.is_walkable(cell) } {
-      any link in reach.order { link.cell == walk[walk.size - 1] }
-    }
-  } by {
-    flood.holds_every_walk(reach, open, walk)
-  }
-
-  rake_backward(garden, reach, open)
+  first = reach.order.find_where(link => link.cell == start) else panic("his cell is joined")
+  rake_backward(garden, reach, open, first)
 }
 
-// Whether the steps make one unbroken walk from the gate to `end`.
-pub spec fn leads(steps: [Step], end: Cell) -> Bool {
+// Whether the steps make one unbroken walk from `start` to `end`.
+pub spec fn leads(steps: [Step], start: Cell, end: Cell) -> Bool {
   (if steps.is_empty() {
-    end == gate
+    end == start
   } else {
-    steps[0].from == gate and steps[steps.size - 1].to == end
+    steps[0].from == start and steps[steps.size - 1].to == end
   })
     and (every step in steps { touches(step.from, step.to) })
     and every i in 1..steps.size { steps[i].from == steps[i - 1].to }
@@ -59,11 +56,15 @@ pub spec fn never_treads_on_finished(steps: [Step]) -> Bool {
   }
 }
 
-// Wherever a walk from the gate can end on gravel, he rakes.
-pub spec fn rakes_all_in_reach(steps: [Step], garden: Garden) -> Bool {
-  every walk: List<Cell> {
-    if walk.first() == gate and is_walk(walk) and every cell in walk { garden.is_walkable(cell) } {
-      if garden.shows(walk[walk.size - 1], :gravel) { finishes(steps, walk[walk.size - 1]) }
+pub spec fn keeps_off(steps: [Step], kept: Set<Cell>) -> Bool {
+  every step in steps { not kept.has(step.to) }
+}
+
+// Wherever a walk from the gate can end on gravel, he rakes, unless it's finished already.
+pub spec fn rakes_all_in_reach(steps: [Step], garden: Garden, kept: Set<Cell>) -> Bool {
+  every cell: Cell {
+    if garden.shows(cell, :gravel) and way.is_in_reach(cell, garden) {
+      kept.has(cell) or finishes(steps, cell)
     }
   }
 }
@@ -72,17 +73,14 @@ pub spec fn finishes(steps: [Step], cell: Cell) -> Bool {
   any step in steps { step.is_raking and step.from == cell }
 }
 
-// His own route is a walk from the gate, so any gravel that he crosses gets raked.
-pub proof fn rakes_where_he_walks(steps: [Step], garden: Garden, at: Size) {
-  require at < steps.size and leads(steps, gate) and keeps_to(steps, garden)
-  require rakes_all_in_reach(steps, garden)
-  claim if garden.shows(steps[at].to, :gravel) { finishes(steps, steps[at].to) }
+// He starts within reach of the gate, so wherever he walks is in reach too.
+pub proof fn stays_in_reach(steps: [Step], garden: Garden, start: Cell, at: Size) {
+  require at < steps.size and leads(steps, start, gate) and keeps_to(steps, garden)
+  require way.is_in_reach(start, garden)
+  claim way.is_in_reach(steps[at].from, garden) and way.is_in_reach(steps[at].to, garden)
+  decreases at
 
-  walk = [gate] + steps[..at + 1].map(step => step.to)
-  prove walk.first() == gate and walk[walk.size - 1] == steps[at].to
-
-  // That's just the kind of walk that `rakes_all_in_reach` is about.
-  prove is_walk(walk) and every cell in walk { garden.is_walkable(cell) }
+  if at > 0 { stays_in_reach(steps, garden, start, at - 1) }
 }
 
 fn spread_along_lanes(open: Set<Cell>, pattern: [lanes.Lane]) -> Flood {
@@ -100,24 +98,29 @@ fn spread_along_lanes(open: Set<Cell>, pattern: [lanes.Lane]) -> Flood {
   reach
 }
 
-fn rake_backward(garden: Garden, reach: Flood, open: Set<Cell>) -> List<Step> {
+// He starts on the cell at the position `first` in the flood's order.
+fn rake_backward(garden: Garden, reach: Flood, open: Set<Cell>, first: Size) -> List<Step> {
+  proved require first < reach.order.size
   proved require reach.spreads(open, gate) and every cell in open { garden.is_walkable(cell) }
-  claim leads(result, gate) and keeps_to(result, garden) and never_treads_on_finished(result)
+  claim leads(result, reach.order[first].cell, gate) and keeps_to(result, garden)
+  claim never_treads_on_finished(result) and every step in result { open.has(step.to) }
   claim every link in reach.order {
     if garden.shows(link.cell, :gravel) { finishes(result, link.cell) }
   }
 
   claim terminates
 
-  var trail = Trail { steps: [], here: gate, unfinished: open }
-  var here: Size = 0
+  start = reach.order[first].cell
+  var trail = Trail { steps: [], start, here: start, unfinished: open }
+  var here = first
   for next in reverse 1..reach.order.size {
     invariant here < reach.order.size and trail.here == reach.order[here].cell
 
     // Nothing is finished up to where he stands or where he's going, so there's always a way.
     invariant every i in 0..max(here + 1, next) { trail.unfinished.has(reach.order[i].cell) }
-    invariant keeps_to(trail.steps, garden)
-    invariant every cell in trail.unfinished { garden.is_walkable(cell) }
+    invariant trail.start == start and keeps_to(trail.steps, garden)
+    invariant every step in trail.steps { open.has(step.to) }
+    invariant every cell in trail.unfinished { open.has(cell) }
     invariant every i in next..reach.order.size {
       if garden.shows(reach.order[i].cell, :gravel) { finishes(trail.steps, reach.order[i].cell) }
     }
@@ -134,26 +137,26 @@ fn rake_backward(garden: Garden, reach: Flood, open: Set<Cell>) -> List<Step> {
 }
 
 // A route that's partly planned.
-type Trail { steps: List<Step>, here: Cell, unfinished: Set<Cell> }
-  claim leads(@steps, @here) and never_treads_on_finished(@steps)
+type Trail { steps: List<Step>, start: Cell, here: Cell, unfinished: Set<Cell> }
+  claim leads(@steps, @start, @here) and never_treads_on_finished(@steps)
   claim every step in @steps {
     if step.is_raking { not @unfinished.has(step.from) }
   }
 
-fn Trail.walk(edit self, way: [Cell]) {
-  proved require way.first() == @here and is_walk(way)
-  proved require every cell in way { @unfinished.has(cell) }
-  claim way.last() == @here and identical(@unfinished, old @unfinished)
+fn Trail.walk(edit self, cells: [Cell]) {
+  proved require cells.first() == @here and is_walk(cells)
+  proved require every cell in cells { @unfinished.has(cell) }
+  claim cells.last() == @here and @start == old @start and identical(@unfinished, old @unfinished)
   claim (old @steps).is_prefix_of(@steps)
   claim every i in (old @steps).size..@steps.size {
     not @steps[i].is_raking and @unfinished.has(@steps[i].to)
   }
 
-  for i in 1..way.size {
-    invariant @here == way[i - 1]
+  for i in 1..cells.size {
+    invariant @here == cells[i - 1]
 
-    @steps.push(Step { from: @here, to: way[i], is_raking: false })
-    @here = way[i]
+    @steps.push(Step { from: @here, to: cells[i], is_raking: false })
+    @here = cells[i]
   }
 }
 
@@ -165,13 +168,14 @@ fn Trail.rake_toward(edit self, to: Cell) {
   @here = to
 }
 
-// The gravel that a route doesn't rake, which is left to grow moss.
-pub fn cut_off(garden: Garden, steps: [Step]) -> Set<Cell> {
+// The gravel that's neither kept nor raked on a route, which is left to grow moss.
+pub fn cut_off(garden: Garden, steps: [Step], kept: Set<Cell> = Set<Cell>()) -> Set<Cell> {
   claim every cell: Cell {
-    result.has(cell) == (garden.shows(cell, :gravel) and not finishes(steps, cell))
+    result.has(cell)
+      == (garden.shows(cell, :gravel) and not kept.has(cell) and not finishes(steps, cell))
   }
 
-  var left = grid.cells_where(cell => garden.shows(cell, :gravel))
+  var left = grid.cells_where(cell => garden.shows(cell, :gravel) and not kept.has(cell))
   for step in steps {
     if step.is_raking { left.swap_remove(step.from) }
   }

@@ -1,3 +1,4 @@
+import random
 import ./grid { cell_at }
 import ./samples { Change, garden_after, garden_of }
 
@@ -17,13 +18,13 @@ fn reachable_gravel(garden: Garden) -> List<Cell> {
 }
 
 // Follows the route, and returns the cells in the order that they were finished.
-fn follow(garden: Garden) -> List<Cell> {
-  var here = gate, finished = List<Cell>()
-  for step in plan(garden) {
+fn follow(garden: Garden, start: Cell = gate, kept: Set<Cell> = Set<Cell>()) -> List<Cell> {
+  var here = start, finished = List<Cell>()
+  for step in plan(garden, start: start, kept: kept) {
     expect step.from == here and touches(here, step.to)
     if step.is_raking { finished.push(here) }
     here = step.to
-    expect garden.is_walkable(here) and not finished.has(here)
+    expect garden.is_walkable(here) and not finished.has(here) and not kept.has(here)
   }
 
   expect here == gate
@@ -34,6 +35,17 @@ test "he rakes just the gravel that he can reach" (changes: List<Change>) {
   set_time_limit(120s)
   garden = garden_after(changes)
   expect follow(garden).sorted() == reachable_gravel(garden)
+}
+
+test "from anywhere, he rakes just what isn't kept" (changes: List<Change>, cell: Cell, seed: Int) {
+  set_time_limit(120s)
+  garden = garden_after(changes)
+  gravel = reachable_gravel(garden)
+  start = if gravel.has(cell) { cell } else { gate }
+  var rng = random.new(seed)
+  var kept = Set.of(gravel.filter(it => it != start and rng.chance(0.9)))
+  way.smooth(edit kept, garden, start)
+  expect follow(garden, start: start, kept: kept).sorted() == gravel.filter(it => not kept.has(it))
 }
 
 test "gravel inside a ring of moss is cut off, until a slab leads in" {
