@@ -1,4 +1,4 @@
-// A slow model of the gardener's way, from the ticket's words. It measures between the cells'
+// A slow model of what a change spoils and of the gardener's way, from the ticket's words. It measures between the cells'
 // centers, so that it shares nothing with the floods.
 import ./garden { Garden }
 import ./grid { Cell, cell_count, gate }
@@ -7,6 +7,19 @@ const cells: List<Cell> = grid.cells_where(_ => true).keys()
 const beside: List<List<Cell>> = cells.map(cell => {
   cells.filter(it => it != cell and (grid.center_of(it) - grid.center_of(cell)).length() < 60.0)
 })
+
+fn look_of(garden: Garden, cell: Cell) -> Str {
+  is_covered = garden.stones.any(stone => stone.footprint().has(cell))
+  if is_covered { "moss" } else { garden.covers[cell].name }
+}
+
+// The finished cells that are neither within three steps of a change, nor cut off.
+pub fn spared(before: Garden, after: Garden, finished: Set<Cell>) -> Set<Cell> {
+  var near = Set.of(cells.filter(cell => look_of(before, cell) != look_of(after, cell)))
+  for _ in 0..3 { near.extend(near.keys().flat_map(cell => beside[cell])) }
+  reached = crossings(after, Set<Cell>())
+  finished.filter(cell => reached.has(cell) and not near.has(cell))
+}
 
 // How many finished cells have to be crossed to get to each cell, unless it's cut off.
 pub fn crossings(garden: Garden, finished: Set<Cell>) -> Map<Cell, Int> {

@@ -3,6 +3,7 @@ import ./garden { Garden }
 import ./grid { Cell, Point }
 import ./pieces { are_apart, is_one_piece, pieces_of }
 import ./route { Step }
+import ./spoiling
 import ./way
 
 // One outing. He sets out from `start`, and the `kept` cells are finished before he does.
@@ -69,6 +70,55 @@ pub fn Raking.of(garden: Garden) -> Raking {
   Raking.around(garden, grid.gate, Set<Cell>())
 }
 
+// The outing that repairs a change, which came when he had taken some steps and was standing
+// `here`.
+pub fn Raking.after_change(self, garden: Garden, steps_taken: Size, here: Cell) -> Raking {
+  require steps_taken <= @steps.size
+  spec spared = @spared_by(garden, steps_taken)
+  claim result.garden == garden
+  claim result.start == if way.is_in_reach(here, garden) { here } else { grid.gate }
+
+  // Of the work that the change spares, he loses nothing unless he needs a way.
+  claim every cell in result.kept { spared.has(cell) }
+  claim if way.is_all_joined(result.start, garden, spared) { identical(result.kept, spared) }
+  claim terminates
+  claim never panics
+
+  start = if way.in_reach(garden).has(here) { here } else { grid.gate }
+  var kept = @spared_by(garden, steps_taken)
+  way.smooth(edit kept, garden, start)
+  Raking.around(garden, start, kept)
+}
+
+// The finished cells that a change to this garden neither spoils nor cuts off.
+pub fn Raking.spared_by(self, garden: Garden, steps_taken: Size) -> Set<Cell> {
+  require steps_taken <= @steps.size
+  claim every cell: Cell {
+    result.has(cell)
+      == ((@kept.has(cell) or route.finishes(@steps[..steps_taken], cell))
+        and not spoiling.is_spoiled(cell, @garden, garden)
+        and way.is_in_reach(cell, garden))
+  }
+
+  spoiled = spoiling.spoiled_cells(@garden, garden)
+  reach = way.in_reach(garden)
+  @finished_after(steps_taken).filter(cell => reach.has(cell) and not spoiled.has(cell))
+}
+
+pub fn Raking.finished_after(self, steps_taken: Size) -> Set<Cell> {
+  require steps_taken <= @steps.size
+  claim every cell: Cell {
+    result.has(cell) == (@kept.has(cell) or route.finishes(@steps[..steps_taken], cell))
+  }
+
+  var finished = copy @kept
+  for step in @steps[..steps_taken] {
+    if step.is_raking { finished.add(step.from) }
+  }
+
+  finished
+}
+
 fn Raking.around(garden: Garden, start: Cell, kept: Set<Cell>) -> Raking {
   proved require way.is_all_joined(start, garden, kept) and way.is_in_reach(start, garden)
   proved require every cell in kept {
@@ -102,6 +152,9 @@ pub fn Raking.raked_after(self, steps_taken: Int) -> Int {
 pub fn Raking.step_at(self, progress: F64) -> Step? {
   @steps.get(progress.floor().to_int_clamped())
 }
+
+// Partway through a step, his cell is the one that he's nearer to.
+pub fn Raking.cell_at(self, progress: F64) -> Cell { @step_at(progress + 0.5)?.from else grid.gate }
 
 // Once he has finished, the gardener is at the gate.
 pub fn Raking.position_at(self, progress: F64) -> Point {
