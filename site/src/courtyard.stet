@@ -33,6 +33,7 @@ live sight_lines = lines_to_show()
 
 live scene = Scene {
   raking: work.plan,
+  worked_on: work.worked_on,
   progress: work.progress,
   hint: studio.hint,
   sight_lines: @sight_lines,

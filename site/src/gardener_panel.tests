@@ -59,6 +59,31 @@ test "the picture shows the cells that his route has finished, going forward or 
   }
 }
 
+test "the edge between raked and smooth gravel is soft" {
+  set_time_limit(120s)
+  tab = arrive_at_empty()
+  steps = route.plan(garden_of([]))
+  halfway = steps.find_where(step => step.is_raking and grid.row_of(step.from) == 7) else 0
+
+  // This is at the far end of the row from him, beyond the dots that show his way ahead.
+  column = if grid.column_of(steps[halfway].from) < 12 { 22 } else { 3 }
+  (from, to) = (spot_of(tab, column, 7), spot_of(tab, column, 8))
+  spots = List.filled_by(25, i => from.mix(to, F64(i) / 24.0))
+  reds = [0, halfway, steps.size].map(taken => {
+    tab.type("Steps taken", "{taken}")
+    wait(1s)
+    spots.map(spot => F64(tab.color_at(canvas(), spot.x, spot.y).r))
+  })
+
+  // How raked each spot looks, of those where it's easy to tell.
+  shares = List
+    .filled_by(25, i => (reds[1][i] - reds[0][i], reds[2][i] - reds[0][i]))
+    .filter(it => it.1.abs() >= 12.0)
+    .map(it => it.0 / it.1)
+  expect shares[0] < 0.1 and shares[shares.size - 1] > 0.9
+  expect shares.count(share => 0.1 < share < 0.9) >= 6
+}
+
 test "gravel that he has only walked over doesn't look finished" {
   set_time_limit(120s)
   tab = arrive_at_empty()

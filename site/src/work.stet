@@ -17,6 +17,7 @@ var shift = Shift { garden: Garden(), progress: 0.0, is_working: false }
 pub var is_hurrying = false
 
 pub live plan = Frozen.of(Raking.of(studio.current))
+pub live worked_on = @shift.garden
 live is_current = @shift.garden == studio.current
 pub live progress = if @is_current { @shift.progress } else { 0.0 }
 pub live steps_taken = @progress.floor().to_int_clamped(0, @plan.steps.size)

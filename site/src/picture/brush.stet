@@ -58,6 +58,13 @@ pub fn Brush.lay_over(self, layer: Brush) {
   @pen.restore()
 }
 
+// Gives whatever has been painted here the other layer's colors, and leaves it as opaque as it was.
+pub fn Brush.recolor(self, layer: Brush) {
+  @pen.global_composite_operation = :source_atop
+  @lay_over(layer)
+  @pen.global_composite_operation = :source_over
+}
+
 // Adds a line to the pen's path. Its places are in the pen's coordinates, and aren't projected.
 pub fn Brush.trace(self, places: [Point]) {
   for i, place in places {

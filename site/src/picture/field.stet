@@ -52,8 +52,19 @@ pub fn Field.at(self, point: Point) -> F64 {
 pub fn mix(from: F64, to: F64, share: F64) -> F64 { from + (to - from) * share }
 
 // The contours at `count` levels, evenly spaced from `first`. A closed one ends where it began.
-// This is the method of marching squares.
 pub fn Field.contours(self, first: F64, count: Int = 1, spacing: F64 = 1.0) -> List<List<Point>> {
+  var lines = List<List<Point>>()
+  for level in take @contours_by_level(first, count, spacing) { lines.append(level) }
+  lines
+}
+
+// This is the method of marching squares.
+pub fn Field.contours_by_level(
+  self,
+  first: F64,
+  count: Int,
+  spacing: F64,
+) -> List<List<List<Point>>> {
   // Each sample's band is the number of levels that it's at or above.
   bands = @values.map(it => ((it - first) / spacing + 1.0).floor().to_int_clamped(0, count))
   var links = List.filled(count, Map<Int, Int>())
@@ -67,14 +78,10 @@ pub fn Field.contours(self, first: F64, count: Int = 1, spacing: F64 = 1.0) -> L
     }
   }
 
-  var lines = List<List<Point>>()
-  for level in 0..count {
-    for chain in chains(edit links[level]) {
-      lines.push(chain.map(edge => @crossing(edge, first + F64(level) * spacing)))
-    }
-  }
-
-  lines
+  List.filled_by(count, level => {
+    height = first + F64(level) * spacing
+    chains(edit links[level]).map(chain => chain.map(edge => @crossing(edge, height)))
+  })
 }
 
 // Each sample has two edges: an even one to its right, and an odd one to its front. Going

@@ -1,4 +1,4 @@
-// The layer of gravel for one garden. It's brought up to date by painting just what's new.
+// The layer of smooth gravel for one garden. It's brought up to date by painting just what's new.
 import ../rules/lanes { Lane }
 import ../rules/raking { Raking }
 import ./brush { Brush }
@@ -9,12 +9,9 @@ import ./traces
 // How long the pattern takes to settle round a change.
 const reforming_seconds = 0.55
 
-// `raked` has the whole pattern as it will look, and isn't painted until some of it is needed.
 pub type Ground {
   pub readonly layer: Brush,
-  raked: Brush,
-  is_raked_ready: Bool = false,
-  lanes: List<Lane>,
+  pub readonly lanes: List<Lane>,
   pattern: Pattern,
   sketch: Pattern,
   reforming_left: F64 = 0.0,
@@ -26,7 +23,6 @@ pub fn Ground.new(screen: Brush, raking: Raking) -> Ground {
   pattern = Pattern.of(raking.garden)
   var ground = Ground {
     layer: screen.new_floor_layer(),
-    raked: screen.new_layer(),
     lanes: lanes.lanes_of(raking.garden),
     pattern,
     sketch: pattern,
@@ -40,7 +36,6 @@ pub fn Ground.new(screen: Brush, raking: Raking) -> Ground {
 pub fn Ground.change_to(edit self, raking: Raking) {
   @lanes = lanes.lanes_of(raking.garden)
   @pattern = Pattern.of(raking.garden)
-  @is_raked_ready = false
   @reforming_left = reforming_seconds
 }
 
@@ -51,35 +46,17 @@ pub fn Ground.update(edit self, raking: Raking, progress: F64, seconds: F64) {
   taken = progress.floor().to_int_clamped(0, raking.steps.size)
   if @is_reforming() { @reform(seconds) }
   if taken < @steps_painted { @smooth() }
-  if progress > 0.0 and not @is_raked_ready {
-    gravel.paint_raked(@raked, @pattern.lines())
-    @is_raked_ready = true
-  }
-
-  steps = raking.steps[@steps_painted..taken]
-  for step in steps {
+  for step in raking.steps[@steps_painted..taken] {
     is_on_gravel = @lanes[step.from] != :island
     if is_on_gravel and not step.is_raking { traces.paint_footprints(@layer, step) }
   }
 
-  traces.paint_finished(@layer, @raked, steps, @lanes)
   @steps_painted = taken
 
   // With nothing to rake, his work is done, and the moss is fully grown.
   stages = 1 + (traces.growth_stages - 1) * (taken + 1) / (raking.steps.size + 1)
   for stage in @stages_painted..stages { traces.paint_growth(@layer, raking.cut_off, stage) }
   @stages_painted = stages
-}
-
-// The cell that's under the rake fades in. It goes on the screen, since it's different each time.
-pub fn Ground.paint_in_progress(self, screen: Brush, raking: Raking, progress: F64) {
-  step = raking.step_at(progress) else return
-  screen.faded(progress - progress.floor(), () => {
-    screen.within(
-      [screen.floor_outline()],
-      () => traces.paint_finished(screen, @raked, [step], @lanes),
-    )
-  })
 }
 
 // The lines move quickly at first, and slow as they arrive.

@@ -8,18 +8,27 @@ import ./camera { Camera }
 import ./gardener
 import ./gravel
 import ./ground { Ground }
+import ./handiwork { Handiwork }
 import ./marks { Hint, SightLine }
 import ./planting
 import ./rocks
 import ./scenery
 
-// All that the picture depends on. `progress` is how many steps the gardener has taken.
-pub data Scene { raking: Frozen<Raking>, progress: F64, hint: Hint?, sight_lines: List<SightLine> }
+// All that the picture depends on. `progress` is how many steps the gardener has taken, and
+// `worked_on` is the garden in which he last set out.
+pub data Scene {
+  raking: Frozen<Raking>,
+  worked_on: Garden,
+  progress: F64,
+  hint: Hint?,
+  sight_lines: List<SightLine>,
+}
 
 pub type Painter {
   screen: Brush,
   scenery: Brush,
   ground: Ground,
+  handiwork: Handiwork,
   planting: Brush,
   grain: HTMLCanvasElement,
   garden: Garden,
@@ -31,6 +40,7 @@ pub fn Painter.new(canvas: HTMLCanvasElement, camera: Camera, scene: Scene) -> P
     screen,
     scenery: screen.new_layer(),
     ground: Ground(screen, scene.raking),
+    handiwork: Handiwork(screen, scene.worked_on),
     planting: screen.new_floor_layer(),
     grain: gravel.grain_tile(),
     garden: scene.raking.garden,
@@ -42,7 +52,7 @@ pub fn Painter.new(canvas: HTMLCanvasElement, camera: Camera, scene: Scene) -> P
 }
 
 // Whether the picture would go on changing, even if the scene stayed the same.
-pub fn Painter.is_moving(self) -> Bool { @ground.is_reforming() }
+pub fn Painter.is_moving(self) -> Bool { @ground.is_reforming() or @handiwork.is_fading() }
 
 // `seconds` have passed since the last picture.
 pub fn Painter.paint(edit self, scene: Scene, seconds: F64) {
@@ -56,9 +66,11 @@ pub fn Painter.paint(edit self, scene: Scene, seconds: F64) {
   }
 
   @ground.update(scene.raking, scene.progress, seconds)
+  @handiwork.follow(scene.worked_on, seconds)
+  @handiwork.update(scene.raking, scene.progress, @ground.lanes)
   @screen.lay_over(@scenery)
   @screen.lay_over(@ground.layer)
-  @ground.paint_in_progress(@screen, scene.raking, scene.progress)
+  @screen.lay_over(@handiwork.layer)
   @screen.lay_over(@planting)
   if @screen.camera is :overhead { marks.paint_way_ahead(@screen, scene.raking, scene.progress) }
   for line in scene.sight_lines { marks.paint_sight_line(@screen, line) }

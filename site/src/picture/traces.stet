@@ -1,13 +1,12 @@
-// What changes on the ground as the gardener works: footprints, finished lines and wild moss.
+// What changes on the ground as the gardener works: footprints and wild moss.
 import random
 import ../rules/grid { Cell, Point }
-import ../rules/lanes { Lane }
 import ../rules/route { Step }
 import ./brush { Brush, circle, rectangle }
 import ./chance
 
-// The ground that one pull of the rake finishes. The patches of a row make a straight strip.
-fn patch_of(cell: Cell, lane: Lane) -> List<List<Point>> {
+// A cell's ground, right up to any wall that it's beside.
+fn patch_of(cell: Cell) -> List<Point> {
   center = grid.center_of(cell)
   (across, down) = (grid.cell_width / 2.0 + 1.5, grid.row_depth / 2.0 + 1.5)
   left = if grid.column_of(cell) == 0 { -2.0 } else { center.x - across }
@@ -17,17 +16,7 @@ fn patch_of(cell: Cell, lane: Lane) -> List<List<Point>> {
     center.x + across
   }
 
-  strip = rectangle(left, center.y - down, right, center.y + down)
-  if lane == :furrow { [strip] } else { [strip, circle(center, 35.0)] }
-}
-
-// Shows the `raked` layer on the cells that these steps finish.
-pub fn paint_finished(brush: Brush, raked: Brush, steps: [Step], pattern: [Lane]) {
-  patches =
-    steps.filter(step => step.is_raking).flat_map(step => patch_of(step.from, pattern[step.from]))
-  if patches.is_empty() { return }
-  shapes = patches.map(patch => patch.map(point => brush.camera.project(point)))
-  brush.within(shapes, () => brush.lay_over(raked))
+  rectangle(left, center.y - down, right, center.y + down)
 }
 
 // He leaves prints wherever he walks, and rakes them out when he comes back that way.
@@ -53,7 +42,7 @@ pub fn paint_growth(brush: Brush, cut_off: [Cell], stage: Int) {
   brush.fill_path(
     wash,
     () => for cell in cut_off {
-      for shape in patch_of(cell, :furrow) { brush.trace_ground(shape) }
+      brush.trace_ground(patch_of(cell))
       brush.trace_ground(circle(grid.center_of(cell), 41.0))
     },
   )

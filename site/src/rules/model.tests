@@ -1,9 +1,10 @@
-// A slow model of what a change spoils and of the gardener's way, from the ticket's words. It measures between the cells'
-// centers, so that it shares nothing with the floods.
+// A slow model of what a change spoils and of the gardener's way, from the ticket's words. It
+// measures between the cells' centers, so that it shares nothing with the floods.
 import ./garden { Garden }
 import ./grid { Cell, cell_count, gate }
 
 const cells: List<Cell> = grid.cells_where(_ => true).keys()
+
 const beside: List<List<Cell>> = cells.map(cell => {
   cells.filter(it => it != cell and (grid.center_of(it) - grid.center_of(cell)).length() < 60.0)
 })

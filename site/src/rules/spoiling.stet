@@ -18,7 +18,9 @@ pub spec fn has_changed(cell: Cell, before: Garden, after: Garden) -> Bool {
 }
 
 pub spec fn is_spoiled(cell: Cell, before: Garden, after: Garden) -> Bool {
-  any other: Cell { has_changed(other, before, after) and grid.steps_between(other, cell) <= 3 }
+  any other: Cell {
+    has_changed(other, before, after) and grid.steps_between(other, cell) <= 3
+  }
 }
 
 pub fn changed_cells(before: Garden, after: Garden) -> Set<Cell> {
