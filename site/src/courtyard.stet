@@ -32,9 +32,11 @@ live viewpoint = if studio.seat is some(seat) {
 live sight_lines = lines_to_show()
 
 live scene = Scene {
+  garden: studio.current,
   raking: work.plan,
   worked_on: work.worked_on,
   progress: work.progress,
+  pose: work.pose,
   hint: studio.hint,
   sight_lines: @sight_lines,
 }

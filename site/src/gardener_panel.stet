@@ -30,7 +30,7 @@ pub view GardenerPanel() {
       </span>
     </header>
     <div class="controls">
-      <button class="primary" disabled={@step_count == 0} on.click={work.start_or_pause()}>
+      <button class="primary" disabled={work.phase == :shut_out} on.click={work.start_or_pause()}>
         {action_in(work.phase)}
       </button>
       <input

@@ -6,19 +6,11 @@ import ./rules/grid { Cell, Point }
 import ./rules/route
 import ./rules/samples { Change, garden_after, garden_of }
 import ./rules/spelling
-import ./visitor { arrive, arrive_at_empty, canvas, looks, spot_of, stroke, text_of }
+import ./visitor {
+  arrive, arrive_at_empty, canvas, finish, looks, looks_raked, spot_of, stroke, text_of,
+}
 
 with test_tabs
-
-// Only a finished line has a sunlit side.
-fn looks_raked(tab: BrowserTab, column: Int, row: Int) -> Bool {
-  spot = spot_of(tab, column, row)
-  any i in -5..=5 { tab.color_at(canvas(), spot.x, spot.y + F64(i)).r > 228 }
-}
-
-fn finish(tab: BrowserTab) {
-  tab.type("Steps taken", tab.attribute("Steps taken", "max") else "")
-}
 
 test "the gardener rakes the whole courtyard, and can be paused and hurried" {
   set_time_limit(120s)
@@ -95,27 +87,6 @@ test "gravel that he has only walked over doesn't look finished" {
   for step in steps[2..8] {
     expect not looks_raked(tab, grid.column_of(step.from), grid.row_of(step.from))
   }
-}
-
-test "a change smooths the gravel, and undoing it brings his work back" {
-  set_time_limit(120s)
-  tab = arrive_at_empty()
-  finish(tab)
-  stroke(tab, "Flat", [(6, 8)])
-  wait(1s)
-  expect text_of(tab, ".raked") == "0 of 392 raked" and not looks_raked(tab, 18, 8)
-  tab.click("Undo")
-  wait(1s)
-  expect text_of(tab, ".raked") == "399 of 399 raked" and looks_raked(tab, 18, 8)
-}
-
-test "a change while he's raking sends him back to the gate" {
-  set_time_limit(120s)
-  tab = arrive()
-  expect tab.is_visible("Pause")
-  stroke(tab, "Low", [(4, 13)])
-  wait(2s)
-  expect tab.value("Steps taken") == "0" and tab.is_visible("Rake")
 }
 
 test "gravel that's cut off grows moss, unless a slab lets him across" {

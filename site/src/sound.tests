@@ -49,7 +49,7 @@ test "the rake and the stones sound when they should, and not once Sound is off"
   expect tab.is_visible("The gardener needs the gate's threshold kept clear.")
   expect heard(:knock) == 2 and heard(:scrape) == scrapes
 
-  tab.click("Rake")
+  tab.click("Carry on")
   expect becomes_true(20s, () => heard(:scrape) > scrapes)
   tab.click("Sound")
   (sounds, raked) = (Speaker.play.calls.size, text_of(tab, ".raked"))

@@ -15,10 +15,16 @@ pub fn arrive(address: Str = "/") -> BrowserTab {
   tab
 }
 
+// Nothing is raked, and the gardener waits at the gate for the button.
 pub fn arrive_at_empty() -> BrowserTab {
   tab = arrive()
+  tab.type("Steps taken", "0")
   tab.click("Start over")
   tab
+}
+
+pub fn finish(tab: BrowserTab) {
+  tab.type("Steps taken", tab.attribute("Steps taken", "max") else "")
 }
 
 // Where a cell is on the canvas, or something that's this high above it.
@@ -67,6 +73,12 @@ pub fn color_of(tab: BrowserTab, column: Int, row: Int) -> TestColor {
     g: colors.sum(it => it.g) / 8,
     b: colors.sum(it => it.b) / 8,
   }
+}
+
+// Only a finished line has a sunlit side.
+pub fn looks_raked(tab: BrowserTab, column: Int, row: Int) -> Bool {
+  spot = spot_of(tab, column, row)
+  any i in -5..=5 { tab.color_at(canvas(), spot.x, spot.y + F64(i)).r > 228 }
 }
 
 pub type Looks = gravel | moss | stone

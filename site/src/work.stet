@@ -1,7 +1,9 @@
-// How far the gardener has got.
+// How far the gardener has got, and what he has left to do.
 import ./frames
-import ./rules/garden { Garden }
+import ./picture/gardener
+import ./rules/grid
 import ./rules/raking { Raking }
+import ./rules/spoiling
 import ./studio
 
 const steps_a_second = 4.5
@@ -9,42 +11,84 @@ const hurried_steps_a_second = 26.0
 
 pub type Phase = waiting | raking | paused | finished | shut_out
 
-// Work only counts for the garden that it was done on. So any change smooths the gravel and puts
-// him back at the gate, and undoing that change brings his work back.
-data Shift { garden: Garden, progress: F64, is_working: Bool }
+// The last outing that he set out on, how he stood then, and how many of its steps he has taken.
+// Changing the garden leaves these alone, so undoing the change brings all his work back.
+var outing = Frozen.of(Raking.of(studio.current))
+var first_pose = gardener.pose_at(@outing, 0.0)
+var walked = 0.0
 
-var shift = Shift { garden: Garden(), progress: 0.0, is_working: false }
+var is_working = false
 pub var is_hurrying = false
 
-pub live plan = Frozen.of(Raking.of(studio.current))
-pub live worked_on = @shift.garden
-live is_current = @shift.garden == studio.current
-pub live progress = if @is_current { @shift.progress } else { 0.0 }
+pub live worked_on = @outing.garden
+live is_current = spoiling.changed_cells(@worked_on, studio.current).is_empty()
+
+// After a change, this is the outing that he has yet to set out on.
+pub live plan = if @is_current { @outing } else { Frozen.of(plan_repair()) }
+pub live progress = if @is_current { @walked } else { 0.0 }
 pub live steps_taken = @progress.floor().to_int_clamped(0, @plan.steps.size)
 pub live phase = current_phase()
+pub live pose = current_pose()
 
-fn current_phase() -> Phase {
-  if @plan.steps.is_empty() { return :shut_out }
-  if @steps_taken == @plan.steps.size { return :finished }
-  if @is_current and @shift.is_working { return :raking }
-  if @progress == 0.0 { :waiting } else { :paused }
+fn plan_repair() -> Raking {
+  taken = @walked.floor().to_int_clamped(0, @outing.steps.size)
+  @outing.after_change(studio.current, taken, @outing.cell_at(@walked))
 }
 
-fn resume_from(progress: F64, is_working: Bool) {
-  @shift = Shift { garden: studio.current, progress, is_working }
+fn current_phase() -> Phase {
+  if @steps_taken == @plan.steps.size {
+    return if @plan.raked_after(@steps_taken) == 0 { :shut_out } else { :finished }
+  }
+
+  if @is_current and @is_working { return :raking }
+  if @progress == 0.0 and @plan.start == grid.gate { :waiting } else { :paused }
+}
+
+// A change may catch him in midstride. He stays like that, and eases out of it as he sets out.
+fn current_pose() -> gardener.Pose {
+  is_put_back = not @is_current and @plan.start != @outing.cell_at(@walked)
+  if is_put_back or @plan.steps.is_empty() { return gardener.pose_at(@plan, 0.0) }
+  @first_pose.mix(gardener.pose_at(@outing, @walked), min(2.0 * @walked, 1.0))
+}
+
+fn set_out(progress: F64) {
+  if not @is_current { (@outing, @first_pose) = (@plan, @pose) }
+  @walked = progress
+}
+
+fn smooth_everything() {
+  @outing = Frozen.of(Raking.of(studio.current))
+  @first_pose = gardener.pose_at(@outing, 0.0)
+  @walked = 0.0
 }
 
 pub fn start_or_pause() {
-  resume_from(if @phase == :finished { 0.0 } else { @progress }, @phase != :raking)
+  if studio.editor.is_busy() { return }
+  was_raking = @phase == :raking
+  if @phase == :finished { smooth_everything() } else if @phase != :shut_out { set_out(@progress) }
+  @is_working = not was_raking
 }
 
-pub fn skip_to(steps: Int) { resume_from(F64(steps.clamp(0, @plan.steps.size)), false) }
+pub fn skip_to(steps: Int) {
+  // A second finger can get here in the middle of a gesture.
+  if studio.editor.is_busy() { studio.finish() }
+  set_out(F64(steps.clamp(0, @plan.steps.size)))
+  @is_working = false
+}
+
 pub fn toggle_hurry() { @is_hurrying = not @is_hurrying }
+
+task stand_still {
+  restart on studio.current, studio.editor.is_busy()
+
+  @is_working = false
+}
 
 // A visitor finds him already at work, or finished if they'd rather that nothing moved.
 task greet_visitor {
   is_still = Window.matches_media("(prefers-reduced-motion: reduce)")
-  resume_from(F64(if is_still { @plan.steps.size } else { @plan.steps.size * 2 / 3 }), true)
+  set_out(F64(if is_still { @plan.steps.size } else { @plan.steps.size * 2 / 3 }))
+  @is_working = true
 }
 
 task rake {
@@ -54,6 +98,6 @@ task rake {
   loop {
     seconds = await frames.next_frame(edit last_frame)
     pace = if @is_hurrying { hurried_steps_a_second } else { steps_a_second }
-    @shift.progress = min(@shift.progress + pace * seconds, F64(@plan.steps.size))
+    @walked = min(@walked + pace * seconds, F64(@outing.steps.size))
   }
 }

@@ -4,6 +4,7 @@ import vectors { vec2 }
 import ../rules/grid { Point }
 import ../rules/raking { Raking }
 import ./brush { Brush, circle }
+import ./field
 
 const indigo = "#31486f"
 const skin = "#dfae83"
@@ -24,6 +25,16 @@ pub fn pose_at(raking: Raking, progress: F64) -> Pose {
   heading = ((position.x - rake.x) / 15.0).clamp(-1.0, 1.0)
   facing = if is_resting { -1.0 } else { heading * (1.0 - 2.0 * effort) }
   Pose { position, rake, facing, effort, stride: (progress * pi).sin() }
+}
+
+pub fn Pose.mix(self, other: Pose, share: F64) -> Pose {
+  Pose {
+    position: @position.mix(other.position, share),
+    rake: @rake.mix(other.rake, share),
+    facing: field.mix(@facing, other.facing, share),
+    effort: field.mix(@effort, other.effort, share),
+    stride: field.mix(@stride, other.stride, share),
+  }
 }
 
 // This takes the corners off his route.

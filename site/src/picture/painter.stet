@@ -15,11 +15,14 @@ import ./rocks
 import ./scenery
 
 // All that the picture depends on. `progress` is how many steps the gardener has taken, and
-// `worked_on` is the garden in which he last set out.
+// `worked_on` is the garden in which he last set out. The raking's garden may differ from `garden`
+// in where its stones stand on the moss.
 pub data Scene {
+  garden: Garden,
   raking: Frozen<Raking>,
   worked_on: Garden,
   progress: F64,
+  pose: gardener.Pose,
   hint: Hint?,
   sight_lines: List<SightLine>,
 }
@@ -43,7 +46,7 @@ pub fn Painter.new(canvas: HTMLCanvasElement, camera: Camera, scene: Scene) -> P
     handiwork: Handiwork(screen, scene.worked_on),
     planting: screen.new_floor_layer(),
     grain: gravel.grain_tile(),
-    garden: scene.raking.garden,
+    garden: scene.garden,
   }
 
   scenery.paint(painter.scenery)
@@ -56,9 +59,9 @@ pub fn Painter.is_moving(self) -> Bool { @ground.is_reforming() or @handiwork.is
 
 // `seconds` have passed since the last picture.
 pub fn Painter.paint(edit self, scene: Scene, seconds: F64) {
-  if scene.raking.garden != @garden {
-    changed = planting.changed_area(@garden, scene.raking.garden)
-    @garden = scene.raking.garden
+  if scene.garden != @garden {
+    changed = planting.changed_area(@garden, scene.garden)
+    @garden = scene.garden
     @ground.change_to(scene.raking)
 
     // From a seat, the area could reach behind the viewer, where it can't be projected.
@@ -75,7 +78,7 @@ pub fn Painter.paint(edit self, scene: Scene, seconds: F64) {
   if @screen.camera is :overhead { marks.paint_way_ahead(@screen, scene.raking, scene.progress) }
   for line in scene.sight_lines { marks.paint_sight_line(@screen, line) }
   if scene.hint is some(hint) { marks.paint_place(@screen, hint) }
-  @paint_standing(gardener.pose_at(scene.raking, scene.progress))
+  @paint_standing(scene.pose)
   if scene.hint is some(hint) { marks.paint_ghost(@screen, hint) }
   for line in scene.sight_lines {
     if not line.is_seen { marks.paint_shut_eye(@screen, line) }
