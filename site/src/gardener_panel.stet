@@ -4,6 +4,7 @@ import ./work { Phase }
 
 table action_in(phase: Phase) -> Str {
   :waiting  => "Rake"
+  :standing_by => "Rake"
   :raking   => "Pause"
   :paused   => "Carry on"
   :finished => "Rake again"
@@ -12,6 +13,7 @@ table action_in(phase: Phase) -> Str {
 
 table doings_in(phase: Phase) -> Str {
   :waiting  => "He's waiting at the gate."
+  :standing_by => "He's waiting until you're done."
   :raking   => "He rakes backward, keeping a way to the gate."
   :paused   => "He's leaning on his rake."
   :finished => "He's finished, without a footprint."

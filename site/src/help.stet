@@ -23,7 +23,7 @@ pub view HelpButton() {
       </p>
       <p>
         <strong>"Raking."</strong>
-        " The gardener may cross unraked gravel and slabs, but never moss or a finished line. Gravel that he can't reach grows moss, so lay a slab to let him in."
+        " The gardener may cross unraked gravel and slabs, but never moss or a finished line. A change spoils the lines near it, and he comes by himself to repair them, unless you've paused him. Gravel that he can't reach grows moss, so lay a slab to let him in."
       </p>
       <p>
         <strong>"Looking."</strong>

@@ -9,7 +9,13 @@ import ./studio
 const steps_a_second = 4.5
 const hurried_steps_a_second = 26.0
 
-pub type Phase = waiting | raking | paused | finished | shut_out
+// How long the player has to leave the garden alone before he comes by himself.
+const patience = 2s
+
+pub type Phase = waiting | standing_by | raking | paused | finished | shut_out
+
+// What he does about any gravel that's left to rake.
+type Intent = work | wait_for_quiet | wait_for_button
 
 // The last outing that he set out on, how he stood then, and how many of its steps he has taken.
 // Changing the garden leaves these alone, so undoing the change brings all his work back.
@@ -17,7 +23,7 @@ var outing = Frozen.of(Raking.of(studio.current))
 var first_pose = gardener.pose_at(@outing, 0.0)
 var walked = 0.0
 
-var is_working = false
+var intent = Intent.wait_for_quiet
 pub var is_hurrying = false
 
 pub live worked_on = @outing.garden
@@ -40,8 +46,9 @@ fn current_phase() -> Phase {
     return if @plan.raked_after(@steps_taken) == 0 { :shut_out } else { :finished }
   }
 
-  if @is_current and @is_working { return :raking }
-  if @progress == 0.0 and @plan.start == grid.gate { :waiting } else { :paused }
+  if @is_current and @intent == :work { return :raking }
+  if @progress == 0.0 and @plan.start == grid.gate { return :waiting }
+  if @intent == :wait_for_button { :paused } else { :standing_by }
 }
 
 // A change may catch him in midstride. He stays like that, and eases out of it as he sets out.
@@ -63,33 +70,50 @@ fn smooth_everything() {
 }
 
 pub fn start_or_pause() {
-  if studio.editor.is_busy() { return }
+  // He can't move during a gesture, so the key just lets him come after it.
+  if studio.editor.is_busy() {
+    @intent = :wait_for_quiet
+    return
+  }
+
   was_raking = @phase == :raking
-  if @phase == :finished { smooth_everything() } else if @phase != :shut_out { set_out(@progress) }
-  @is_working = not was_raking
+  match @phase {
+    :shut_out => return
+    :finished => smooth_everything()
+    else => set_out(@progress)
+  }
+
+  @intent = if was_raking { :wait_for_button } else { :work }
 }
 
 pub fn skip_to(steps: Int) {
   // A second finger can get here in the middle of a gesture.
   if studio.editor.is_busy() { studio.finish() }
   set_out(F64(steps.clamp(0, @plan.steps.size)))
-  @is_working = false
+  @intent = if steps < @plan.steps.size { :wait_for_button } else { :wait_for_quiet }
 }
 
 pub fn toggle_hurry() { @is_hurrying = not @is_hurrying }
 
-task stand_still {
-  restart on studio.current, studio.editor.is_busy()
-
-  @is_working = false
-}
-
-// A visitor finds him already at work, or finished if they'd rather that nothing moved.
-task greet_visitor {
+// Someone who'd rather that nothing moved finds the work finished instead.
+fn set_out_unasked(progress: F64) {
   is_still = Window.matches_media("(prefers-reduced-motion: reduce)")
-  set_out(F64(if is_still { @plan.steps.size } else { @plan.steps.size * 2 / 3 }))
-  @is_working = true
+  set_out(if is_still { F64(@plan.steps.size) } else { progress })
+  @intent = :work
 }
+
+task come_by_himself {
+  restart on studio.current, studio.editor.is_busy(), studio.gestures_begun
+
+  if @intent == :work { @intent = :wait_for_quiet }
+  if studio.editor.is_busy() { return }
+  await sleep(patience)
+  if @intent == :wait_for_quiet and @steps_taken < @plan.steps.size { set_out_unasked(@progress) }
+}
+
+// A visitor finds him already at work. This has to start after the task above, which would stop
+// him.
+task greet_visitor { set_out_unasked(F64(@plan.steps.size * 2 / 3)) }
 
 task rake {
   run while @phase == :raking

@@ -1,5 +1,5 @@
 // Columns and rows are counted from 0 here, so each is one less than the page announces.
-import test_tabs { BrowserTab, css, wait }
+import test_tabs { BrowserTab, css, open_blank_tab, wait }
 import vectors { vec2 }
 import ./picture/camera
 import ./rules/samples
@@ -19,11 +19,25 @@ fn arrive_at_finished(garden: Str) -> BrowserTab {
 
 fn raked(tab: BrowserTab) -> Text { text_of(tab, ".raked").replace(" raked", "") }
 
-// His jacket is the only blue thing on the gravel.
+fn steps_on_slider(tab: BrowserTab) -> Int {
+  tab.value("Steps taken").to_int() else panic("the slider has a number")
+}
+
+// His jacket is the only blue thing on the gravel. One of the two spots may be on his belt.
 fn stands_at(tab: BrowserTab, cell: grid.Cell) -> Bool {
-  spot = spot_of(tab, grid.column_of(cell), grid.row_of(cell), height: 35.0)
-  color = tab.color_at(canvas(), spot.x, spot.y)
-  color.b > color.r + 30
+  [35.0, 50.0].any(height => {
+    spot = spot_of(tab, grid.column_of(cell), grid.row_of(cell), height: height)
+    color = tab.color_at(canvas(), spot.x, spot.y)
+    color.b > color.r + 30
+  })
+}
+
+// The spots that show his jacket, along a line across the picture.
+fn jacket_near(tab: BrowserTab, cell: grid.Cell) -> List<grid.Point> {
+  middle = spot_of(tab, grid.column_of(cell), grid.row_of(cell), height: 45.0)
+  List
+    .filled_by(41, i => middle + vec2(F64(2 * i - 40), 0.0))
+    .filter(spot => tab.color_at(canvas(), spot.x, spot.y).r < 70)
 }
 
 fn looks_raked_from(tab: BrowserTab, viewpoint: camera.Camera, column: Int, row: Int) -> Bool {
@@ -104,12 +118,181 @@ test "a change leaves him where he stood, even in midstride" {
   wait(1s)
   tab.click("Pause")
   wait(1s)
-  cell = Raking.of(samples.garden_of([])).steps[tab.value("Steps taken").to_int() else 0].from
-  middle = spot_of(tab, grid.column_of(cell), grid.row_of(cell), height: 35.0)
-  spots = List.filled_by(41, i => middle + vec2(F64(2 * i - 40), 0.0))
-  jacket = spots.filter(spot => tab.color_at(canvas(), spot.x, spot.y).r < 70)
+  cell = Raking.of(samples.garden_of([])).steps[steps_on_slider(tab)].from
+  stood = jacket_near(tab, cell)
   stroke(tab, "Low", [(7, 13)])
   wait(1s)
-  expect jacket.size > 3
-    and jacket == spots.filter(spot => tab.color_at(canvas(), spot.x, spot.y).r < 70)
+  expect stood.size > 3 and jacket_near(tab, cell) == stood
+}
+
+test "he comes by himself after two seconds, and repairs what was spoiled" {
+  set_time_limit(120s)
+  tab = arrive_at_finished(bare)
+  stroke(tab, "Low", [(7, 10)])
+  wait(1900ms)
+  expect steps_on_slider(tab) == 0 and stands_at(tab, grid.gate) and tab.is_visible("Rake")
+  wait(1100ms)
+  expect steps_on_slider(tab) > 0 and not stands_at(tab, grid.gate) and tab.is_visible("Pause")
+  wait(27s)
+  expect raked(tab) == "398 of 398" and stands_at(tab, grid.gate)
+
+  // Now that he has set out, Undo is a change like any other.
+  tab.click("Undo")
+  expect raked(tab) == "349 of 399"
+  tab.click("Rake")
+  wait(1s)
+  expect steps_on_slider(tab) > 0
+}
+
+test "he goes on from where he stood, but only at the button if he was paused" {
+  set_time_limit(120s)
+  is_paused = each(true, false)
+  tab = arrive_at_finished(bare)
+  tab.click("Hurry")
+  tab.click("Rake again")
+  wait(4500ms)
+  if is_paused { tab.click("Pause") }
+  first = Raking.of(samples.garden_of([]))
+  taken = steps_on_slider(tab)
+  stroke(tab, "Low", [(if grid.column_of(first.steps[taken].from) < 12 { 20 } else { 4 }, 15)])
+  wait(500ms)
+  stood = jacket_near(tab, first.steps[taken].from)
+  wait(if is_paused { 10s } else { 1400ms })
+  expect steps_on_slider(tab) == 0 and jacket_near(tab, first.steps[taken].from) == stood
+  if is_paused { tab.click("Carry on") } else { expect tab.is_visible("Rake") }
+  wait(1s)
+  expect stood.size > 3 and steps_on_slider(tab) > 0
+  wait(16s)
+  expect raked(tab) == "398 of 398" and stands_at(tab, grid.gate)
+}
+
+test "he stands still through a gesture that changes nothing, and then carries on" {
+  set_time_limit(120s)
+  tab = arrive(address: "/?garden={bare}")
+  tab.click("Clear")
+  point(tab, 3, 14)
+  taken = steps_on_slider(tab)
+  if each(true, false) {
+    tab.pointer_down()
+    tab.press("r")
+    wait(3s)
+    tab.pointer_up()
+  } else {
+    tab.press_in(canvas(), "enter")
+  }
+
+  wait(1900ms)
+  expect steps_on_slider(tab) == taken and tab.is_visible("He's waiting until you're done.")
+  wait(1100ms)
+  expect steps_on_slider(tab) > taken
+}
+
+test "the button puts down a stone that the keys are carrying, and sends him at once" {
+  set_time_limit(120s)
+  tab = arrive_at_finished("{bare}-L257")
+  point(tab, 7, 10)
+  for key in ["enter", "left"] { tab.press_in(canvas(), key) }
+  tab.click("Rake")
+  wait(1s)
+  expect steps_on_slider(tab) > 0
+}
+
+test "a slider that's left short of its end holds him through any changes" {
+  set_time_limit(120s)
+  tab = arrive_at_finished(bare)
+  tab.type("Steps taken", "200")
+  for column in [3, 20] {
+    stroke(tab, "Low", [(column, 14)])
+    wait(3s)
+    expect steps_on_slider(tab) == 0 and tab.is_visible("Carry on")
+  }
+
+  finish(tab)
+  tab.click("Undo")
+  wait(3s)
+  expect tab.is_visible("Pause")
+}
+
+test "he's put back at the gate if his cell is covered, or cut off" {
+  set_time_limit(120s)
+  tab = arrive_at_finished(bare)
+  steps = Raking.of(samples.garden_of([])).steps
+  taken = steps.find_where(step => step.is_raking and step.from == grid.cell_at(8, 8))
+  tab.type("Steps taken", "{taken else panic("he goes everywhere")}")
+  tab.click("Carry on")
+  if each(true, false) {
+    stroke(tab, "Low", [(8, 8)])
+  } else {
+    stroke(tab, "Moss", [(7, 6), (9, 6), (10, 8), (9, 10), (7, 10), (6, 8), (7, 6)])
+    expect tab.has_text(css(".doings"), " 1 patch is cut off")
+  }
+
+  wait(1s)
+  expect stands_at(tab, grid.gate) and tab.has_text(css(".doings"), "He's waiting at the gate.")
+  expect looks_raked(tab, 20, 12) and looks_raked(tab, 8, 15)
+  wait(2s)
+  expect steps_on_slider(tab) > 0
+}
+
+test "with nothing to rake he doesn't set out, so Undo still brings his work back" {
+  set_time_limit(120s)
+  tab = arrive_at_finished(bare)
+  stroke(tab, "Moss", [(18, 0), (18, 1), (19, 1), (20, 0)])
+  wait(3s)
+  expect raked(tab) == "0 of 0"
+  tab.click("Undo")
+  expect raked(tab) == "399 of 399"
+}
+
+test "a change that leaves nothing to rake leaves him finished" {
+  set_time_limit(120s)
+  tab = arrive_at_finished("g19-s1-g180-m25-g175")
+  stroke(tab, "Low", [(7, 14)])
+  wait(3s)
+  expect raked(tab) == "199 of 199" and tab.has_text(css(".doings"), "He's finished")
+  tab.click("Rake again")
+  expect raked(tab) == "0 of 199"
+}
+
+type Replacement = redo | start_over | leave_visit | other_tab
+
+test "every other replacement of the garden is a change like any other" {
+  set_time_limit(120s)
+  replacement = each(Replacement.all)
+  tab = arrive()
+  tab.store(:local, "garden", "\"{bare}-L257\"")
+  if replacement == :redo {
+    stroke(tab, "Clear", [(7, 10)])
+    tab.click("Undo")
+  } else if replacement != :other_tab {
+    tab.store(:local, "garden", "\"{bare}\"")
+    tab.visit("/?garden={bare}-L257")
+  }
+
+  finish(tab)
+  match replacement {
+    :redo => tab.click("Redo")
+    :start_over => tab.click("Start over")
+    :leave_visit => tab.click("Back to mine")
+    :other_tab => tab.store(:local, "garden", "\"{bare}\"")
+  }
+
+  wait(1s)
+  expect raked(tab) == "349 of 399" and steps_on_slider(tab) == 0
+  wait(2s)
+  expect steps_on_slider(tab) > 0
+}
+
+test "with reduced motion, the repair is shown finished, and he's never seen to walk" {
+  set_time_limit(120s)
+  tab = open_blank_tab()
+  tab.set_reduced_motion(true)
+  tab.set_frame_rate(4)
+  tab.visit("/?garden={bare}")
+  stroke(tab, "Low", [(7, 10)])
+  for moment in 1..=10 {
+    wait(300ms)
+    expect raked(tab) == if moment <= 6 { "349 of 398" } else { "398 of 398" }
+    expect stands_at(tab, grid.gate)
+  }
 }
