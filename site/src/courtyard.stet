@@ -37,6 +37,7 @@ live scene = Scene {
   worked_on: work.worked_on,
   progress: work.progress,
   pose: work.pose,
+  growth: work.growth,
   hint: studio.hint,
   sight_lines: @sight_lines,
 }

@@ -1,6 +1,7 @@
 // How far the gardener has got, and what he has left to do.
 import ./frames
 import ./picture/gardener
+import ./picture/wild_moss { Growth }
 import ./rules/grid
 import ./rules/raking { Raking }
 import ./rules/spoiling
@@ -23,10 +24,14 @@ var outing = Frozen.of(Raking.of(studio.current))
 var first_pose = gardener.pose_at(@outing, 0.0)
 var walked = 0.0
 
+// The wild moss that had grown when he last set out, or the garden last came to rest.
+var grown: Growth = Map()
+
 var intent = Intent.wait_for_quiet
 pub var is_hurrying = false
 
 pub live worked_on = @outing.garden
+live steps_walked = @walked.floor().to_int_clamped(0, @outing.steps.size)
 live is_current = spoiling.changed_cells(@worked_on, studio.current).is_empty()
 
 // After a change, this is the outing that he has yet to set out on.
@@ -35,10 +40,10 @@ pub live progress = if @is_current { @walked } else { 0.0 }
 pub live steps_taken = @progress.floor().to_int_clamped(0, @plan.steps.size)
 pub live phase = current_phase()
 pub live pose = current_pose()
+pub live growth = current_growth()
 
 fn plan_repair() -> Raking {
-  taken = @walked.floor().to_int_clamped(0, @outing.steps.size)
-  @outing.after_change(studio.current, taken, @outing.cell_at(@walked))
+  @outing.after_change(studio.current, @steps_walked, @outing.cell_at(@walked))
 }
 
 fn current_phase() -> Phase {
@@ -58,12 +63,31 @@ fn current_pose() -> gardener.Pose {
   @first_pose.mix(gardener.pose_at(@outing, @walked), min(2.0 * @walked, 1.0))
 }
 
+fn current_growth() -> Growth {
+  was_cut_off = Set.of(@outing.cut_off)
+  so_far = wild_moss.stages_after(@outing, @steps_walked)
+  least = wild_moss.stages_after(@plan, @steps_taken)
+  Map.of(@plan.cut_off, cell => {
+    stages = if was_cut_off.has(cell) { max(so_far, least) } else { least }
+    (cell, max(@grown.get(cell) else 0, stages))
+  })
+}
+
+// The moss in the garden that he last worked on is remembered too, since Undo may bring it back.
+fn remember_growth() {
+  var known = @grown.filter((cell, _) => @outing.cut_off.has(cell))
+  for cell, stages in @growth { known[cell] = stages }
+  @grown = known
+}
+
 fn set_out(progress: F64) {
+  @grown = @growth
   if not @is_current { (@outing, @first_pose) = (@plan, @pose) }
   @walked = progress
 }
 
 fn smooth_everything() {
+  @grown = @growth
   @outing = Frozen.of(Raking.of(studio.current))
   @first_pose = gardener.pose_at(@outing, 0.0)
   @walked = 0.0
@@ -107,6 +131,7 @@ task come_by_himself {
 
   if @intent == :work { @intent = :wait_for_quiet }
   if studio.editor.is_busy() { return }
+  remember_growth()
   await sleep(patience)
   if @intent == :wait_for_quiet and @steps_taken < @plan.steps.size { set_out_unasked(@progress) }
 }

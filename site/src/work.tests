@@ -296,3 +296,69 @@ test "with reduced motion, the repair is shown finished, and he's never seen to 
     expect stands_at(tab, grid.gate)
   }
 }
+
+fn colors_along(tab: BrowserTab, rows: [Int]) -> List<Int> {
+  tab.hover(css("h1"))
+  wait(1s)
+  rows.flat_map(row => {
+    (from, to) = (spot_of(tab, 0, row), spot_of(tab, 16, row))
+    List
+      .filled_by(30, i => from.mix(to, F64(i) / 29.0))
+      .map(it => tab.color_at(canvas(), it.x, it.y).r)
+  })
+}
+
+fn are_alike(a: [Int], b: [Int]) -> Bool {
+  every i in 0..a.size { (a[i] - b[i]).abs() <= 3 }
+}
+
+test "gravel that's cut off loses its lines and grows moss, until a slab lets him in" {
+  set_time_limit(120s)
+  tab = arrive_at_finished("g19-s1-g281-m24-g75")
+  tab.click("Hurry")
+  stroke(tab, "Moss", [(0, 12)])
+  expect raked(tab) == "270 of 299" and tab.has_text(css(".doings"), " 1 patch is cut off")
+  wait(1s)
+  expect not looks_raked(tab, 20, 14) and looks_raked(tab, 20, 10)
+  wait(5s)
+  expect raked(tab) == "299 of 299" and visitor.looks(tab, 20, 14) == :moss
+  stroke(tab, "Slab", [(12, 12)])
+  expect raked(tab) == "275 of 374" and text_of(tab, ".doings") == "He's waiting at the gate."
+  expect visitor.looks(tab, 20, 14) == :gravel
+  wait(10s)
+  expect raked(tab) == "374 of 374" and looks_raked(tab, 20, 14)
+}
+
+test "wild moss stays just as it is, while its gravel is cut off" {
+  set_time_limit(120s)
+  tab = arrive_at_finished("g19-s1-g280-m25-g75")
+  mossy = colors_along(tab, [14])
+  expect visitor.looks(tab, 8, 14) == :moss
+  for place in [(7, 5), (19, 14)] {
+    stroke(tab, "Low", [place])
+    expect are_alike(colors_along(tab, [14]), mossy)
+  }
+
+  finish(tab)
+  stroke(tab, "Slab", [(12, 12)])
+  expect not are_alike(colors_along(tab, [14]), mossy)
+  tab.click("Undo")
+  expect are_alike(colors_along(tab, [14]), mossy)
+  tab.click("Rake again")
+  expect are_alike(colors_along(tab, [14]), mossy)
+}
+
+test "a repaired garden looks just like one that was raked in one go" {
+  set_time_limit(120s)
+  tab = arrive_at_finished(bare)
+  tab.click("Hurry")
+  stroke(tab, "Low", [(7, 10)])
+  wait(3500ms)
+  stroke(tab, "Moss", [(12, 5), (14, 6)])
+  wait(12s)
+  expect tab.is_visible("Rake again")
+  repaired = colors_along(tab, [1, 4, 7, 13, 14])
+  tab.reload()
+  finish(tab)
+  expect are_alike(colors_along(tab, [1, 4, 7, 13, 14]), repaired)
+}

@@ -34,17 +34,22 @@ pub fn Brush.new_floor_layer(self) -> Brush {
 
 pub fn Brush.floor_outline(self) -> List<Point> { floor().map(point => @camera.project(point)) }
 
-// Clears the box round some points on the ground, and paints only inside that. Its edges are on
-// whole pixels, so that it leaves no seam.
-pub fn Brush.repaint(self, points: [Point], paint: fn()) {
+// The corners of the box round some points on the ground, on whole pixels.
+pub fn Brush.box_round(self, points: [Point]) -> (Point, Point) {
   pixel = frame_width / F64(@pen.canvas.width)
   var low = vec2(frame_width, frame_height), high = vec2(0.0, 0.0)
   for point in points {
-    low = low.min(@camera.project(point))
-    high = high.max(@camera.project(point))
+    place = @camera.project(point)
+    (low, high) = (low.min(place), high.max(place))
   }
 
-  (from, to) = ((low / pixel).map(F64.floor) * pixel, (high / pixel).map(F64.ceil) * pixel)
+  ((low / pixel).map(F64.floor) * pixel, (high / pixel).map(F64.ceil) * pixel)
+}
+
+// Clears the box round some points on the ground, and paints only inside that. Its edges are on
+// whole pixels, so that it leaves no seam.
+pub fn Brush.repaint(self, points: [Point], paint: fn()) {
+  (from, to) = @box_round(points)
   @within([[from, vec2(to.x, from.y), to, vec2(from.x, to.y)]], () => {
     @pen.clear_rect(0, 0, frame_width, frame_height)
     paint()

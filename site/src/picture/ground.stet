@@ -16,7 +16,6 @@ pub type Ground {
   sketch: Pattern,
   reforming_left: F64 = 0.0,
   steps_painted: Int = 0,
-  stages_painted: Int = 0,
 }
 
 pub fn Ground.new(screen: Brush, raking: Raking) -> Ground {
@@ -52,11 +51,6 @@ pub fn Ground.update(edit self, raking: Raking, progress: F64, seconds: F64) {
   }
 
   @steps_painted = taken
-
-  // With nothing to rake, his work is done, and the moss is fully grown.
-  stages = 1 + (traces.growth_stages - 1) * (taken + 1) / (raking.steps.size + 1)
-  for stage in @stages_painted..stages { traces.paint_growth(@layer, raking.cut_off, stage) }
-  @stages_painted = stages
 }
 
 // The lines move quickly at first, and slow as they arrive.
@@ -70,5 +64,4 @@ fn Ground.reform(edit self, seconds: F64) {
 fn Ground.smooth(edit self) {
   gravel.paint_smooth(@layer, @sketch.lines())
   @steps_painted = 0
-  @stages_painted = 0
 }

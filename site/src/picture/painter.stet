@@ -13,6 +13,7 @@ import ./marks { Hint, SightLine }
 import ./planting
 import ./rocks
 import ./scenery
+import ./wild_moss { Growth, WildMoss }
 
 // All that the picture depends on. `progress` is how many steps the gardener has taken, and
 // `worked_on` is the garden in which he last set out. The raking's garden may differ from `garden`
@@ -23,6 +24,7 @@ pub data Scene {
   worked_on: Garden,
   progress: F64,
   pose: gardener.Pose,
+  growth: Growth,
   hint: Hint?,
   sight_lines: List<SightLine>,
 }
@@ -31,6 +33,7 @@ pub type Painter {
   screen: Brush,
   scenery: Brush,
   ground: Ground,
+  wild_moss: WildMoss,
   handiwork: Handiwork,
   planting: Brush,
   grain: HTMLCanvasElement,
@@ -43,6 +46,7 @@ pub fn Painter.new(canvas: HTMLCanvasElement, camera: Camera, scene: Scene) -> P
     screen,
     scenery: screen.new_layer(),
     ground: Ground(screen, scene.raking),
+    wild_moss: WildMoss(screen),
     handiwork: Handiwork(screen, scene.worked_on),
     planting: screen.new_floor_layer(),
     grain: gravel.grain_tile(),
@@ -73,6 +77,7 @@ pub fn Painter.paint(edit self, scene: Scene, seconds: F64) {
   @handiwork.update(scene.raking, scene.progress, @ground.lanes)
   @screen.lay_over(@scenery)
   @screen.lay_over(@ground.layer)
+  @wild_moss.paint(@screen, scene.growth)
   @screen.lay_over(@handiwork.layer)
   @screen.lay_over(@planting)
   if @screen.camera is :overhead { marks.paint_way_ahead(@screen, scene.raking, scene.progress) }

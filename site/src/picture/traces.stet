@@ -33,8 +33,8 @@ pub fn paint_footprints(brush: Brush, step: Step) {
   )
 }
 
-// Wild moss thickens in stages while the gardener works elsewhere.
-pub const growth_stages = 24
+// Each cell's moss has its own generator, so that it stays the same as others come and go.
+data Plot { center: Point, rng: random.Rng }
 
 pub fn paint_growth(brush: Brush, cut_off: [Cell], stage: Int) {
   // The first stage covers the sketch of a pattern that will never be raked.
@@ -47,21 +47,21 @@ pub fn paint_growth(brush: Brush, cut_off: [Cell], stage: Int) {
     },
   )
 
-  var rng = random.new(stage)
+  var plots = cut_off.map(cell => Plot { center: grid.center_of(cell), rng: random.stream(stage, cell) })
   (cushions, tufts) =
     [("#4c6e3040", "#86a24c"), ("#a9b85a30", "#b1c06b"), ("#5a7c3640", "#587838")][stage % 3]
   brush.fill_path(
     cushions,
-    () => for cell in cut_off {
-      brush.trace_spot(chance.near(edit rng, grid.center_of(cell), 26.0), 5.0 + 10.0 * rng.float())
+    () => for edit plot in plots {
+      brush.trace_spot(chance.near(edit plot.rng, plot.center, 26.0), 5.0 + 10.0 * plot.rng.float())
     },
   )
 
   brush.fill_path(
     tufts,
-    () => for cell in cut_off {
+    () => for edit plot in plots {
       for _ in 0..5 {
-        brush.trace_spot(chance.near(edit rng, grid.center_of(cell), 34.0), 1.0 + 1.6 * rng.float())
+        brush.trace_spot(chance.near(edit plot.rng, plot.center, 34.0), 1.0 + 1.6 * plot.rng.float())
       }
     },
   )
