@@ -3,21 +3,21 @@ import icons { Icon }
 import ./work { Phase }
 
 table action_in(phase: Phase) -> Str {
-  :waiting  => "Rake"
+  :waiting     => "Rake"
   :standing_by => "Rake"
-  :raking   => "Pause"
-  :paused   => "Carry on"
-  :finished => "Rake again"
-  :shut_out => "Rake"
+  :raking      => "Pause"
+  :paused      => "Carry on"
+  :finished    => "Rake again"
+  :shut_out    => "Rake"
 }
 
 table doings_in(phase: Phase) -> Str {
-  :waiting  => "He's waiting at the gate."
+  :waiting     => "He's waiting at the gate."
   :standing_by => "He's waiting until you're done."
-  :raking   => "He rakes backward, keeping a way to the gate."
-  :paused   => "He's leaning on his rake."
-  :finished => "He's finished, without a footprint."
-  :shut_out => "There's no gravel that he can reach."
+  :raking      => "He rakes backward, keeping a way to the gate."
+  :paused      => "He's leaning on his rake."
+  :finished    => "He's finished, without a footprint."
+  :shut_out    => "There's no gravel that he can reach."
 }
 
 pub view GardenerPanel() {

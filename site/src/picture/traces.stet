@@ -47,7 +47,8 @@ pub fn paint_growth(brush: Brush, cut_off: [Cell], stage: Int) {
     },
   )
 
-  var plots = cut_off.map(cell => Plot { center: grid.center_of(cell), rng: random.stream(stage, cell) })
+  var plots =
+    cut_off.map(cell => Plot { center: grid.center_of(cell), rng: random.stream(stage, cell) })
   (cushions, tufts) =
     [("#4c6e3040", "#86a24c"), ("#a9b85a30", "#b1c06b"), ("#5a7c3640", "#587838")][stage % 3]
   brush.fill_path(
@@ -61,7 +62,10 @@ pub fn paint_growth(brush: Brush, cut_off: [Cell], stage: Int) {
     tufts,
     () => for edit plot in plots {
       for _ in 0..5 {
-        brush.trace_spot(chance.near(edit plot.rng, plot.center, 34.0), 1.0 + 1.6 * plot.rng.float())
+        brush.trace_spot(
+          chance.near(edit plot.rng, plot.center, 34.0),
+          1.0 + 1.6 * plot.rng.float(),
+        )
       }
     },
   )

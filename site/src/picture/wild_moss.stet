@@ -54,7 +54,10 @@ fn WildMoss.repaint_round(self, growth: Growth, cells: [Cell]) {
     low.x < to.x and low.y < to.y and from.x < high.x and from.y < high.y
   })
 
-  @layer.repaint(outlines, () => for stage in 0..growth_stages {
-    traces.paint_growth(@layer, nearby.filter(cell => stage < stages_at(growth, cell)), stage)
-  })
+  @layer.repaint(
+    outlines,
+    () => for stage in 0..growth_stages {
+      traces.paint_growth(@layer, nearby.filter(cell => stage < stages_at(growth, cell)), stage)
+    },
+  )
 }

@@ -56,6 +56,7 @@ pub proof fn does_no_harm(raking: Raking) {
   }
 
   claim every cell in raking.cut_off { garden.covers[cell] == :gravel }
+  claim every cell in raking.cut_off { not way.is_in_reach(cell, garden) }
   claim every i, step in raking.steps { not raking.cut_off.has(step.to) } by {
     route.stays_in_reach(raking.steps, garden, raking.start, i)
   }
@@ -67,6 +68,7 @@ pub fn Raking.of(garden: Garden) -> Raking {
   claim terminates
   claim never panics
 
+  proof way.gate_is_joined(garden, Set<Cell>())
   Raking.around(garden, grid.gate, Set<Cell>())
 }
 

@@ -27,6 +27,7 @@ pub fn plan(garden: Garden, start: Cell = gate, kept: Set<Cell> = Set<Cell>()) -
 
   open = way.open_cells(garden, kept)
   reach = spread_along_lanes(open, lanes.lanes_of(garden))
+  proof way.holds_all_joined(reach, open, garden, kept)
   first = reach.order.find_where(link => link.cell == start) else panic("his cell is joined")
   rake_backward(garden, reach, open, first)
 }
@@ -81,6 +82,7 @@ pub proof fn stays_in_reach(steps: [Step], garden: Garden, start: Cell, at: Size
   decreases at
 
   if at > 0 { stays_in_reach(steps, garden, start, at - 1) }
+  way.joins_neighbor(steps[at].from, steps[at].to, garden, Set<Cell>())
 }
 
 fn spread_along_lanes(open: Set<Cell>, pattern: [lanes.Lane]) -> Flood {

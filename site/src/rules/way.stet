@@ -10,8 +10,13 @@ pub spec fn is_clear(walk: [Cell], garden: Garden, finished: Set<Cell>) -> Bool 
     and every cell in walk { garden.is_walkable(cell) and not finished.has(cell) }
 }
 
+// A List has a greatest size, and one of these has none.
+spec data Walk { cells: List<Cell> }
+
 pub spec fn is_joined(cell: Cell, garden: Garden, finished: Set<Cell>) -> Bool {
-  any walk: List<Cell> { is_clear(walk, garden, finished) and walk.last() == cell }
+  any walk: Walk {
+    is_clear(walk.cells, garden, finished) and walk.cells.last() == cell
+  }
 }
 
 // Only moss and stones can put a cell out of reach.
@@ -36,7 +41,14 @@ fn joined_to_gate(garden: Garden, finished: Set<Cell>) -> Set<Cell> {
   proved require not finished.has(gate)
   claim every cell: Cell { result.has(cell) == is_joined(cell, garden, finished) }
 
-  Set.of(flood.spread(open_cells(garden, finished), gate).cells())
+  open = open_cells(garden, finished)
+  search = flood.spread(open, gate)
+  proof holds_all_joined(search, open, garden, finished)
+  prove every i, link in search.order { is_joined(link.cell, garden, finished) } by {
+    holds_only_joined(search, open, garden, finished, i)
+  }
+
+  Set.of(search.cells())
 }
 
 // Where he may step.
@@ -69,7 +81,25 @@ pub fn smooth(edit finished: Set<Cell>, garden: Garden, here: Cell) {
     })
 
     if left_out.is_empty() { return }
-    for cell in cheapest_walk(garden, finished, left_out) { finished.swap_remove(cell) }
+    walk = cheapest_walk(garden, finished, left_out)
+
+    // Its goal wasn't joined, so it has to cross a finished cell.
+    proof joins_by_walking_back(walk, garden, finished)
+    take_out(edit finished, walk)
+  }
+}
+
+fn take_out(edit finished: Set<Cell>, walk: [Cell]) {
+  claim every cell in finished { (old finished).has(cell) }
+  claim if any cell in walk { (old finished).has(cell) } { finished.size < (old finished).size }
+
+  for at, cell in walk {
+    invariant finished.size <= (old finished).size
+    invariant finished.size < (old finished).size
+      or (identical(finished, old finished)
+        and every passed in walk[..at] { not finished.has(passed) })
+
+    finished.swap_remove(cell)
   }
 }
 
@@ -77,12 +107,19 @@ pub fn smooth(edit finished: Set<Cell>, garden: Garden, here: Cell) {
 // Dijkstra's search, and `costs` has that number for each cell in the flood's order.
 fn cheapest_walk(garden: Garden, finished: Set<Cell>, goals: Set<Cell>) -> List<Cell> {
   proved require any goal in goals { is_in_reach(goal, garden) }
+  claim result.last() == gate and goals.has(result[0])
+  claim is_walk(result) and every cell in result { garden.is_walkable(cell) }
 
-  var search = Flood(open_cells(garden, Set<Cell>()), gate)
+  open = open_cells(garden, Set<Cell>())
+  var search = Flood(open, gate)
   var costs: List<Int> = [0]
   while not goals.has(search.newest()) {
+    invariant search.spreads(open, gate) and costs.size == search.order.size
+    invariant every i, cost in costs { 0 <= cost <= i }
+    invariant every i in 0..search.order.size - 1 { not goals.has(search.order[i].cell) }
     decreases search.unreached.size
 
+    prove not search.is_done() by { holds_all_joined(search, open, garden, Set<Cell>()) }
     choice = cheapest_link(search.frontier, costs)
     link = search.frontier[choice]
     costs.push(costs[link.parent] + if finished.has(link.cell) { 1 } else { 0 })
@@ -103,4 +140,86 @@ fn cheapest_link(frontier: [Link], costs: [Int]) -> Size {
   }
 
   best
+}
+
+proof fn joins_by(walk: Walk, garden: Garden, finished: Set<Cell>) {
+  require is_clear(walk.cells, garden, finished)
+  claim is_joined(walk.cells[walk.cells.size - 1], garden, finished)
+}
+
+pub proof fn gate_is_joined(garden: Garden, finished: Set<Cell>) {
+  require not finished.has(gate)
+  claim is_joined(gate, garden, finished)
+
+  joins_by(Walk { cells: [gate] }, garden, finished)
+}
+
+pub proof fn joins_neighbor(from: Cell, to: Cell, garden: Garden, finished: Set<Cell>) {
+  require grid.touches(from, to) and garden.is_walkable(to) and not finished.has(to)
+  claim if is_joined(from, garden, finished) { is_joined(to, garden, finished) }
+
+  prove every walk: Walk {
+    if is_clear(walk.cells, garden, finished) and walk.cells.last() == from {
+      is_joined(to, garden, finished)
+    }
+  } by {
+    joins_by(Walk { cells: walk.cells + [to] }, garden, finished)
+  }
+}
+
+proof fn joins_by_walking_back(walk: [Cell], garden: Garden, finished: Set<Cell>) {
+  require walk.last() == gate and is_walk(walk) and every cell in walk { garden.is_walkable(cell) }
+  claim is_joined(walk[0], garden, finished) or any cell in walk { finished.has(cell) }
+
+  if finished.has(walk[0]) { return }
+  if walk.size == 1 {
+    gate_is_joined(garden, finished)
+  } else {
+    joins_by_walking_back(walk[1..], garden, finished)
+    joins_neighbor(walk[1], walk[0], garden, finished)
+  }
+}
+
+// Whether a flood goes from the gate over just the cells where he may step.
+pub spec fn is_search(search: Flood, open: Set<Cell>, garden: Garden, finished: Set<Cell>) -> Bool {
+  search.spreads(open, gate) and every cell: Cell {
+    open.has(cell) == (garden.is_walkable(cell) and not finished.has(cell))
+  }
+}
+
+proof fn holds_only_joined(
+  search: Flood,
+  open: Set<Cell>,
+  garden: Garden,
+  finished: Set<Cell>,
+  at: Size,
+) {
+  require is_search(search, open, garden, finished) and at < search.order.size
+  claim is_joined(search.order[at].cell, garden, finished)
+  decreases at
+
+  link = search.order[at]
+  if at == 0 {
+    gate_is_joined(garden, finished)
+  } else {
+    holds_only_joined(search, open, garden, finished, link.parent)
+    joins_neighbor(search.order[link.parent].cell, link.cell, garden, finished)
+  }
+}
+
+pub proof fn holds_all_joined(search: Flood, open: Set<Cell>, garden: Garden, finished: Set<Cell>) {
+  require is_search(search, open, garden, finished)
+  claim every cell: Cell {
+    if search.is_done() and is_joined(cell, garden, finished) {
+      any link in search.order { link.cell == cell }
+    }
+  }
+
+  prove every walk: Walk {
+    if search.is_done() and is_clear(walk.cells, garden, finished) {
+      any link in search.order { link.cell == walk.cells[walk.cells.size - 1] }
+    }
+  } by {
+    flood.holds_every_walk(search, open, walk.cells)
+  }
 }
