@@ -120,9 +120,8 @@ fn rake_backward(garden: Garden, reach: Flood, open: Set<Cell>, first: Size) -> 
 
     // Nothing is finished up to where he stands or where he's going, so there's always a way.
     invariant every i in 0..max(here + 1, next) { trail.unfinished.has(reach.order[i].cell) }
-    invariant trail.start == start and keeps_to(trail.steps, garden)
-    invariant every step in trail.steps { open.has(step.to) }
-    invariant every cell in trail.unfinished { open.has(cell) }
+
+    // All the gravel that's later in the order has been raked.
     invariant every i in next..reach.order.size {
       if garden.shows(reach.order[i].cell, :gravel) { finishes(trail.steps, reach.order[i].cell) }
     }

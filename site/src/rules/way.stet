@@ -94,7 +94,6 @@ fn take_out(edit finished: Set<Cell>, walk: [Cell]) {
   claim if any cell in walk { (old finished).has(cell) } { finished.size < (old finished).size }
 
   for at, cell in walk {
-    invariant finished.size <= (old finished).size
     invariant finished.size < (old finished).size
       or (identical(finished, old finished)
         and every passed in walk[..at] { not finished.has(passed) })
@@ -171,6 +170,7 @@ proof fn joins_by_walking_back(walk: [Cell], garden: Garden, finished: Set<Cell>
   require walk.last() == gate and is_walk(walk) and every cell in walk { garden.is_walkable(cell) }
   claim is_joined(walk[0], garden, finished) or any cell in walk { finished.has(cell) }
 
+  // The gate is joined, and each cell before it is joined by the next.
   if finished.has(walk[0]) { return }
   if walk.size == 1 {
     gate_is_joined(garden, finished)
@@ -215,6 +215,7 @@ pub proof fn holds_all_joined(search: Flood, open: Set<Cell>, garden: Garden, fi
     }
   }
 
+  // A joined cell is the end of a clear walk, and the flood follows every one of those.
   prove every walk: Walk {
     if search.is_done() and is_clear(walk.cells, garden, finished) {
       any link in search.order { link.cell == walk.cells[walk.cells.size - 1] }
