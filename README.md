@@ -69,11 +69,15 @@ counts, the shut eyes, the lines of sight and the requests all follow this.
 
 **Proved, for every garden:**
 
-- *The gardener.* Planning his route always ends, and never panics. The route goes from the gate and
-  back to it, one neighboring cell at a time, and never onto moss or a stone. It rakes every gravel
-  cell that a walk from the gate could reach, rakes no slab, and never steps on a cell that's
-  already finished. The cells that are left to grow moss are just the gravel that it doesn't rake.
-  The plan that the page holds keeps all this for the garden that it was made from.
+- *The gardener.* Planning an outing always ends, and never panics, whether it's the first or a
+  repair after any change at any step. The route goes from where he stands to the gate, one
+  neighboring cell at a time, and never onto moss or a stone. It rakes every unraked gravel cell that
+  a walk from the gate could reach, rakes no slab, and never steps on a cell that's finished, on this
+  outing or kept from an earlier one. The cells that are left to grow moss are just the gravel that no
+  such walk reaches. The plan that the page holds keeps all this for the garden that it was made from.
+- *A repair.* He starts from the cell that he's said to be on, or from the gate just when that's
+  covered or cut off. No cell is kept unless it was finished, and is neither spoiled nor cut off. If
+  he needs no way, all of those are kept. That a way takes no more than the fewest is only tested.
 - *The garden.* It has at most fifteen stones. No two share a cell, no wide one stands at an edge,
   and nothing covers the gate's threshold. A stone can be set or moved whenever that would still
   hold. Canceling a gesture brings back the garden as it was, and no gesture changes ground that a
@@ -97,6 +101,9 @@ counts, the shut eyes, the lines of sight and the requests all follow this.
   A slow model slides a square over the outlines, both as the eye sees them and as they're drawn, in
   some 500 gardens. It agrees with the count, outside that tenth of a degree. Each shape is also
   measured on each cell from each seat, and is seen there when it stands alone.
+- That his way is one that the rule allows. A slow model checks it, and what's spoiled, in generated
+  gardens and through runs of interruptions.
+- That the page plans a repair from the garden that he last worked on, and the cell that he's on.
 - Which cells are neighbors, which ones a stone covers, and which are at an edge. These are measured
   on every cell.
 - That the page gives the rules the garden that's shown, prints their answers, and grants a request
@@ -107,21 +114,31 @@ counts, the shut eyes, the lines of sight and the requests all follow this.
 **Only tested:**
 
 - The rings and furrows, and that the route follows them in an empty courtyard and round one stone.
+- When he stands still, waits for the button or comes by himself, and that wild moss stays.
 - That each request can be met.
 - That the page asks before it replaces your garden, and warns when the saved one can't be read.
 - Undo and redo, against a plain list of gardens. Links, other tabs, the pointer and the keys.
 - That each view is drawn from its own seat, and has all of every stone in its frame. The frames are
   tried with each shape on each cell, and with full gardens.
 - The picture. Tests read its pixels back for stones, moss, slabs, finished lines, the gardener and
-  the shut eyes, and to see that he passes in front of a stone and behind it.
+  the shut eyes, and to see that he passes in front of a stone and behind it. They also find the
+  kept lines from each seat and during a drag, a soft edge, and no trace of a finished repair.
 - When each sound starts. Tests listen at the `Speaker` port for the rake, for one knock as a stone
   is set and none if it's refused, and for silence while Sound is off.
 
 Past that port, the tests only check that the sounds play without an error. Measured by hand, they
 don't clip. Nobody has listened to them.
 
-## What the brief left open
+## What the brief and the tickets left open
 
+- If he's stopped in midstride, his cell is the nearer of the two, and a half-raked cell is unraked.
+- A press that's refused isn't a gesture, and doesn't stop him. A gesture that changes no cell stops
+  him, and then he goes on with the same outing.
+- While he waits his two seconds, the button says Rake. During a gesture, its key can't move him, and
+  only ends a pause. Leaving the slider at its end also ends one.
+- His way shows during a gesture. The kept lines stay as he raked them until he sets out, and then
+  fade into the new pattern. A change takes away his footprints.
+- Neither Rake again nor the slider takes back wild moss that has grown.
 - A stone shows the same outline to every seat. Only stones hide stones, so the gardener doesn't.
 - Degrees are measured in the view from the seat, which has one scale both across and up. The count
   takes a stone's foot to be straight, though it's painted with a slight bulge.
@@ -136,7 +153,7 @@ don't clip. Nobody has listened to them.
 
 | In site/src | |
 |-|-|
-| rules/ | The garden, the route, the lines of sight and the requests, with no vars or views. Begin with route.stet |
+| rules/ | The garden, the route, the lines of sight and the requests, with no vars or views. Begin with route.stet, and raking.stet for repairs |
 | picture/ | The drawing. One painter serves the overhead view and the seats, through camera.stet |
 | studio.stet, work.stet | The state: the garden that's being arranged, and the gardener's progress |
 | The rest | The views and their handlers, from app.stet down |
