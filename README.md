@@ -19,6 +19,8 @@ It's written in Stet, whose pages are experimental. It has only been tried in Ch
   once, and **Rake again** smooths everything and starts him from the gate. The slider goes to any
   moment of his present outing, and never smooths a cell that was kept from before it. His work
   isn't saved.
+- **Rake here** calls him to one spot. The gravel round it is tinted, and he rakes that first. A call
+  isn't a step for Undo, and isn't saved or put in a link.
 - Press a cushion, or one of the three small views, to sit there. While you point at the garden, a
   hidden stone has a shut eye in the color of the seat that can't see it. Every view draws back as
   far as it takes to hold all the stones. Point at a small view, or Tab to it, for its lines of sight.
@@ -55,12 +57,20 @@ he likes, but never moss or a stone. He finishes a cell as he steps off it.
   any changes. With nothing to rake, he stays at the gate. If you prefer reduced motion, the work is
   shown finished where he would have set out by himself.
 - *Wild moss* that has grown stays while its gravel is cut off.
+- *A call* marks the unraked gravel in his reach within three steps of a cell, counted across
+  anything. On a stone, that's its middle cell. He sets out at once from where he stands, on a new
+  outing, even if he was paused or waiting. If it would mark nothing, it's refused.
+- *The marks* are raked as soon as they can be. Where some are his only way to other gravel, he rakes
+  the rest of them, then that gravel, and then the way. Another call replaces the marks, a change to
+  the garden or Rake again drops them, and pausing keeps them.
 
 These must always hold:
 
 - A change smooths no finished cell but those that it spoils or cuts off, and his way.
 - However often he's interrupted, he never steps on a finished cell, moss or a stone.
 - Whenever he finishes, he's at the gate, and all the gravel that isn't cut off is raked.
+- Calling him changes nothing in the garden, and smooths no finished cell.
+- A refused call changes nothing at all.
 
 A stone is seen from a seat just when an upright square, half a degree wide and half a degree high,
 fits wholly in the part of its silhouette that no nearer stone covers. Otherwise it's hidden, however
