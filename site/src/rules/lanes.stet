@@ -1,5 +1,6 @@
 // Which line of the pattern each cell lies on, and an order for raking that follows those lines.
-// This is only a matter of taste. The raking's rules hold whatever order is chosen here.
+// Among cells that are equally urgent, this is only a matter of taste. The raking's rules hold
+// whichever of them is chosen here.
 import ./flood { Flood, Link }
 import ./garden { Garden }
 import ./grid { Cell, cell_count, gate }
@@ -34,16 +35,22 @@ fn narrow(edit lane: Lane, other: Lane) {
 }
 
 // Chooses the cell that a flood from the gate takes next. The gardener rakes in the opposite
-// order, so taking the furrows first has him begin with the rings.
-pub fn choose_next(flood: Flood, lanes: [Lane]) -> Size {
-  require not flood.is_done() and lanes.size == cell_count
+// order, so taking the furrows first has him begin with the rings. What's urgent is taken last.
+pub fn choose_next(flood: Flood, lanes: [Lane], urgency: [Int]) -> Size {
+  require not flood.is_done() and lanes.size == cell_count and urgency.size == cell_count
   claim result < flood.frontier.size
+  claim every link in flood.frontier { urgency[flood.frontier[result].cell] <= urgency[link.cell] }
+
+  var least = urgency[flood.frontier[0].cell]
+  for link in flood.frontier { least = min(least, urgency[link.cell]) }
 
   // A stroke is never left while it can go on.
-  can_continue = flood.frontier.any(link => continues_stroke(link, flood, lanes))
+  can_continue =
+    flood.frontier.any(link => urgency[link.cell] == least and continues_stroke(link, flood, lanes))
   var best: Size = 0
   var lowest: (Int, Int)? = none
   for i, link in flood.frontier {
+    if urgency[link.cell] != least { continue }
     if can_continue and not continues_stroke(link, flood, lanes) { continue }
     cost = cost_of(link, flood, lanes)
     if lowest is some(so_far) and so_far <= cost { continue }

@@ -1,5 +1,5 @@
-// A slow model of what a change spoils and of the gardener's way, from the ticket's words. It
-// measures between the cells' centers, so that it shares nothing with the floods.
+// A slow model of what a change spoils, of the gardener's way and of a call, from the tickets'
+// words. It measures between the cells' centers, so that it shares nothing with the floods.
 import ./garden { Garden }
 import ./grid { Cell, cell_count, gate }
 
@@ -73,4 +73,44 @@ pub fn could_keep(garden: Garden, finished: Set<Cell>, here: Cell, kept: Set<Cel
 
     is_nearer and could_keep(garden, rest, here, kept)
   })
+}
+
+// The unraked gravel that he can reach within three steps of a cell, or of the middle of its stone.
+pub fn marks(garden: Garden, finished: Set<Cell>, pressed: Cell) -> Set<Cell> {
+  stone = garden.stones.first_where(it => it.footprint().has(pressed))
+  var near = Set<Cell>()
+  near.add(stone?.cell else pressed)
+  for _ in 0..3 { near.extend(near.keys().flat_map(cell => beside[cell])) }
+  reached = crossings(garden, Set<Cell>())
+  near.filter(it => look_of(garden, it) == "gravel" and reached.has(it) and not finished.has(it))
+}
+
+// Whether, each time, he goes on to the marked cell that needs the least other raking first.
+// `order` has all that's left to rake, in the order that he finishes it.
+pub fn is_prompt(garden: Garden, order: [Cell], marked: Set<Cell>) -> Bool {
+  slabs = cells.filter(cell => look_of(garden, cell) == "slab")
+  var done = 0
+  for at, cell in order {
+    if not marked.has(cell) { continue }
+    left = order[done..]
+    if at > done and left.any(it => marked.has(it) and count_behind(it, left, slabs) < at - done) {
+      return false
+    }
+
+    done = at + 1
+  }
+
+  true
+}
+
+// How much of the gravel that's left would be shut off from the gate, if one cell were finished.
+fn count_behind(shut: Cell, left: [Cell], slabs: [Cell]) -> Int {
+  var unseen = Set.of(left + slabs)
+  var to_visit: List<Cell> = [gate]
+  unseen.swap_remove(shut)
+  while to_visit.pop() is some(cell) {
+    if unseen.swap_remove(cell) { to_visit.extend(beside[cell]) }
+  }
+
+  left.count(cell => unseen.has(cell))
 }

@@ -2,19 +2,27 @@
 //
 // A flood from the gate puts the cells in an order in which each touches an earlier one. He rakes
 // them from the last to the first. So whatever is left is always joined to the gate, and he can
-// never rake himself into a corner.
+// never rake himself into a corner. The flood puts off the cells that he's called to for as long as
+// it can, so he rakes them as soon as he can.
 import ./flood { Flood, is_walk }
 import ./garden { Garden }
 import ./grid { Cell, gate, touches }
 import ./lanes
+import ./urgency { urgency_of }
 import ./way
 
 // One pace to a neighboring cell. If he's raking, it finishes the cell that he leaves.
 pub data Step { from: Cell, to: Cell, is_raking: Bool }
 
-// `kept` has the cells that are finished before he sets out.
-pub fn plan(garden: Garden, start: Cell = gate, kept: Set<Cell> = Set<Cell>()) -> List<Step> {
-  proved require way.is_all_joined(start, garden, kept)
+// `kept` has the cells that are finished before he sets out, and `marked` those that he's called
+// to.
+pub fn plan(
+  garden: Garden,
+  start: Cell = gate,
+  kept: Set<Cell> = Set<Cell>(),
+  marked: Set<Cell> = Set<Cell>(),
+) -> List<Step> {
+  proved require way.is_all_joined(start, garden, kept) and not marked.has(gate)
 
   // He goes from where he stands to the gate a cell at a time, on gravel and slabs.
   claim leads(result, start, gate) and keeps_to(result, garden)
@@ -26,7 +34,7 @@ pub fn plan(garden: Garden, start: Cell = gate, kept: Set<Cell> = Set<Cell>()) -
   claim never panics
 
   open = way.open_cells(garden, kept)
-  reach = spread_along_lanes(open, lanes.lanes_of(garden))
+  reach = spread_along_lanes(open, lanes.lanes_of(garden), urgency_of(garden, open, marked))
   proof way.holds_all_joined(reach, open, garden, kept)
   first = reach.order.find_where(link => link.cell == start) else panic("his cell is joined")
   rake_backward(garden, reach, open, first)
@@ -85,8 +93,9 @@ pub proof fn stays_in_reach(steps: [Step], garden: Garden, start: Cell, at: Size
   way.joins_neighbor(steps[at].from, steps[at].to, garden, Set<Cell>())
 }
 
-fn spread_along_lanes(open: Set<Cell>, pattern: [lanes.Lane]) -> Flood {
+fn spread_along_lanes(open: Set<Cell>, pattern: [lanes.Lane], urgency: [Int]) -> Flood {
   proved require open.has(gate) and pattern.size == grid.cell_count
+  proved require urgency.size == grid.cell_count
   claim result.spreads(open, gate) and result.is_done()
   claim terminates
 
@@ -94,7 +103,7 @@ fn spread_along_lanes(open: Set<Cell>, pattern: [lanes.Lane]) -> Flood {
   while not reach.is_done() {
     decreases reach.unreached.size
 
-    reach.advance(lanes.choose_next(reach, pattern))
+    reach.advance(lanes.choose_next(reach, pattern, urgency))
   }
 
   reach

@@ -1,5 +1,6 @@
 import random
 import ./grid { cell_at }
+import ./model
 import ./samples { Change, garden_after, garden_of }
 
 // This measures between centers, so that it shares nothing with the flood.
@@ -18,9 +19,14 @@ fn reachable_gravel(garden: Garden) -> List<Cell> {
 }
 
 // Follows the route, and returns the cells in the order that they were finished.
-fn follow(garden: Garden, start: Cell = gate, kept: Set<Cell> = Set<Cell>()) -> List<Cell> {
+fn follow(
+  garden: Garden,
+  start: Cell = gate,
+  kept: Set<Cell> = Set<Cell>(),
+  marked: Set<Cell> = Set<Cell>(),
+) -> List<Cell> {
   var here = start, finished = List<Cell>()
-  for step in plan(garden, start: start, kept: kept) {
+  for step in plan(garden, start: start, kept: kept, marked: marked) {
     expect step.from == here and touches(here, step.to)
     if step.is_raking { finished.push(here) }
     here = step.to
@@ -83,4 +89,66 @@ test "he begins with the rings round a stone, and rakes each in one stroke" {
     expect cells.all(cell => grid.steps_between(center, cell) == ring)
     for i in 1..cells.size { expect touches(cells[i - 1], cells[i]) }
   }
+}
+
+// Calls him to a cell of a smooth garden, and returns the lengths of the runs in which he finishes
+// marked cells and others by turns.
+fn runs_after_call(garden: Garden, column: Int, row: Int) -> List<Int> {
+  marked = model.marks(garden, Set<Cell>(), cell_at(column, row))
+  order = follow(garden, marked: marked)
+  expect order.sorted() == reachable_gravel(garden) and model.is_prompt(garden, order, marked)
+  var runs: List<Int> = [0]
+  for cell in order {
+    if marked.has(cell) != (runs.size % 2 == 1) { runs.push(0) }
+    runs[runs.size - 1] += 1
+  }
+
+  runs
+}
+
+test "in the open, he rakes all the marked cells before any other" {
+  expect runs_after_call(Garden(), 7, 5) == [37, 362]
+  expect runs_after_call(Garden(), 0, 0) == [12, 387]
+}
+
+test "called to the gate, he leaves just three marked cells as his way to the rest" {
+  expect runs_after_call(Garden(), 19, 0) == [18, 378, 3]
+}
+
+// Moss fills row 12, but for a gap in column 5. A call to row 9 marks the gap and its approach.
+fn walled_garden() -> Garden {
+  var garden = Garden()
+  for column in 0..grid.columns {
+    if column != 5 { garden.lay(cell_at(column, 12), :moss) }
+  }
+
+  garden
+}
+
+test "a marked gap waits for the gravel beyond it, and for no other" {
+  expect runs_after_call(walled_garden(), 5, 9) == [31, 75, 3, 266]
+}
+
+test "slabs beyond a marked gap keep nothing waiting" {
+  var garden = walled_garden()
+  for cell in cell_at(0, 13)..grid.cell_count { garden.lay(cell, :slab) }
+  expect runs_after_call(garden, 5, 9) == [34, 266]
+}
+
+test "with two marked gaps, he begins with the one that has less beyond it" {
+  var garden = walled_garden()
+  garden.lay(cell_at(3, 12), :gravel)
+  for row in 13..grid.rows {
+    garden.lay(cell_at(if row == 13 { 3 } else { 4 }, row), :moss)
+  }
+
+  expect runs_after_call(garden, 4, 9) == [30, 11, 2, 61, 3, 266]
+}
+
+test "wherever he's called, he rakes the marks as soon as he can" (
+  changes: List<Change>,
+  cell: Cell,
+) {
+  set_time_limit(120s)
+  _ = runs_after_call(garden_after(changes), grid.column_of(cell), grid.row_of(cell))
 }
