@@ -50,6 +50,14 @@ pub fn Garden.is_same_as(self, other: Garden) -> Bool {
 // The position in `stones` of the one that covers a cell.
 pub fn Garden.stone_on(self, cell: Cell) -> Size? { @stones.find_where(it => it.covers(cell)) }
 
+// A cell under a stone stands for that stone's middle cell, and any other for itself.
+pub fn Garden.middle_of(self, cell: Cell) -> Cell {
+  claim every stone in @stones { if stone.covers(cell) { result == stone.cell } }
+  claim result == cell or any stone in @stones { stone.covers(cell) }
+
+  @stones.first_where(stone => stone.covers(cell))?.cell else cell
+}
+
 // Whether a cell has this cover, and no stone on top.
 pub fn Garden.shows(self, cell: Cell, cover: Cover) -> Bool {
   @covers[cell] == cover and not @stones.any(stone => stone.covers(cell))

@@ -6,11 +6,15 @@ import ./route { Step }
 import ./spoiling
 import ./way
 
-// One outing. He sets out from `start`, and the `kept` cells are finished before he does.
+const calling_steps = 3
+
+// One outing. He sets out from `start`, and the `kept` cells are finished before he does. The
+// `marked` ones are those that he was called to.
 pub type Raking {
   pub readonly garden: Garden,
   pub readonly start: Cell,
   pub readonly kept: Set<Cell>,
+  pub readonly marked: Set<Cell>,
   pub readonly steps: List<Step>,
   pub readonly cut_off: List<Cell>,
 }
@@ -65,11 +69,12 @@ pub proof fn does_no_harm(raking: Raking) {
 // The whole garden is smooth, and he starts from the gate.
 pub fn Raking.of(garden: Garden) -> Raking {
   claim result.garden == garden and result.start == grid.gate and result.kept.is_empty()
+  claim result.marked.is_empty()
   claim terminates
   claim never panics
 
   proof way.gate_is_joined(garden, Set<Cell>())
-  Raking.around(garden, grid.gate, Set<Cell>())
+  Raking.around(garden, grid.gate, Set<Cell>(), Set<Cell>())
 }
 
 // The outing that repairs a change, which came when he had taken some steps and was standing
@@ -77,7 +82,7 @@ pub fn Raking.of(garden: Garden) -> Raking {
 pub fn Raking.after_change(self, garden: Garden, steps_taken: Size, here: Cell) -> Raking {
   require steps_taken <= @steps.size
   spec spared = @spared_by(garden, steps_taken)
-  claim result.garden == garden
+  claim result.garden == garden and result.marked.is_empty()
   claim result.start == if way.is_in_reach(here, garden) { here } else { grid.gate }
 
   // Of the work that the change spares, he loses nothing unless he needs a way.
@@ -89,7 +94,24 @@ pub fn Raking.after_change(self, garden: Garden, steps_taken: Size, here: Cell) 
   start = if way.in_reach(garden).has(here) { here } else { grid.gate }
   var kept = @spared_by(garden, steps_taken)
   way.smooth(edit kept, garden, start)
-  Raking.around(garden, start, kept)
+  Raking.around(garden, start, kept, Set<Cell>())
+}
+
+// The outing on which he answers a call to a spot, or none if there's nothing to rake there. He's
+// `here`, at one end or the other of the step that's under way.
+pub fn Raking.after_call(self, spot: Cell, steps_taken: Size, here: Cell) -> Raking? {
+  require steps_taken <= @steps.size
+  require if @steps.get(steps_taken) is some(step) { here == step.from or here == step.to }
+
+  kept = @finished_after(steps_taken)
+  marked = way.in_reach(@garden).filter(cell => {
+    grid.steps_between(spot, cell) <= calling_steps
+      and @garden.shows(cell, :gravel)
+      and not kept.has(cell)
+  })
+
+  if marked.is_empty() { return none }
+  Raking.around(@garden, here, kept, marked)
 }
 
 // The finished cells that a change to this garden neither spoils nor cuts off.
@@ -121,16 +143,24 @@ pub fn Raking.finished_after(self, steps_taken: Size) -> Set<Cell> {
   finished
 }
 
-fn Raking.around(garden: Garden, start: Cell, kept: Set<Cell>) -> Raking {
+fn Raking.around(garden: Garden, start: Cell, kept: Set<Cell>, marked: Set<Cell>) -> Raking {
   proved require way.is_all_joined(start, garden, kept) and way.is_in_reach(start, garden)
   proved require every cell in kept {
     garden.shows(cell, :gravel) and way.is_in_reach(cell, garden)
   }
 
   claim result.garden == garden and result.start == start and identical(result.kept, kept)
+  claim identical(result.marked, marked)
 
-  steps = route.plan(garden, start: start, kept: kept)
-  Raking { garden, start, kept, steps, cut_off: route.cut_off(garden, steps, kept: kept).keys() }
+  steps = route.plan(garden, start: start, kept: kept, marked: marked)
+  Raking {
+    garden,
+    start,
+    kept,
+    marked,
+    steps,
+    cut_off: route.cut_off(garden, steps, kept: kept).keys(),
+  }
 }
 
 // A patch is one piece of the gravel that's cut off. A slab isn't gravel, so it joins nothing.

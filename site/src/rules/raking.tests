@@ -58,6 +58,70 @@ test "however often he's interrupted, he agrees with the model" (interruptions: 
   expect finished.same_as(Set.of(reached.filter(cell => raking.garden.shows(cell, :gravel))))
 }
 
+// Each call comes after he has taken some more steps, or is halfway through the next.
+data Call { change: Change?, steps: u8, is_midstride: Bool, pressed: Cell }
+type Calls = List<Call> where it.size <= 6
+
+test "however he's called between changes, he agrees with the model" (calls: Calls) {
+  set_time_limit(240s)
+  var changes = List<Change>(), raking = Raking.of(Garden()), taken = 0
+  for call in calls {
+    if call.change is some(change) {
+      changes.push(change)
+      raking = raking.after_change(garden_after(changes), taken, raking.cell_at(F64(taken)))
+      taken = 0
+      expect raking.marked.is_empty()
+    }
+
+    taken = min(taken + Int(call.steps), raking.steps.size)
+    var here: Cell = raking.start, finished = copy raking.kept
+    follow(raking, taken, edit here, edit finished)
+    stood = raking.cell_at(F64(taken) + if call.is_midstride { 0.6 } else { 0.0 })
+    marks = model.marks(raking.garden, finished, call.pressed)
+    answer = raking.after_call(raking.garden.middle_of(call.pressed), taken, stood)
+    expect (answer is none) == marks.is_empty()
+    called = answer else continue
+    expect called.garden == raking.garden and called.start == stood
+    expect called.kept.same_as(finished) and called.marked.same_as(marks)
+    expect model.is_prompt(called.garden, order_of(called), marks)
+    here = stood
+    follow(called, called.steps.size, edit here, edit finished)
+    expect here == gate and finished.same_as(raking.finished_after(raking.steps.size))
+    (raking, taken) = (called, 0)
+  }
+}
+
+fn order_of(raking: Raking) -> List<Cell> {
+  raking.steps.filter(step => step.is_raking).map(step => step.from)
+}
+
+// How many cells a call marks, and how many of those he finishes before any other.
+fn marked_and_first(raking: Raking, taken: Size, column: Int, row: Int) -> (Int, Int) {
+  spot = raking.garden.middle_of(cell_at(column, row))
+  called = raking.after_call(spot, taken, raking.cell_at(F64(taken))) else return (0, 0)
+  order = order_of(called)
+  (called.marked.size, order.find_where(cell => not called.marked.has(cell)) else order.size)
+}
+
+fn first_outing(garden: Str) -> Raking {
+  Raking.of(spelling.read(garden) else panic("it's a garden"))
+}
+
+test "a call marks the gravel within three steps, and he finishes that first" {
+  bare = first_outing("g19-s1-g380")
+  expect marked_and_first(bare, 0, 7, 5) == (37, 37) and marked_and_first(bare, 0, 0, 0) == (12, 12)
+  expect marked_and_first(first_outing("g19-s1-g380-M187"), 0, 13, 7) == (30, 30)
+  repair = bare.after_change(first_outing("g19-s1-g380-L257").garden, bare.steps.size, gate)
+  expect marked_and_first(repair, 0, 5, 13) == (15, 15)
+}
+
+test "a call counts its steps across moss, but marks nothing that's cut off or finished" {
+  walled = first_outing("g19-s1-g280-m25-g75")
+  expect marked_and_first(walled, 0, 12, 14) == (4, 4)
+  expect marked_and_first(walled, 0, 12, 15) == (0, 0)
+  expect marked_and_first(walled, walled.steps.size, 7, 5) == (0, 0)
+}
+
 fn follow(raking: Raking, taken: Int, edit here: Cell, edit finished: Set<Cell>) {
   for step in raking.steps[..taken] {
     expect step.from == here and grid.touches(here, step.to)
