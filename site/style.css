@@ -68,7 +68,7 @@ h1 { margin: 0; font-size: 1.7rem; font-weight: 500; letter-spacing: 0 }
 }
 
 .toolbar { display: flex; flex-wrap: wrap; gap: 0.5rem; align-items: center; justify-content: space-between }
-.tools { display: grid; grid-template-columns: repeat(8, minmax(0, 4.4rem)); gap: 0.2rem }
+.tools { display: grid; grid-template-columns: repeat(8, minmax(0, 4rem)) 4.6rem }
 .history { display: flex }
 
 .tool {
@@ -79,6 +79,7 @@ h1 { margin: 0; font-size: 1.7rem; font-weight: 500; letter-spacing: 0 }
   border: 1px solid transparent;
   border-radius: var(--radius);
   font-size: 0.78rem;
+  white-space: nowrap;
 }
 
 .tool:hover { background: var(--raised) }
@@ -88,6 +89,7 @@ h1 { margin: 0; font-size: 1.7rem; font-weight: 500; letter-spacing: 0 }
 .tool .moss { fill: #6c8a40 }
 .tool .slab { fill: #aaa79d; stroke: #77756d; stroke-width: 6 }
 .tool .gravel { fill: none; stroke: #a0977f; stroke-width: 8; stroke-linecap: round }
+.tool .rake { fill: none; stroke: #a5793c; stroke-width: 9; stroke-linecap: round; stroke-linejoin: round }
 
 aside { grid-area: aside; display: grid; gap: 0.7rem; align-content: start }
 aside section { display: grid; gap: 0.4rem; padding-top: 0.6rem; border-top: 1px solid var(--rule) }
@@ -157,13 +159,21 @@ aside p, aside header span { margin: 0; font-size: 0.82rem; color: var(--muted-f
   .toasts { --toasts-inset: 1.5rem auto auto calc(50% - 22rem) }
 }
 
+@media (max-width: 62rem) {
+  .tool { font-size: 0.66rem }
+}
+
 @media (max-width: 56rem) {
   main {
     grid-template: "header" auto "stage" auto "aside" 1fr / minmax(0, 1fr);
     padding: 0.75rem;
   }
 
-  .tools { flex: 1 1 22rem; grid-template-columns: repeat(8, minmax(0, 1fr)); gap: 0 }
-  .tool { font-size: 0.66rem }
+  .tools { flex: 1 1 32rem; grid-template-columns: repeat(9, minmax(0, 1fr)) }
   .tool svg { width: 2.2rem; height: 2rem }
+}
+
+/* Nine names don't fit across a phone. */
+@media (max-width: 34rem) {
+  .tools { grid-template-columns: repeat(5, minmax(0, 1fr)) }
 }

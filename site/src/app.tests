@@ -1,4 +1,5 @@
 import test_tabs { css, wait }
+import ./toolbar
 import ./visitor { arrive, canvas }
 
 with test_tabs
@@ -8,6 +9,23 @@ test "the page fits a phone" {
   tab = arrive()
   tab.resize(360, 740)
   expect not tab.overflows_horizontally(css("html"))
+}
+
+test "all nine tools can be seen and pressed on a narrow screen, and each holds its whole name" {
+  set_time_limit(120s)
+  tab = arrive()
+  tab.click("Pause")
+  titles = toolbar.choices.map(toolbar.title_of)
+  expect titles.size == 9 and titles[7..] == ["Clear", "Rake here"]
+  for width in [390, 550, 900, 1000] {
+    tab.resize(width, 800)
+    expect not tab.overflows_horizontally(css("html"))
+    for title in titles {
+      tab.click(title)
+      expect tab.attribute(title, "aria-pressed") == "true"
+        and not tab.overflows_horizontally(title)
+    }
+  }
 }
 
 test "the picture stays sharp on a denser screen" {

@@ -77,7 +77,10 @@ fn press(event: PointerEvent) {
   if scenery.seat_at(place) is some(seat) { return studio.sit(seat) }
   target = target_at(place) else return
   @grip = Grip { pointer: event.id, start: camera.ground_at(place), stone: stone_at(place) }
-  studio.begin(target)
+  match studio.choice {
+    :arrange(tool) => studio.begin(tool, target)
+    :call => work.call_to(target)
+  }
 }
 
 fn move(event: PointerEvent) {

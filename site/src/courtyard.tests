@@ -116,7 +116,7 @@ test "a stroke that begins on a stone changes just the ground that the pointer p
       for cover in [Cover.gravel, Cover.slab] {
         var wanted = copy before
         for column in 5..=12 { wanted.lay(grid.cell_at(column, row), cover) }
-        stroke(tab, toolbar.title_of(:lay(cover)), [(5, row), (12, row)])
+        stroke(tab, toolbar.title_of(:arrange(:lay(cover))), [(5, row), (12, row)])
         expect saved_garden(tab).covers == wanted.covers
         tab.click("Undo")
       }

@@ -26,6 +26,10 @@ pub view HelpButton() {
         " The gardener may cross unraked gravel and slabs, but never moss or a finished line. A change spoils the lines near it, and he comes by himself to repair them, unless you've paused him. Gravel that he can't reach grows moss, so lay a slab to let him in."
       </p>
       <p>
+        <strong>"Calling."</strong>
+        " Choose Rake here, and press on a spot or a stone. The unraked gravel round it is tinted, and he rakes that as soon as he can."
+      </p>
+      <p>
         <strong>"Looking."</strong>
         " A stone is seen if enough of it shows past the nearer stones to be made out, so a sliver doesn't count. One that's hidden gets a shut eye, in the color of the seat that can't see it. Press a cushion to sit there."
       </p>

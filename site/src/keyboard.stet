@@ -1,14 +1,13 @@
 // The page's shortcuts, and the keys that work on the courtyard while it has the focus.
 import widgets/shortcuts { Command }
-import ./rules/editor { Tool }
 import ./rules/grid { Cell }
 import ./rules/sight { Seat }
 import ./sound
-import ./studio
+import ./studio { Choice }
 import ./toolbar
 import ./work
 
-pub type Shortcut = choose(Tool) | rake | next_seat | escape | undo | redo
+pub type Shortcut = choose(Choice) | rake | next_seat | escape | undo | redo
 
 pub live commands: List<Command<Shortcut>> = tool_commands() + [
   Command { id: :rake, label: "Rake, or pause", keys: "r" },
@@ -21,15 +20,15 @@ pub live commands: List<Command<Shortcut>> = tool_commands() + [
 var listener = shortcuts.Listener()
 
 fn tool_commands() -> List<Command<Shortcut>> {
-  List.filled_by(toolbar.tools.size, i => {
-    tool = toolbar.tools[i]
-    Command { id: Shortcut.choose(tool), label: toolbar.title_of(tool), keys: "{i + 1}" }
+  List.filled_by(toolbar.choices.size, i => {
+    choice = toolbar.choices[i]
+    Command { id: Shortcut.choose(choice), label: toolbar.title_of(choice), keys: "{i + 1}" }
   })
 }
 
 pub fn press_shortcut(event: KeyEvent) {
   match @listener.press(event, @commands) else return {
-    :choose(tool) => studio.choose(tool)
+    :choose(choice) => studio.choose(choice)
     :rake => work.start_or_pause()
     :next_seat => take_next_seat()
     :escape => if studio.editor.is_busy() { studio.cancel() } else { studio.stand_up() }
@@ -68,8 +67,9 @@ fn move_cursor(across: Int, down: Int) {
 fn use_tool() {
   if studio.editor.is_busy() { return studio.finish() }
   cell = studio.cursor else return move_cursor(0, 0)
-  picks_up = studio.tool is :set(_) and studio.current.stone_on(cell) is not none
-  studio.begin(cell)
+  :arrange(tool) = studio.choice else return work.call_to(cell)
+  picks_up = tool is :set(_) and studio.current.stone_on(cell) is not none
+  studio.begin(tool, cell)
   if picks_up { return }
   sound.knock_before_letting_go()
   studio.finish()

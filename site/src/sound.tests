@@ -78,7 +78,7 @@ test "a press knocks once if it sets a stone while Sound is on, and otherwise do
   for is_on in [true, false] {
     tab.click("Sound")
     for tool in toolbar.tools {
-      tab.click(toolbar.title_of(tool))
+      tab.click(toolbar.title_of(:arrange(tool)))
       for (column, row) in [(12, 8), (19, 0), (0, 8)] {
         knocks = heard(:knock)
         press_at(tab, hand, column, row)

@@ -14,6 +14,9 @@ import ./rules/spelling
 import ./rules/starter
 import ./rules/stones { Stone }
 
+// What a press is for. Calling the gardener isn't an edit, so the editor never hears of it.
+pub type Choice = arrange(Tool) | call
+
 live saved =
   storage.slot("garden", "", from_text: readable_spelling, on.outside_change: follow_other_tab())
 
@@ -21,7 +24,7 @@ live saved =
 // own.
 pub var is_visiting = linked_garden() is not none
 pub var editor = Editor(garden_to_open())
-pub var tool: Tool = :set(:leaning)
+pub var choice: Choice = :arrange(:set(:leaning))
 
 // The keys can begin and end a gesture in one event, and this is how a task hears of it.
 pub var gestures_begun = 0
@@ -44,20 +47,21 @@ fn hint_at_cursor() -> Hint? {
   if @editor.carried() is some(stone) { return Hint.grasp(stone) }
   cell = try @cursor
   if @takes_stones and @current.stone_on(cell) is some(index) {
-    return Hint.grasp(@current.stones[index])
+    stone = @current.stones[index]
+    return if @choice == :call { Hint.single_out(stone) } else { Hint.grasp(stone) }
   }
 
-  :set(shape) = @tool else return Hint.lay(cell)
+  :arrange(:set(shape)) = @choice else return Hint.lay(cell)
   stone = Stone { shape, cell }
   if @current.refusal_of(stone) is none { Hint.set(stone) } else { Hint.refuse(stone) }
 }
 
 // Whether a press on a stone is meant for that stone, and not for the ground behind it.
-pub live takes_stones = @tool is :set(_) | :lay(:gravel)
+pub live takes_stones = @choice is :arrange(:set(_) | :lay(:gravel)) | :call
 
-pub fn choose(tool: Tool) {
+pub fn choose(choice: Choice) {
   finish()
-  @tool = tool
+  @choice = choice
   stand_up()
 }
 
@@ -75,9 +79,9 @@ pub fn point_at(cell: Cell?) {
   if cell is some(target) { @editor.move_to(target) }
 }
 
-pub fn begin(cell: Cell) {
+pub fn begin(tool: Tool, cell: Cell) {
   finish()
-  @editor.begin(@tool, cell) catch refusal { toasts.show(refusal.message) }
+  @editor.begin(tool, cell) catch refusal { toasts.show(refusal.message) }
   if @editor.is_busy() { @gestures_begun += 1 }
 
   // A stone is carried by its middle, whichever of its cells it was picked up by.

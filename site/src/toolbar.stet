@@ -1,4 +1,4 @@
-// The things to set in the garden, and the buttons for undoing.
+// The things to set in the garden, the call for the gardener, and the buttons for undoing.
 import icons { Icon }
 import ./help { HelpButton }
 import ./picture/rocks
@@ -6,12 +6,15 @@ import ./rules/editor { Tool }
 import ./rules/stones { Shape }
 import ./sharing { ShareButton }
 import ./sound { SoundButton }
-import ./studio
+import ./studio { Choice }
 
 pub const tools: List<Tool> =
   Shape.all.map(shape => Tool.set(shape)) + [Tool.lay(:moss), Tool.lay(:slab), Tool.lay(:gravel)]
 
-pub fn title_of(tool: Tool) -> Str {
+pub const choices: List<Choice> = tools.map(tool => Choice.arrange(tool)) + [Choice.call]
+
+pub fn title_of(choice: Choice) -> Str {
+  :arrange(tool) = choice else return "Rake here"
   match tool {
     :set(shape) => shape.title
     :lay(:moss) => "Moss"
@@ -20,7 +23,8 @@ pub fn title_of(tool: Tool) -> Str {
   }
 }
 
-fn tip_of(tool: Tool) -> Text {
+fn tip_of(choice: Choice) -> Text {
+  :arrange(tool) = choice else return "Call the gardener to a spot, and he'll rake it first."
   match tool {
     :set(shape) => "A stone {shape.height} cm high. Drag any stone to move it."
     :lay(:moss) => "The gardener won't tread on moss."
@@ -32,16 +36,16 @@ fn tip_of(tool: Tool) -> Text {
 pub view Toolbar() {
   <div class="toolbar">
     <div class="tools" role="group" aria-label="What to set">
-      for i, tool in tools key i {
+      for i, choice in choices key i {
         <button
           class="plain tool"
-          aria-pressed={studio.tool == tool}
-          data-tip={tip_of(tool)}
+          aria-pressed={studio.choice == choice}
+          data-tip={tip_of(choice)}
           data-tip-keys="{i + 1}"
-          on.click={studio.choose(tool)}
+          on.click={studio.choose(choice)}
         >
-          <Sample tool={tool}/>
-          {title_of(tool)}
+          <Sample choice={choice}/>
+          {title_of(choice)}
         </button>
       }
     </div>
@@ -79,18 +83,28 @@ pub view Toolbar() {
 }
 
 // The stones are all drawn to one scale, so that their heights can be compared.
-view Sample(tool: Tool) {
+view Sample(choice: Choice) {
   <svg viewBox="-80 -140 160 146" aria-hidden="true">
-    match tool {
-      :set(shape) => <polygon
+    match choice {
+      :arrange(:set(shape)) => <polygon
         class="stone"
         points={rocks.outline_of(shape).map(it => "{it.x},{-it.y}").join(" ")}
       />
-      :lay(:moss) => <path class="moss" d="M-66 0 Q-66 -36 -36 -34 Q-16 -68 14 -44 Q60 -56 66 0 Z"/>
-      :lay(:slab) => <path class="slab" d="M-60 -24 L-34 -52 L30 -56 L62 -32 L46 -4 L-30 0 Z"/>
-      :lay(:gravel) => <path
+      :arrange(:lay(:moss)) => <path
+        class="moss"
+        d="M-66 0 Q-66 -36 -36 -34 Q-16 -68 14 -44 Q60 -56 66 0 Z"
+      />
+      :arrange(:lay(:slab)) => <path
+        class="slab"
+        d="M-60 -24 L-34 -52 L30 -56 L62 -32 L46 -4 L-30 0 Z"
+      />
+      :arrange(:lay(:gravel)) => <path
         class="gravel"
         d="M-60 -4 q30 -20 60 0 t60 0 m-120 -28 q30 -20 60 0 t60 0 m-120 -28 q30 -20 60 0 t60 0"
+      />
+      :call => <path
+        class="rake"
+        d="M44 -122 L-8 -36 M-56 -4 v-32 h96 v32 M-24 -36 v32 M8 -36 v32"
       />
     }
   </svg>

@@ -1,8 +1,9 @@
 // How far the gardener has got, and what he has left to do.
+import widgets/toasts
 import ./frames
 import ./picture/gardener
 import ./picture/wild_moss { Growth }
-import ./rules/grid
+import ./rules/grid { Cell }
 import ./rules/raking { Raking }
 import ./rules/spoiling
 import ./studio
@@ -108,6 +109,15 @@ pub fn start_or_pause() {
   }
 
   @intent = if was_raking { :wait_for_button } else { :work }
+}
+
+pub fn call_to(cell: Cell) {
+  answer = @plan.after_call(studio.current.middle_of(cell), @steps_taken, @plan.cell_at(@progress))
+  called = answer else return toasts.show("There's nothing to rake there.")
+  @grown = @growth
+  (@outing, @first_pose) = (Frozen.of(called), @pose)
+  @walked = 0.0
+  @intent = :work
 }
 
 pub fn skip_to(steps: Int) {

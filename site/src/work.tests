@@ -362,3 +362,110 @@ test "a repaired garden looks just like one that was raked in one go" {
   finish(tab)
   expect are_alike(colors_along(tab, [1, 4, 7, 13, 14]), repaired)
 }
+
+const nothing_there = "There's nothing to rake there."
+
+fn call(tab: BrowserTab, column: Int, row: Int) { stroke(tab, "Rake here", [(column, row)]) }
+
+fn arrive_at_smooth(garden: Str) -> BrowserTab {
+  tab = arrive(address: "/?garden={garden}")
+  tab.type("Steps taken", "0")
+  tab
+}
+
+// Leaves the slider at the first step where this many cells are raked.
+fn skip_to_count(tab: BrowserTab, count: Int) {
+  var steps = 0
+  loop {
+    tab.type("Steps taken", "{steps}")
+    so_far = raked(tab).cut(' ').0.to_int() else panic("it begins with a number")
+    if so_far >= count { return }
+    steps += count - so_far
+  }
+}
+
+test "a call sends him at once, and the garden ends up as it would have" {
+  set_time_limit(120s)
+  tab = arrive_at_smooth(bare)
+  call(tab, 7, 5)
+  expect raked(tab) == "0 of 399" and tab.is_visible("Pause")
+  wait(1s)
+  expect steps_on_slider(tab) > 0
+  tab.click("Hurry")
+  wait(22s)
+  expect raked(tab) == "399 of 399" and stands_at(tab, grid.gate)
+  called = colors_along(tab, [1, 3, 5, 8, 13])
+  tab.reload()
+  finish(tab)
+  expect are_alike(colors_along(tab, [1, 3, 5, 8, 13]), called)
+}
+
+test "a call begins a new outing from where he stands, and the count carries on" {
+  set_time_limit(120s)
+  tab = arrive_at_smooth(bare)
+  skip_to_count(tab, 105)
+  wait(1s)
+  cell = Raking.of(samples.garden_of([])).steps[steps_on_slider(tab)].from
+  stood = jacket_near(tab, cell)
+  call(tab, 7, 4)
+  expect raked(tab) == "105 of 399" and steps_on_slider(tab) == 0
+  wait(1s)
+  expect steps_on_slider(tab) > 0 and jacket_near(tab, cell) != stood
+  tab.type("Steps taken", "0")
+  wait(1s)
+  expect raked(tab) == "105 of 399" and stood.size > 3 and jacket_near(tab, cell) == stood
+  expect looks_raked(tab, 12, 14) and not looks_raked(tab, 7, 4)
+}
+
+test "a refused call doesn't stop him, or move the slider" {
+  set_time_limit(120s)
+  tab = arrive(address: "/?garden=g19-s1-g280-m25-g75")
+  tab.click("Rake here")
+  (taken, steps) = (steps_on_slider(tab), tab.attribute("Steps taken", "max"))
+  call(tab, 12, 15)
+  expect tab.is_visible(nothing_there) and tab.is_visible("Pause")
+  expect taken <= steps_on_slider(tab) <= taken + 2
+  wait(1s)
+  expect steps_on_slider(tab) > taken + 2 and tab.attribute("Steps taken", "max") == steps
+  finish(tab)
+  wait(20s)
+  expect not tab.is_visible(nothing_there)
+  call(tab, 7, 5)
+  expect tab.is_visible(nothing_there)
+    and raked(tab) == "299 of 299"
+    and tab.is_visible("Rake again")
+}
+
+test "a refused call neither sends him nor holds him back while he waits" {
+  set_time_limit(120s)
+  tab = arrive_at_finished(bare)
+  stroke(tab, "Low", [(7, 10)])
+  call(tab, 22, 14)
+  expect tab.is_visible(nothing_there)
+
+  // He hasn't set out, so Undo brings his work back.
+  tab.click("Undo")
+  expect raked(tab) == "399 of 399"
+  tab.click("Redo")
+  wait(1500ms)
+  call(tab, 22, 14)
+  expect tab.is_visible("Rake")
+  wait(1s)
+  expect tab.is_visible("Pause")
+  tab.click("Pause")
+  call(tab, 22, 14)
+  wait(3s)
+  expect tab.is_visible("Carry on")
+}
+
+test "a call isn't saved or undone, and leaves Redo as it was" {
+  set_time_limit(120s)
+  tab = visitor.arrive_at_empty()
+  stroke(tab, "Low", [(7, 10)])
+  tab.click("Undo")
+  saved = tab.stored(:local, "garden")
+  stroke(tab, "Rake here", [(3, 3), (9, 9)])
+  expect tab.is_visible("Pause") and tab.stored(:local, "garden") == saved and tab.address() == "/"
+  tab.click("Redo")
+  expect visitor.tally(tab) == "1 stone, 1 island"
+}

@@ -10,12 +10,13 @@ import ./rocks
 import ./scenery
 
 // What a press would do where the cursor is.
-pub type Hint = lay(Cell) | set(Stone) | refuse(Stone) | grasp(Stone)
+pub type Hint = lay(Cell) | set(Stone) | refuse(Stone) | grasp(Stone) | single_out(Stone)
 
 pub fn paint_place(brush: Brush, hint: Hint) {
   match hint {
     :lay(cell) => paint_ring(brush, "#fffdf5", cell, 27.0)
-    :set(stone) | :grasp(stone) => paint_ring(brush, "#fffdf5", stone.cell, radius_of(stone))
+    :set(stone) | :grasp(stone) | :single_out(stone) =>
+      paint_ring(brush, "#fffdf5", stone.cell, radius_of(stone))
     :refuse(stone) => paint_ring(brush, "#c2402a", stone.cell, radius_of(stone))
   }
 }

@@ -52,7 +52,10 @@ pub fn Garden.stone_on(self, cell: Cell) -> Size? { @stones.find_where(it => it.
 
 // A cell under a stone stands for that stone's middle cell, and any other for itself.
 pub fn Garden.middle_of(self, cell: Cell) -> Cell {
-  claim every stone in @stones { if stone.covers(cell) { result == stone.cell } }
+  claim every stone in @stones {
+    if stone.covers(cell) { result == stone.cell }
+  }
+
   claim result == cell or any stone in @stones { stone.covers(cell) }
 
   @stones.first_where(stone => stone.covers(cell))?.cell else cell
