@@ -38,6 +38,7 @@ live scene = Scene {
   progress: work.progress,
   pose: work.pose,
   growth: work.growth,
+  marked: work.marks,
   hint: studio.hint,
   sight_lines: @sight_lines,
 }

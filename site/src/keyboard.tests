@@ -65,7 +65,8 @@ test "the keys take a seat and pause the gardener, but not while the help is ope
   tab.press("escape")
   tab.click("How it works")
   expect tab.count(css("dl.shortcuts dt")) == 14
-  expect tab.has_text(css("dl.shortcuts"), "Rake here") and tab.has_text(css(".help p"), "Rake here")
+  expect tab.has_text(css("dl.shortcuts"), "Rake here")
+    and tab.has_text(css(".help p"), "Rake here")
   press_all(tab, "s r escape")
   expect tab.is_visible("Carry on") and not tab.is_visible("Stand up")
 }

@@ -3,6 +3,7 @@ import widgets/toasts
 import ./frames
 import ./picture/gardener
 import ./picture/wild_moss { Growth }
+import ./rules/garden { Garden }
 import ./rules/grid { Cell }
 import ./rules/raking { Raking }
 import ./rules/spoiling
@@ -28,6 +29,9 @@ var walked = 0.0
 // The wild moss that had grown when he last set out, or the garden last came to rest.
 var grown: Growth = Map()
 
+// The garden as it was when he was called, until a change to it drops the marks for good.
+var called_in: Garden? = none
+
 var intent = Intent.wait_for_quiet
 pub var is_hurrying = false
 
@@ -42,9 +46,15 @@ pub live steps_taken = @progress.floor().to_int_clamped(0, @plan.steps.size)
 pub live phase = current_phase()
 pub live pose = current_pose()
 pub live growth = current_growth()
+pub live marks = marks_left()
 
 fn plan_repair() -> Raking {
   @outing.after_change(studio.current, @steps_walked, @outing.cell_at(@walked))
+}
+
+fn marks_left() -> List<Cell> {
+  if @called_in != studio.current { return [] }
+  @plan.marked.difference(@plan.finished_after(@steps_taken)).keys()
 }
 
 fn current_phase() -> Phase {
@@ -117,6 +127,7 @@ pub fn call_to(cell: Cell) {
   @grown = @growth
   (@outing, @first_pose) = (Frozen.of(called), @pose)
   @walked = 0.0
+  @called_in = studio.current
   @intent = :work
 }
 
@@ -141,6 +152,7 @@ task come_by_himself {
 
   if @intent == :work { @intent = :wait_for_quiet }
   if studio.editor.is_busy() { return }
+  if @called_in != studio.current { @called_in = none }
   remember_growth()
   await sleep(patience)
   if @intent == :wait_for_quiet and @steps_taken < @plan.steps.size { set_out_unasked(@progress) }

@@ -1,9 +1,11 @@
 // Columns and rows are counted from 0 here, so each is one less than the page announces.
-import test_tabs { BrowserTab, css, open_blank_tab, wait }
+import test_tabs { BrowserTab, TestColor, css, open_blank_tab, wait }
 import vectors { vec2 }
 import ./picture/camera
+import ./rules/model
 import ./rules/samples
 import ./rules/sight { Seat }
+import ./rules/spelling
 import ./rules/stones { Stone }
 import ./visitor { arrive, canvas, finish, looks_raked, point, spot_of, stroke, text_of }
 
@@ -468,4 +470,172 @@ test "a call isn't saved or undone, and leaves Redo as it was" {
   expect tab.is_visible("Pause") and tab.stored(:local, "garden") == saved and tab.address() == "/"
   tab.click("Redo")
   expect visitor.tally(tab) == "1 stone, 1 island"
+}
+
+// The gardener's hat, hands and rake are warm too, but they're brighter or darker.
+fn is_tint(color: TestColor) -> Bool { 13 < color.r - color.g < 32 and 140 < color.r < 225 }
+
+// Those of these cells that are tinted, once the pointer is out of the way.
+fn tinted(tab: BrowserTab, cells: Set<Cell>, viewpoint: camera.Camera = :overhead) -> Set<Cell> {
+  tab.hover(css("h1"))
+  wait(300ms)
+  scale = tab.bounding_box(canvas()).width / camera.frame_width
+
+  // These two spots are clear of the dots that show his way, and his belt can't cover both.
+  cells.filter(cell => [-14.0, 14.0].all(aside => {
+    spot = viewpoint.project(grid.center_of(cell) + vec2(aside, aside / 2.0)) * scale
+    is_tint(tab.color_at(canvas(), spot.x, spot.y))
+  }))
+}
+
+// What a call marks while the whole garden is smooth.
+fn marks_at(garden: Str, column: Int, row: Int) -> Set<Cell> {
+  read_back = spelling.read(garden) else panic("it's a garden")
+  model.marks(read_back, Set<Cell>(), grid.cell_at(column, row))
+}
+
+// Checks that just these cells are tinted, and that they're the next ones that he finishes.
+fn expect_called_to(tab: BrowserTab, marked: Set<Cell>, raked_before: Int) {
+  nearby = grid.cells_where(cell => marked.any(it => grid.steps_between(it, cell) <= 1))
+  tab.click("Pause")
+  tab.type("Steps taken", "0")
+  expect raked(tab).starts_with("{raked_before} of") and tinted(tab, nearby).same_as(marked)
+  skip_to_count(tab, raked_before + marked.size)
+  expect tinted(tab, nearby).is_empty()
+}
+
+test "a call tints the gravel within three steps, until he has raked it" {
+  set_time_limit(120s)
+  (row, raked_before) = each((5, 0), (4, 105))
+  tab = arrive_at_smooth(bare)
+  skip_to_count(tab, raked_before)
+  call(tab, 7, row)
+  marked = marks_at(bare, 7, row)
+  expect marked.size == 37
+  expect_called_to(tab, marked, raked_before)
+
+  // Seventeen are left, and he may be standing in front of three.
+  skip_to_count(tab, raked_before + 20)
+  expect 14 <= tinted(tab, marked).size <= 17
+}
+
+test "a call can be made with the keys, and leaves Undo and the address alone" {
+  set_time_limit(120s)
+  tab = arrive_at_smooth(bare)
+  tab.press_in(canvas(), "9")
+  for _ in 0..13 { tab.press("left") }
+  for _ in 0..8 { tab.press("up") }
+  expect text_of(tab, ".cursor") == "Row 1, column 1: gravel"
+  tab.press("enter")
+  expect tab.is_visible("Pause") and tab.is_disabled("Undo") and tab.address() == "/?garden={bare}"
+  expect marks_at(bare, 0, 0).size == 12
+  expect_called_to(tab, marks_at(bare, 0, 0), 0)
+}
+
+type Aim = foot | top | keys
+
+test "a call on any part of a stone is a call to its middle, and doesn't pick it up" {
+  set_time_limit(120s)
+  garden = "{bare}-M187"
+  tab = arrive_at_smooth(garden)
+  tab.click("Rake here")
+  aim = each(Aim.all)
+  if aim == :keys {
+    for key in ["right", "right", "enter"] { tab.press_in(canvas(), key) }
+    expect text_of(tab, ".cursor") == "Row 9, column 14: mountain stone"
+  } else {
+    if aim == :foot { point(tab, 13, 8) } else { point(tab, 12, 7, height: 90.0) }
+    expect tab.count(css(".grasping")) == 0
+    tab.pointer_down()
+    point(tab, 18, 12)
+    tab.pointer_up()
+  }
+
+  expect tab.is_disabled("Undo") and tab.address() == "/?garden={garden}"
+
+  // Two of the thirty are behind the stone, and one is in its shadow.
+  marked = marks_at(garden, 12, 7)
+  nearby = grid.cells_where(cell => grid.steps_between(cell, 187) <= 4)
+  expect marked.size == 30
+  tab.click("Pause")
+  tab.type("Steps taken", "0")
+  expect tinted(tab, nearby).same_as(marked.filter(it => it is not 136 | 137 | 214))
+  skip_to_count(tab, 30)
+  expect tinted(tab, marked).is_empty()
+}
+
+test "a call before a repair marks just what was spoiled, and smooths nothing more" {
+  set_time_limit(120s)
+  tab = arrive_at_finished(bare)
+  stroke(tab, "Low", [(7, 10)])
+  call(tab, 5, 13)
+  expect raked(tab) == "349 of 398" and tab.is_visible("Pause")
+  marked = marks_at("{bare}-L257", 5, 13).intersection(marks_at("{bare}-L257", 7, 10))
+  expect marked.size == 15
+  expect_called_to(tab, marked, 349)
+}
+
+test "another call replaces the marks, and a change drops them" {
+  set_time_limit(120s)
+  tab = arrive_at_smooth(bare)
+  call(tab, 7, 5)
+  call(tab, 17, 11)
+  marked = marks_at(bare, 17, 11)
+  expect marked.size == 37 and tinted(tab, marks_at(bare, 7, 5)).is_empty()
+  expect_called_to(tab, marked, 0)
+  skip_to_count(tab, 10)
+  tab.click("Carry on")
+  stroke(tab, "Low", [(2, 13)])
+  expect tinted(tab, marked).is_empty()
+  wait(1500ms)
+  expect steps_on_slider(tab) == 0
+  wait(1s)
+  expect steps_on_slider(tab) > 0 and tinted(tab, marked).is_empty()
+}
+
+type Event = pause | refusal | empty_gesture | escape | undo | moss_to_moss | rake_again
+
+test "the marks of a call outlast all but a change to the garden, and Rake again" {
+  set_time_limit(240s)
+  tab = arrive(address: "/?garden=g19-s1-g280-m25-g75-L302")
+  some_marks = Set.of([grid.cell_at(1, 3), grid.cell_at(3, 5), grid.cell_at(5, 6)])
+  for event in Event.all {
+    tab.type("Steps taken", "0")
+    call(tab, 3, 5)
+    tab.click("Pause")
+    expect tinted(tab, some_marks).same_as(some_marks)
+    match event {
+      :pause => wait(3s)
+      :refusal => call(tab, 12, 15)
+      :empty_gesture => stroke(tab, "Clear", [(12, 3)])
+      :escape | :undo => {
+        tab.click("Low")
+        point(tab, 12, 8)
+        tab.pointer_down()
+        if event == :escape { tab.press("escape") }
+        tab.pointer_up()
+        if event == :undo { tab.click("Undo") }
+      }
+      :moss_to_moss => stroke(tab, "Low", [(2, 12), (4, 12)])
+      :rake_again => {
+        finish(tab)
+        tab.click("Rake again")
+      }
+    }
+
+    are_kept = event is :pause | :refusal | :empty_gesture | :escape
+    expect tinted(tab, some_marks).size == if are_kept { 3 } else { 0 }
+  }
+}
+
+test "the tint of a call shows from each seat" {
+  set_time_limit(120s)
+  tab = arrive_at_smooth(bare)
+  call(tab, 12, 9)
+  tab.click("Pause")
+  nearby = grid.cells_where(cell => grid.steps_between(cell, grid.cell_at(12, 9)) <= 4)
+  for seat in Seat.all {
+    tab.click(css("#seat-{seat.name}"))
+    expect tinted(tab, nearby, viewpoint: camera.from_seat(seat, [])).same_as(marks_at(bare, 12, 9))
+  }
 }

@@ -1,7 +1,7 @@
 // What's drawn over the garden to help the player, and isn't part of it.
 import browser
 import vectors { vec2 }
-import ../rules/grid { Cell }
+import ../rules/grid { Cell, Point }
 import ../rules/raking { Raking }
 import ../rules/sight { Seat, Sight }
 import ../rules/stones { Stone }
@@ -23,6 +23,21 @@ pub fn paint_place(brush: Brush, hint: Hint) {
 
 pub fn paint_ghost(brush: Brush, hint: Hint) {
   if hint is :set(stone) { brush.faded(0.4, () => rocks.paint(brush, stone)) }
+}
+
+// The cells that he's been called to are filled together, so that no seams show between them.
+pub fn paint_tint(brush: Brush, marked: [Cell]) {
+  if marked.is_empty() { return }
+  brush.fill_path("#e08a2e33", () => for cell in marked { brush.trace_ground(hexagon_of(cell)) })
+}
+
+// A cell's own part of the honeycomb, cut short at the edges of the floor.
+fn hexagon_of(cell: Cell) -> List<Point> {
+  unit = vec2(grid.cell_width / 2.0, grid.row_depth / 3.0)
+  [(0.0, -2.0), (1.0, -1.0), (1.0, 1.0), (0.0, 2.0), (-1.0, 1.0), (-1.0, -1.0)].map(((x, y)) => {
+    corner = grid.center_of(cell) + vec2(x * unit.x, y * unit.y)
+    vec2(corner.x, corner.y.clamp(0.0, grid.depth))
+  })
 }
 
 // A line of dots shows the next few steps that the gardener has in mind.

@@ -1,7 +1,7 @@
 // Puts the whole picture together, and keeps the parts that seldom change on layers of their own.
 import browser
 import ../rules/garden { Garden }
-import ../rules/grid
+import ../rules/grid { Cell }
 import ../rules/raking { Raking }
 import ./brush { Brush }
 import ./camera { Camera }
@@ -25,6 +25,7 @@ pub data Scene {
   progress: F64,
   pose: gardener.Pose,
   growth: Growth,
+  marked: List<Cell>,
   hint: Hint?,
   sight_lines: List<SightLine>,
 }
@@ -79,6 +80,7 @@ pub fn Painter.paint(edit self, scene: Scene, seconds: F64) {
   @screen.lay_over(@ground.layer)
   @wild_moss.paint(@screen, scene.growth)
   @screen.lay_over(@handiwork.layer)
+  marks.paint_tint(@screen, scene.marked)
   @screen.lay_over(@planting)
   if @screen.camera is :overhead { marks.paint_way_ahead(@screen, scene.raking, scene.progress) }
   for line in scene.sight_lines { marks.paint_sight_line(@screen, line) }
