@@ -36,6 +36,7 @@ live scene = Scene {
   raking: work.plan,
   worked_on: work.worked_on,
   progress: work.progress,
+  trodden: work.trodden,
   pose: work.pose,
   growth: work.growth,
   marked: work.marks,

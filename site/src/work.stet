@@ -6,6 +6,7 @@ import ./picture/wild_moss { Growth }
 import ./rules/garden { Garden }
 import ./rules/grid { Cell }
 import ./rules/raking { Raking }
+import ./rules/route { Step }
 import ./rules/spoiling
 import ./studio
 
@@ -25,6 +26,9 @@ type Intent = work | wait_for_quiet | wait_for_button
 var outing = Frozen.of(Raking.of(studio.current))
 var first_pose = gardener.pose_at(@outing, 0.0)
 var walked = 0.0
+
+// The steps that he took on outings that calls cut short, whose footprints stay.
+var earlier_steps: List<Step> = []
 
 // The wild moss that had grown when he last set out, or the garden last came to rest.
 var grown: Growth = Map()
@@ -46,6 +50,7 @@ pub live steps_taken = @progress.floor().to_int_clamped(0, @plan.steps.size)
 pub live phase = current_phase()
 pub live pose = current_pose()
 pub live growth = current_growth()
+pub live trodden = if @is_current { @earlier_steps + @outing.steps[..@steps_walked] } else { [] }
 pub live marks = marks_left()
 
 fn plan_repair() -> Raking {
@@ -93,7 +98,7 @@ fn remember_growth() {
 
 fn set_out(progress: F64) {
   @grown = @growth
-  if not @is_current { (@outing, @first_pose) = (@plan, @pose) }
+  if not @is_current { (@outing, @first_pose, @earlier_steps) = (@plan, @pose, []) }
   @walked = progress
 }
 
@@ -101,6 +106,7 @@ fn smooth_everything() {
   @grown = @growth
   @outing = Frozen.of(Raking.of(studio.current))
   @first_pose = gardener.pose_at(@outing, 0.0)
+  @earlier_steps = []
   @walked = 0.0
 }
 
@@ -125,7 +131,7 @@ pub fn call_to(cell: Cell) {
   answer = @plan.after_call(studio.current.middle_of(cell), @steps_taken, @plan.cell_at(@progress))
   called = answer else return toasts.show("There's nothing to rake there.")
   @grown = @growth
-  (@outing, @first_pose) = (Frozen.of(called), @pose)
+  (@outing, @first_pose, @earlier_steps) = (Frozen.of(called), @pose, @trodden)
   @walked = 0.0
   @called_in = studio.current
   @intent = :work

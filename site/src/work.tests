@@ -639,3 +639,39 @@ test "the tint of a call shows from each seat" {
     expect tinted(tab, nearby, viewpoint: camera.from_seat(seat, [])).same_as(marks_at(bare, 12, 9))
   }
 }
+
+// The colors across his first few steps from the gate.
+fn colors_of_footprints(tab: BrowserTab) -> List<Int> {
+  tab.hover(css("h1"))
+  wait(1s)
+  Raking.of(samples.garden_of([])).steps[2..5].flat_map(step => {
+    spot = spot_of(tab, grid.column_of(step.from), grid.row_of(step.from))
+    List.filled_by(13, i => tab.color_at(canvas(), spot.x + F64(i - 6), spot.y).r)
+  })
+}
+
+test "his footprints stay through a call, but not through a change or Rake again" {
+  set_time_limit(120s)
+  tab = arrive_at_smooth(bare)
+  smooth = colors_of_footprints(tab)
+  tab.type("Steps taken", "14")
+  printed = colors_of_footprints(tab)
+  expect not are_alike(printed, smooth)
+  for column in [2, 4] {
+    call(tab, column, 14)
+    tab.click("Pause")
+    expect are_alike(colors_of_footprints(tab), printed)
+  }
+
+  if each(true, false) {
+    stroke(tab, "Low", [(2, 14)])
+    tab.click("Carry on")
+  } else {
+    finish(tab)
+    tab.click("Rake again")
+  }
+
+  // At the slider's start, there are no dots to show his way.
+  for steps in ["1", "0"] { tab.type("Steps taken", steps) }
+  expect are_alike(colors_of_footprints(tab), smooth)
+}

@@ -1,6 +1,7 @@
 // The layer of smooth gravel for one garden. It's brought up to date by painting just what's new.
 import ../rules/lanes { Lane }
 import ../rules/raking { Raking }
+import ../rules/route { Step }
 import ./brush { Brush }
 import ./gravel
 import ./pattern { Pattern }
@@ -40,17 +41,16 @@ pub fn Ground.change_to(edit self, raking: Raking) {
 
 pub fn Ground.is_reforming(self) -> Bool { @reforming_left > 0.0 }
 
-// `seconds` have passed since the last update.
-pub fn Ground.update(edit self, raking: Raking, progress: F64, seconds: F64) {
-  taken = progress.floor().to_int_clamped(0, raking.steps.size)
+// `trodden` has the steps whose footprints show, and `seconds` have passed since the last update.
+pub fn Ground.update(edit self, trodden: [Step], seconds: F64) {
   if @is_reforming() { @reform(seconds) }
-  if taken < @steps_painted { @smooth() }
-  for step in raking.steps[@steps_painted..taken] {
+  if trodden.size < @steps_painted { @smooth() }
+  for step in trodden[@steps_painted..] {
     is_on_gravel = @lanes[step.from] != :island
     if is_on_gravel and not step.is_raking { traces.paint_footprints(@layer, step) }
   }
 
-  @steps_painted = taken
+  @steps_painted = trodden.size
 }
 
 // The lines move quickly at first, and slow as they arrive.

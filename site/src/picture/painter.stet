@@ -3,6 +3,7 @@ import browser
 import ../rules/garden { Garden }
 import ../rules/grid { Cell }
 import ../rules/raking { Raking }
+import ../rules/route { Step }
 import ./brush { Brush }
 import ./camera { Camera }
 import ./gardener
@@ -23,6 +24,7 @@ pub data Scene {
   raking: Frozen<Raking>,
   worked_on: Garden,
   progress: F64,
+  trodden: List<Step>,
   pose: gardener.Pose,
   growth: Growth,
   marked: List<Cell>,
@@ -73,7 +75,7 @@ pub fn Painter.paint(edit self, scene: Scene, seconds: F64) {
     @plant(if @screen.camera is :overhead { changed } else { planting.everywhere })
   }
 
-  @ground.update(scene.raking, scene.progress, seconds)
+  @ground.update(scene.trodden, seconds)
   @handiwork.follow(scene.worked_on, seconds)
   @handiwork.update(scene.raking, scene.progress, @ground.lanes)
   @screen.lay_over(@scenery)
