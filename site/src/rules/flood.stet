@@ -163,9 +163,13 @@ proof fn goes_with_start(flood: Flood, search: Flood, at: Size) {
   if at > 0 { goes_with_start(flood, search, flood.order[at].parent) }
 }
 
-// A finished flood holds the end of every walk from its start over open cells.
+// A flood holds the end of every walk from its start over open cells that keeps off its frontier.
 pub proof fn holds_every_walk(flood: Flood, open: Set<Cell>, walk: [Cell]) {
-  require walk.size > 0 and flood.spreads(open, walk[0]) and flood.is_done()
+  require walk.size > 0 and flood.spreads(open, walk[0])
+  require every link in flood.frontier {
+    every cell in walk { cell != link.cell }
+  }
+
   require is_walk(walk) and every cell in walk { open.has(cell) }
   claim any link in flood.order { link.cell == walk[walk.size - 1] }
 

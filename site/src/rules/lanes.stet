@@ -41,15 +41,25 @@ pub fn choose_next(flood: Flood, lanes: [Lane], urgency: [Int]) -> Size {
   claim result < flood.frontier.size
   claim every link in flood.frontier { urgency[flood.frontier[result].cell] <= urgency[link.cell] }
 
-  var least = urgency[flood.frontier[0].cell]
-  for link in flood.frontier { least = min(least, urgency[link.cell]) }
+  var best: Size = 0
+  for i, link in flood.frontier {
+    invariant best < flood.frontier.size
+    invariant every other in flood.frontier[..i] {
+      urgency[flood.frontier[best].cell] <= urgency[other.cell]
+    }
+
+    if urgency[link.cell] < urgency[flood.frontier[best].cell] { best = i }
+  }
+
+  least = urgency[flood.frontier[best].cell]
 
   // A stroke is never left while it can go on.
   can_continue =
     flood.frontier.any(link => urgency[link.cell] == least and continues_stroke(link, flood, lanes))
-  var best: Size = 0
   var lowest: (Int, Int)? = none
   for i, link in flood.frontier {
+    invariant best < flood.frontier.size and urgency[flood.frontier[best].cell] == least
+
     if urgency[link.cell] != least { continue }
     if can_continue and not continues_stroke(link, flood, lanes) { continue }
     cost = cost_of(link, flood, lanes)

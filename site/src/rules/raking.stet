@@ -26,6 +26,9 @@ pub type Raking {
   claim route.leads(@steps, @start, grid.gate) and route.keeps_to(@steps, @garden)
   claim route.never_treads_on_finished(@steps) and route.keeps_off(@steps, @kept)
   claim route.rakes_all_in_reach(@steps, @garden, @kept)
+  // He rakes every marked cell, and before that only what they would shut off from the gate.
+  claim every cell in @marked { route.finishes(@steps, cell) }
+  claim route.puts_first(@steps, @marked, @garden, @kept)
   // The cells that are cut off are just this garden's gravel that's left unraked, each once.
   claim every cell: Cell {
     @cut_off.has(cell)
@@ -102,6 +105,22 @@ pub fn Raking.after_change(self, garden: Garden, steps_taken: Size, here: Cell) 
 pub fn Raking.after_call(self, spot: Cell, steps_taken: Size, here: Cell) -> Raking? {
   require steps_taken <= @steps.size
   require if @steps.get(steps_taken) is some(step) { here == step.from or here == step.to }
+  claim (result is none) == every cell: Cell { not @is_left_near(cell, spot, steps_taken) }
+  claim if result is some(called) {
+    every cell: Cell {
+      called.marked.has(cell) == @is_left_near(cell, spot, steps_taken)
+    }
+  }
+
+  // He goes on from where he is in the same garden, and just what he had finished is kept.
+  claim if result is some(called) {
+    called.garden == @garden and called.start == here and every cell: Cell {
+      called.kept.has(cell) == (@kept.has(cell) or route.finishes(@steps[..steps_taken], cell))
+    }
+  }
+
+  claim terminates
+  claim never panics
 
   kept = @finished_after(steps_taken)
   marked = way.in_reach(@garden).filter(cell => {
@@ -111,7 +130,38 @@ pub fn Raking.after_call(self, spot: Cell, steps_taken: Size, here: Cell) -> Rak
   })
 
   if marked.is_empty() { return none }
+  proof needs_no_way(self, steps_taken, kept)
   Raking.around(@garden, here, kept, marked)
+}
+
+// Whether a cell is unraked gravel that he can reach, within three steps of a spot.
+pub spec fn Raking.is_left_near(self, cell: Cell, spot: Cell, steps_taken: Size) -> Bool {
+  steps_taken <= @steps.size
+    and grid.steps_between(spot, cell) <= 3
+    and @garden.shows(cell, :gravel)
+    and way.is_in_reach(cell, @garden)
+    and not (@kept.has(cell) or route.finishes(@steps[..steps_taken], cell))
+}
+
+// At any step, all that he has yet to walk on is joined to the gate by the rest of his route.
+proof fn needs_no_way(raking: Raking, steps_taken: Size, finished: Set<Cell>) {
+  spec (steps, garden) = (raking.steps, raking.garden)
+
+  require steps_taken <= steps.size and every cell: Cell {
+    finished.has(cell) == (raking.kept.has(cell) or route.finishes(steps[..steps_taken], cell))
+  }
+
+  claim every i in steps_taken..steps.size {
+    way.is_joined(steps[i].from, garden, finished) and way.is_joined(steps[i].to, garden, finished)
+  } by {
+    route.leaves_a_way(steps, garden, raking.start, finished, i)
+  }
+
+  claim every i in 0..steps.size {
+    way.is_in_reach(steps[i].from, garden) and way.is_in_reach(steps[i].to, garden)
+  } by {
+    route.stays_in_reach(steps, garden, raking.start, i)
+  }
 }
 
 // The finished cells that a change to this garden neither spoils nor cuts off.
@@ -147,6 +197,10 @@ fn Raking.around(garden: Garden, start: Cell, kept: Set<Cell>, marked: Set<Cell>
   proved require way.is_all_joined(start, garden, kept) and way.is_in_reach(start, garden)
   proved require every cell in kept {
     garden.shows(cell, :gravel) and way.is_in_reach(cell, garden)
+  }
+
+  proved require every cell in marked {
+    garden.shows(cell, :gravel) and way.is_in_reach(cell, garden) and not kept.has(cell)
   }
 
   claim result.garden == garden and result.start == start and identical(result.kept, kept)

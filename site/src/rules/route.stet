@@ -28,13 +28,14 @@ pub fn plan(
   claim leads(result, start, gate) and keeps_to(result, garden)
   claim never_treads_on_finished(result) and keeps_off(result, kept)
   claim rakes_all_in_reach(result, garden, kept)
+  claim puts_first(result, marked, garden, kept)
 
   // He always finds such a route.
   claim terminates
   claim never panics
 
   open = way.open_cells(garden, kept)
-  reach = spread_along_lanes(open, lanes.lanes_of(garden), urgency_of(garden, open, marked))
+  reach = spread_along_lanes(garden, open, kept, marked)
   proof way.holds_all_joined(reach, open, garden, kept)
   first = reach.order.find_where(link => link.cell == start) else panic("his cell is joined")
   rake_backward(garden, reach, open, first)
@@ -78,8 +79,45 @@ pub spec fn rakes_all_in_reach(steps: [Step], garden: Garden, kept: Set<Cell>) -
   }
 }
 
+// Until he has finished the marked cells, he finishes nothing that he could still get to after
+// them.
+pub spec fn puts_first(steps: [Step], marked: Set<Cell>, garden: Garden, kept: Set<Cell>) -> Bool {
+  every later in 0..steps.size {
+    every i in 0..later {
+      if steps[i].is_raking and steps[later].is_raking and marked.has(steps[later].from) {
+        not way.is_joined_round(steps[i].from, garden, kept, marked)
+      }
+    }
+  }
+}
+
 pub spec fn finishes(steps: [Step], cell: Cell) -> Bool {
   any step in steps { step.is_raking and step.from == cell }
+}
+
+// If the route goes on to the gate without treading on a finished cell, then the rest of it joins
+// wherever he is.
+pub proof fn leaves_a_way(
+  steps: [Step],
+  garden: Garden,
+  start: Cell,
+  finished: Set<Cell>,
+  at: Size,
+) {
+  require at < steps.size and leads(steps, start, gate) and keeps_to(steps, garden)
+  require garden.is_walkable(start) and not finished.has(steps[at].from)
+  require every i in at..steps.size { not finished.has(steps[i].to) }
+  claim way.is_joined(steps[at].from, garden, finished)
+    and way.is_joined(steps[at].to, garden, finished)
+  decreases steps.size - at
+
+  if at + 1 < steps.size {
+    leaves_a_way(steps, garden, start, finished, at + 1)
+  } else {
+    way.gate_is_joined(garden, finished)
+  }
+
+  way.joins_neighbor(steps[at].to, steps[at].from, garden, finished)
 }
 
 // He starts within reach of the gate, so wherever he walks is in reach too.
@@ -93,20 +131,68 @@ pub proof fn stays_in_reach(steps: [Step], garden: Garden, start: Cell, at: Size
   way.joins_neighbor(steps[at].from, steps[at].to, garden, Set<Cell>())
 }
 
-fn spread_along_lanes(open: Set<Cell>, pattern: [lanes.Lane], urgency: [Int]) -> Flood {
-  proved require open.has(gate) and pattern.size == grid.cell_count
-  proved require urgency.size == grid.cell_count
-  claim result.spreads(open, gate) and result.is_done()
+// Whether the flood takes all that can be got to round the marked cells, before it takes any of
+// them.
+spec fn puts_off(reach: Flood, marked: Set<Cell>, garden: Garden, kept: Set<Cell>) -> Bool {
+  every later in 0..reach.order.size {
+    every i in 0..later {
+      if marked.has(reach.order[i].cell) {
+        not way.is_joined_round(reach.order[later].cell, garden, kept, marked)
+      }
+    }
+  }
+}
+
+fn spread_along_lanes(
+  garden: Garden,
+  open: Set<Cell>,
+  kept: Set<Cell>,
+  marked: Set<Cell>,
+) -> Flood {
+  proved require open.has(gate) and not marked.has(gate)
+  proved require every cell: Cell {
+    open.has(cell) == (garden.is_walkable(cell) and not kept.has(cell))
+  }
+
+  claim result.spreads(open, gate) and result.is_done() and puts_off(result, marked, garden, kept)
   claim terminates
 
+  pattern = lanes.lanes_of(garden)
+  urgency = urgency_of(garden, open, marked)
   var reach = Flood(open, gate)
   while not reach.is_done() {
+    invariant reach.spreads(open, gate) and puts_off(reach, marked, garden, kept)
+    invariant if any link in reach.order { marked.has(link.cell) } {
+      every cell in reach.unreached { not way.is_joined_round(cell, garden, kept, marked) }
+    }
+
     decreases reach.unreached.size
 
+    proof way.holds_all_round(reach, open, garden, kept, marked)
     reach.advance(lanes.choose_next(reach, pattern, urgency))
   }
 
   reach
+}
+
+// Whether the cells that he rakes are the flood's, in the opposite order.
+spec fn goes_backward(steps: [Step], reach: Flood) -> Bool {
+  (every step in steps {
+    if step.is_raking {
+      any link in reach.order { link.cell == step.from }
+    }
+  })
+    and every later in 0..steps.size {
+      every i in 0..later {
+        if steps[i].is_raking and steps[later].is_raking {
+          every a in 0..reach.order.size {
+            every b in a..reach.order.size {
+              reach.order[a].cell != steps[i].from or reach.order[b].cell != steps[later].from
+            }
+          }
+        }
+      }
+    }
 }
 
 // He starts on the cell at the position `first` in the flood's order.
@@ -119,6 +205,7 @@ fn rake_backward(garden: Garden, reach: Flood, open: Set<Cell>, first: Size) -> 
     if garden.shows(link.cell, :gravel) { finishes(result, link.cell) }
   }
 
+  claim goes_backward(result, reach)
   claim terminates
 
   start = reach.order[first].cell
@@ -134,6 +221,8 @@ fn rake_backward(garden: Garden, reach: Flood, open: Set<Cell>, first: Size) -> 
     invariant every i in next..reach.order.size {
       if garden.shows(reach.order[i].cell, :gravel) { finishes(trail.steps, reach.order[i].cell) }
     }
+
+    invariant goes_backward(trail.steps, reach)
 
     link = reach.order[next]
     if not garden.shows(link.cell, :gravel) { continue }

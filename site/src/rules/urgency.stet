@@ -21,6 +21,8 @@ pub fn urgency_of(garden: Garden, open: Set<Cell>, marked: Set<Cell>) -> List<In
   // Sparing the deepest first leaves him the shortest way through.
   var waiting = reached.filter(cell => marked.has(cell)).reversed()
   for round in reverse 1..=marked.size {
+    invariant left.has(gate) and every cell in waiting { marked.has(cell) }
+
     for cell in waiting {
       urgency[cell] = round
       if gravel_behind(cell, garden, left).is_empty() { left.swap_remove(cell) }
@@ -37,6 +39,7 @@ pub fn urgency_of(garden: Garden, open: Set<Cell>, marked: Set<Cell>) -> List<In
 // The cells that are joined to the gate, in order of how many marked ones he'd cross to get there.
 fn by_marks_crossed(open: Set<Cell>, marked: Set<Cell>) -> List<Cell> {
   proved require open.has(gate)
+  claim result.has(gate)
 
   var search = Flood(open, gate)
   while not search.is_done() {
@@ -51,6 +54,7 @@ fn by_marks_crossed(open: Set<Cell>, marked: Set<Cell>) -> List<Cell> {
 // The gravel that he couldn't get to if this cell were finished.
 fn gravel_behind(cell: Cell, garden: Garden, left: Set<Cell>) -> Set<Cell> {
   proved require left.has(gate) and cell != gate
+  claim not result.has(gate)
 
   beyond = flood.spread(left.filter(it => it != cell), gate).unreached
   beyond.filter(it => garden.shows(it, :gravel))

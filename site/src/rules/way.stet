@@ -19,6 +19,24 @@ pub spec fn is_joined(cell: Cell, garden: Garden, finished: Set<Cell>) -> Bool {
   }
 }
 
+// Whether a cell would still be joined if the marked ones were finished too.
+pub spec fn is_joined_round(
+  cell: Cell,
+  garden: Garden,
+  finished: Set<Cell>,
+  marked: Set<Cell>,
+) -> Bool {
+  any walk: Walk {
+    is_clear(walk.cells, garden, finished)
+      and walk.cells.last() == cell
+      and avoids(walk.cells, marked)
+  }
+}
+
+spec fn avoids(walk: [Cell], marked: Set<Cell>) -> Bool {
+  every cell in walk { not marked.has(cell) }
+}
+
 // Only moss and stones can put a cell out of reach.
 pub spec fn is_in_reach(cell: Cell, garden: Garden) -> Bool { is_joined(cell, garden, Set<Cell>()) }
 
@@ -218,6 +236,30 @@ pub proof fn holds_all_joined(search: Flood, open: Set<Cell>, garden: Garden, fi
   // A joined cell is the end of a clear walk, and the flood follows every one of those.
   prove every walk: Walk {
     if search.is_done() and is_clear(walk.cells, garden, finished) {
+      any link in search.order { link.cell == walk.cells[walk.cells.size - 1] }
+    }
+  } by {
+    flood.holds_every_walk(search, open, walk.cells)
+  }
+}
+
+// Once a flood has only marked cells to go on to, it holds all that's joined without them.
+pub proof fn holds_all_round(
+  search: Flood,
+  open: Set<Cell>,
+  garden: Garden,
+  finished: Set<Cell>,
+  marked: Set<Cell>,
+) {
+  require is_search(search, open, garden, finished)
+
+  spec is_stopped = every link in search.frontier { marked.has(link.cell) }
+  claim every cell in search.unreached {
+    if is_stopped { not is_joined_round(cell, garden, finished, marked) }
+  }
+
+  prove every walk: Walk {
+    if is_stopped and is_clear(walk.cells, garden, finished) and avoids(walk.cells, marked) {
       any link in search.order { link.cell == walk.cells[walk.cells.size - 1] }
     }
   } by {
