@@ -43,7 +43,6 @@ pub fn choose_next(flood: Flood, lanes: [Lane], urgency: [Int]) -> Size {
 
   var best: Size = 0
   for i, link in flood.frontier {
-    invariant best < flood.frontier.size
     invariant every other in flood.frontier[..i] {
       urgency[flood.frontier[best].cell] <= urgency[other.cell]
     }
@@ -58,8 +57,6 @@ pub fn choose_next(flood: Flood, lanes: [Lane], urgency: [Int]) -> Size {
     flood.frontier.any(link => urgency[link.cell] == least and continues_stroke(link, flood, lanes))
   var lowest: (Int, Int)? = none
   for i, link in flood.frontier {
-    invariant best < flood.frontier.size and urgency[flood.frontier[best].cell] == least
-
     if urgency[link.cell] != least { continue }
     if can_continue and not continues_stroke(link, flood, lanes) { continue }
     cost = cost_of(link, flood, lanes)

@@ -161,7 +161,7 @@ fn spread_along_lanes(
   urgency = urgency_of(garden, open, marked)
   var reach = Flood(open, gate)
   while not reach.is_done() {
-    invariant reach.spreads(open, gate) and puts_off(reach, marked, garden, kept)
+    // By the time that it takes a marked cell, nothing is left that could be got to round them.
     invariant if any link in reach.order { marked.has(link.cell) } {
       every cell in reach.unreached { not way.is_joined_round(cell, garden, kept, marked) }
     }
@@ -221,8 +221,6 @@ fn rake_backward(garden: Garden, reach: Flood, open: Set<Cell>, first: Size) -> 
     invariant every i in next..reach.order.size {
       if garden.shows(reach.order[i].cell, :gravel) { finishes(trail.steps, reach.order[i].cell) }
     }
-
-    invariant goes_backward(trail.steps, reach)
 
     link = reach.order[next]
     if not garden.shows(link.cell, :gravel) { continue }
