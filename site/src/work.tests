@@ -675,3 +675,25 @@ test "his footprints stay through a call, but not through a change or Rake again
   for steps in ["1", "0"] { tab.type("Steps taken", steps) }
   expect are_alike(colors_of_footprints(tab), smooth)
 }
+
+test "a call takes back no wild moss" {
+  set_time_limit(120s)
+  tab = arrive(address: "/?garden=g19-s1-g280-m25-g75")
+  tab.click("Pause")
+  mossy = colors_along(tab, [14])
+  call(tab, 3, 0)
+  tab.click("Pause")
+  expect steps_on_slider(tab) == 0 and are_alike(colors_along(tab, [14]), mossy)
+}
+
+test "with reduced motion, a call sends him walking, as the button does" {
+  set_time_limit(120s)
+  tab = open_blank_tab()
+  tab.set_reduced_motion(true)
+  tab.set_frame_rate(4)
+  tab.visit("/?garden={bare}")
+  stroke(tab, "Low", [(7, 10)])
+  call(tab, 5, 13)
+  wait(2500ms)
+  expect raked(tab) == "349 of 398" and steps_on_slider(tab) > 0 and tab.is_visible("Pause")
+}

@@ -1,3 +1,5 @@
+import random
+import ./garden { Cover }
 import ./grid { cell_at, gate }
 import ./model
 import ./samples { Change, garden_after }
@@ -89,6 +91,29 @@ test "however he's called between changes, he agrees with the model" (calls: Cal
     expect here == gate and finished.same_as(raking.finished_after(raking.steps.size))
     (raking, taken) = (called, 0)
   }
+}
+
+test "among narrow passages, marks often have to wait, and none waits longer than it must" {
+  set_time_limit(120s)
+  var rng = random.new(5), waits = 0
+  for _ in 0..60 {
+    raking = Raking.of(garden_after(List.filled_by(24, i => {
+      from = rng.below(grid.cell_count)
+      to = cell_at(grid.column_of(from) + rng.below(9) - 4, grid.row_of(from) + rng.below(9) - 4)
+      Change.stroke(if i % 4 == 0 { Cover.slab } else { Cover.moss }, from, to)
+    })))
+
+    for _ in 0..5 {
+      taken = rng.below(raking.steps.size + 1)
+      called = raking.after_call(rng.below(grid.cell_count), taken, raking.cell_at(F64(taken)))
+        else continue
+      order = order_of(called)
+      expect model.is_prompt(called.garden, order, called.marked)
+      if order[..called.marked.size].any(cell => not called.marked.has(cell)) { waits += 1 }
+    }
+  }
+
+  expect waits > 50
 }
 
 fn order_of(raking: Raking) -> List<Cell> {
