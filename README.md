@@ -79,15 +79,21 @@ counts, the shut eyes, the lines of sight and the requests all follow this.
 
 **Proved, for every garden:**
 
-- *The gardener.* Planning an outing always ends, and never panics, whether it's the first or a
-  repair after any change at any step. The route goes from where he stands to the gate, one
-  neighboring cell at a time, and never onto moss or a stone. It rakes every unraked gravel cell that
-  a walk from the gate could reach, rakes no slab, and never steps on a cell that's finished, on this
-  outing or kept from an earlier one. The cells that are left to grow moss are just the gravel that no
-  such walk reaches. The plan that the page holds keeps all this for the garden that it was made from.
+- *The gardener.* Planning an outing always ends, and never panics, whether it's the first, or a
+  repair or a call at any step. The route goes from where he stands to the gate, one neighboring cell
+  at a time, and never onto moss or a stone. It rakes every unraked gravel cell that a walk from the
+  gate could reach, rakes no slab, and never steps on a cell that's finished, on this outing or kept
+  from an earlier one. The cells that are left to grow moss are just the gravel that no such walk
+  reaches. The plan that the page holds keeps all this for the garden that it was made from.
 - *A repair.* He starts from the cell that he's said to be on, or from the gate just when that's
   covered or cut off. No cell is kept unless it was finished, and is neither spoiled nor cut off. If
   he needs no way, all of those are kept. That a way takes no more than the fewest is only tested.
+- *A call.* It marks just the unraked gravel in his reach within three steps, and is refused just when
+  there's none. A cell under a stone stands for its middle. The new outing is in the same garden,
+  starts from the cell that he's said to be on, and keeps just the cells that were finished. He rakes
+  every marked cell, and until he has, he finishes no other that he could still get to after them.
+  So if they shut nothing off, they're the very next that he finishes. Where they do, the order in
+  which he takes them is only tested.
 - *The garden.* It has at most fifteen stones. No two share a cell, no wide one stands at an edge,
   and nothing covers the gate's threshold. A stone can be set or moved whenever that would still
   hold. Canceling a gesture brings back the garden as it was, and no gesture changes ground that a
@@ -113,7 +119,12 @@ counts, the shut eyes, the lines of sight and the requests all follow this.
   measured on each cell from each seat, and is seen there when it stands alone.
 - That his way is one that the rule allows. A slow model checks it, and what's spoiled, in generated
   gardens and through runs of interruptions.
-- That the page plans a repair from the garden that he last worked on, and the cell that he's on.
+- That he always goes on to the marked cell that needs the least other raking first. A slow model
+  checks it, and what's marked, in generated gardens and through runs of calls and changes.
+- That the page plans a repair or a call from the garden that he last worked on, and the cell that
+  he's on.
+- That the page leaves the garden, Undo and what's saved alone at a call, and does nothing but say so
+  when one is refused.
 - Which cells are neighbors, which ones a stone covers, and which are at an edge. These are measured
   on every cell.
 - That the page gives the rules the garden that's shown, prints their answers, and grants a request
@@ -125,6 +136,7 @@ counts, the shut eyes, the lines of sight and the requests all follow this.
 
 - The rings and furrows, and that the route follows them in an empty courtyard and round one stone.
 - When he stands still, waits for the button or comes by himself, and that wild moss stays.
+- What keeps the marks, and what drops them.
 - That each request can be met.
 - That the page asks before it replaces your garden, and warns when the saved one can't be read.
 - Undo and redo, against a plain list of gardens. Links, other tabs, the pointer and the keys.
@@ -132,7 +144,8 @@ counts, the shut eyes, the lines of sight and the requests all follow this.
   tried with each shape on each cell, and with full gardens.
 - The picture. Tests read its pixels back for stones, moss, slabs, finished lines, the gardener and
   the shut eyes, and to see that he passes in front of a stone and behind it. They also find the
-  kept lines from each seat and during a drag, a soft edge, and no trace of a finished repair.
+  kept lines from each seat and during a drag, a soft edge, and no trace of a finished repair or
+  call. They find the tint on the marked cells and not round them, from above and from each seat.
 - When each sound starts. Tests listen at the `Speaker` port for the rake, for one knock as a stone
   is set and none if it's refused, and for silence while Sound is off.
 
@@ -149,6 +162,15 @@ don't clip. Nobody has listened to them.
 - His way shows during a gesture. The kept lines stay as he raked them until he sets out, and then
   fade into the new pattern. A change takes away his footprints.
 - Neither Rake again nor the slider takes back wild moss that has grown.
+- Of several marked cells that have to wait, he frees first the one with the least gravel behind it.
+  "As soon as he can" is about the order of the cells. His walk between them isn't the shortest.
+- A call is made as the pointer goes down, and dragging doesn't move it. It leaves his footprints.
+  With reduced motion he walks to a call, as he does for the button.
+- The slider brings back the tint of cells that it unrakes. The small views show no raking, and no tint.
+- The tint goes as soon as a gesture changes the garden. Escape brings it back, but Undo doesn't.
+  A stone that goes from moss to moss drops the marks too. After that, or an Undo before he has set
+  out, he goes on with the same outing, and so in the same order.
+- On a phone, the tools take two rows.
 - A stone shows the same outline to every seat. Only stones hide stones, so the gardener doesn't.
 - Degrees are measured in the view from the seat, which has one scale both across and up. The count
   takes a stone's foot to be straight, though it's painted with a slight bulge.
@@ -163,7 +185,7 @@ don't clip. Nobody has listened to them.
 
 | In site/src | |
 |-|-|
-| rules/ | The garden, the route, the lines of sight and the requests, with no vars or views. Begin with route.stet, and raking.stet for repairs |
+| rules/ | The garden, the route, the lines of sight and the requests, with no vars or views. Begin with route.stet, and raking.stet for repairs and calls |
 | picture/ | The drawing. One painter serves the overhead view and the seats, through camera.stet |
 | studio.stet, work.stet | The state: the garden that's being arranged, and the gardener's progress |
 | The rest | The views and their handlers, from app.stet down |
