@@ -79,21 +79,19 @@ counts, the shut eyes, the lines of sight and the requests all follow this.
 
 **Proved, for every garden:**
 
-- *The gardener.* Planning an outing always ends, and never panics, whether it's the first, or a
-  repair or a call at any step. The route goes from where he stands to the gate, one neighboring cell
-  at a time, and never onto moss or a stone. It rakes every unraked gravel cell that a walk from the
-  gate could reach, rakes no slab, and never steps on a cell that's finished, on this outing or kept
-  from an earlier one. The cells that are left to grow moss are just the gravel that no such walk
-  reaches. The plan that the page holds keeps all this for the garden that it was made from.
-- *A repair.* He starts from the cell that he's said to be on, or from the gate just when that's
-  covered or cut off. No cell is kept unless it was finished, and is neither spoiled nor cut off. If
-  he needs no way, all of those are kept. That a way takes no more than the fewest is only tested.
+- *The gardener.* Planning his route always ends, and never panics, for a first outing, a repair or
+  a call. The route goes from where he stands to the gate, one neighboring cell at a time. It rakes
+  all the unraked gravel that a walk from the gate could reach, and no slab. It never steps on moss,
+  a stone or a finished cell, even one from an earlier outing. The cells that are left to grow moss
+  are just the gravel that no such walk reaches.
+- *A repair.* He starts from where he stands, or from the gate just when his cell is covered or cut
+  off. Every finished cell that's spoiled or cut off goes smooth, and no unraked one becomes
+  finished. If he needs no way smoothed for him, all the rest of his work is kept. If he needs one,
+  as he usually does in a finished garden, it's only tested that he keeps all but that way.
 - *A call.* It marks just the unraked gravel in his reach within three steps, and is refused just when
-  there's none. A cell under a stone stands for its middle. The new outing is in the same garden,
-  starts from the cell that he's said to be on, and keeps just the cells that were finished. He rakes
-  every marked cell, and until he has, he finishes no other that he could still get to after them.
-  So if they shut nothing off, they're the very next that he finishes. Where they do, the order in
-  which he takes them is only tested.
+  there's none. He starts from where he stands, in the same garden, and just the same cells are
+  finished. He rakes every marked cell. Until he has, he rakes no other gravel, unless the marked
+  cells are his only way to it. The order in which he then takes the marks is only tested.
 - *The garden.* It has at most fifteen stones. No two share a cell, no wide one stands at an edge,
   and nothing covers the gate's threshold. A stone can be set or moved whenever that would still
   hold. Canceling a gesture brings back the garden as it was, and no gesture changes ground that a
@@ -104,10 +102,10 @@ counts, the shut eyes, the lines of sight and the requests all follow this.
   in it, clear of every nearer one. Each seat's count is the number that are seen from that seat. A
   stone is never hidden by those behind it, or by nearer ones if it has room for the square above
   them all. Adding a stone never reveals another.
-- *The islands.* They hold just the cells that have a stone, moss or a slab, apart from the
+- *The islands.* They hold just the cells that have a stone, moss or a slab, apart from the gate's
   threshold. Each is in one piece, and no two touch.
-- *The patches.* They hold just the gravel that's cut off, so a slab joins nothing. Each is in one
-  piece, and no two touch.
+- *The patches of wild moss.* They hold just the gravel that's cut off, so a slab doesn't join two of
+  them. Each is in one piece, and no two touch.
 - *The requests.* Each is met just when the garden's stones, islands and sights are as its guest
   wished.
 
@@ -117,12 +115,14 @@ counts, the shut eyes, the lines of sight and the requests all follow this.
   A slow model slides a square over the outlines, both as the eye sees them and as they're drawn, in
   some 500 gardens. It agrees with the count, outside that tenth of a degree. Each shape is also
   measured on each cell from each seat, and is seen there when it stands alone.
-- That his way is one that the rule allows. A slow model checks it, and what's spoiled, in generated
-  gardens and through runs of interruptions.
+- That his way takes the fewest finished cells, and that the rest stay. A slow model checks it, and
+  what's spoiled, in generated gardens and through runs of interruptions.
 - That he always goes on to the marked cell that needs the least other raking first. A slow model
   checks it, and what's marked, in generated gardens and through runs of calls and changes.
-- That the page plans a repair or a call from the garden that he last worked on, and the cell that
-  he's on.
+- Which cells are within three steps, for a change or a call. The proofs take the code's word for
+  that distance, and those two models count the steps for themselves.
+- That the page gives a repair or a call the right facts: the garden that he last worked on, how far
+  he has got, the cell that he's on, and the middle of a stone that's pressed.
 - That the page leaves the garden, Undo and what's saved alone at a call, and does nothing but say so
   when one is refused.
 - Which cells are neighbors, which ones a stone covers, and which are at an edge. These are measured
@@ -135,6 +135,7 @@ counts, the shut eyes, the lines of sight and the requests all follow this.
 **Only tested:**
 
 - The rings and furrows, and that the route follows them in an empty courtyard and round one stone.
+- The count of raked cells, as in "349 of 398 raked".
 - When he stands still, waits for the button or comes by himself, and that wild moss stays.
 - What keeps the marks, and what drops them.
 - That each request can be met.
