@@ -1,26 +1,14 @@
-import test_tabs { BrowserTab, css, open_blank_tab, wait }
+import test_tabs { BrowserTab, css, wait }
 import ./rules/spelling
 import ./rules/starter
-import ./visitor { arrive, arrive_at_empty, stroke, tally, text_of }
+import ./visitor {
+  arrive, arrive_at_empty, arrive_with, has_saved, is_asking, stroke, tally, text_of,
+}
 
 with test_tabs
 
 const one_stone = "g19-s1-g380-T287"
 const shared = "g19-s1-g380-M364-L43"
-
-fn arrive_with(own: Str, address: Str) -> BrowserTab {
-  tab = open_blank_tab()
-  tab.set_frame_rate(4)
-  tab.store(:local, "garden", "\"{own}\"")
-  tab.visit(address)
-  tab
-}
-
-fn is_asking(tab: BrowserTab) -> Bool { tab.count(css("dialog[open]")) == 1 }
-
-fn has_saved(tab: BrowserTab, garden: Str) -> Bool {
-  tab.stored(:local, "garden") == "\"{garden}\""
-}
 
 test "keeping a shared garden asks first, and can be canceled or undone" {
   set_time_limit(120s)

@@ -15,6 +15,14 @@ pub fn arrive(address: Str = "/") -> BrowserTab {
   tab
 }
 
+pub fn arrive_with(own: Str, address: Str) -> BrowserTab {
+  tab = open_blank_tab()
+  tab.set_frame_rate(4)
+  tab.store(:local, "garden", "\"{own}\"")
+  tab.visit(address)
+  tab
+}
+
 // Nothing is raked, and the gardener waits at the gate for the button.
 pub fn arrive_at_empty() -> BrowserTab {
   tab = arrive()
@@ -58,6 +66,12 @@ pub fn set_stones(tab: BrowserTab, stones: [(Shape, Int, Int)]) {
 
 pub fn text_of(tab: BrowserTab, selector: Str) -> Text { tab.texts(css(selector)).join(" | ") }
 pub fn tally(tab: BrowserTab) -> Text { text_of(tab, ".tally") }
+
+pub fn is_asking(tab: BrowserTab) -> Bool { tab.count(css("dialog[open]")) == 1 }
+
+pub fn has_saved(tab: BrowserTab, garden: Str) -> Bool {
+  tab.stored(:local, "garden") == "\"{garden}\""
+}
 
 pub fn saved_garden(tab: BrowserTab) -> Garden {
   text = tab.stored(:local, "garden") else panic("a garden has been saved")
