@@ -30,6 +30,9 @@ It's written in Stet, whose pages are experimental. It has only been tried in Ch
 - **Start over** and **Keep this instead** ask before they replace your own garden, and can be undone.
   They don't ask if yours is empty, is the first one, or is the same as its replacement, in whatever
   order the stones were set. On a visit, Start over empties just the shared garden, without asking.
+- Your own garden keeps its Undo and Redo while you visit a shared one, whether you come and go by
+  Back, Forward or the buttons. Only loading the page afresh ends them, or another tab's save, even
+  during a visit. On a visit, they act on just the changes that you've made since you last arrived.
 - If the saved garden can't be read, the page opens on the first one, and warns you. On a visit, the
   warning waits until you go back or keep the shared garden. The next change sets the old text aside
   in the browser's storage, as `garden.unread`.
@@ -71,6 +74,8 @@ These must always hold:
 - Whenever he finishes, he's at the gate, and all the gravel that isn't cut off is raked.
 - Calling him changes nothing in the garden, and smooths no finished cell.
 - A refused call changes nothing at all.
+- Until the page is loaded afresh or another tab saves, Undo can bring back a garden that you replaced.
+- Undo never writes over another tab's work, and on a visit it never changes your own garden.
 
 A stone is seen from a seat just when an upright square, half a degree wide and half a degree high,
 fits wholly in the part of its silhouette that no nearer stone covers. Otherwise it's hidden, however
@@ -140,7 +145,8 @@ counts, the shut eyes, the lines of sight and the requests all follow this.
 - What keeps the marks, and what drops them.
 - That each request can be met.
 - That the page asks before it replaces your garden, and warns when the saved one can't be read.
-- Undo and redo, against a plain list of gardens. Links, other tabs, the pointer and the keys.
+- Undo and redo, against a plain list of gardens, also on random walks through visits, reloads and
+  another tab's saves. Links, other tabs, the pointer and the keys.
 - That each view is drawn from its own seat, and has all of every stone in its frame. The frames are
   tried with each shape on each cell, and with full gardens.
 - The picture. Tests read its pixels back for stones, moss, slabs, finished lines, the gardener and
@@ -171,6 +177,8 @@ don't clip. Nobody has listened to them.
 - The tint goes as soon as a gesture changes the garden. Escape brings it back, but Undo doesn't.
   A stone that goes from moss to moss drops the marks too. After that, or an Undo before he has set
   out, he goes on with the same outing, and so in the same order.
+- Another tab's save leaves a visit's own Undo alone, since that can't reach your garden. A stone
+  that's in your hand as you go Back or Forward is put back.
 - On a phone, the tools take two rows.
 - A stone shows the same outline to every seat. Only stones hide stones, so the gardener doesn't.
 - Degrees are measured in the view from the seat, which has one scale both across and up. The count

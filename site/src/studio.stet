@@ -20,9 +20,12 @@ pub type Choice = arrange(Tool) | call
 live saved =
   storage.slot("garden", "", from_text: readable_spelling, on.outside_change: follow_other_tab())
 
+// During a visit, the player's own garden waits here with its Undo and Redo.
+var left_at_home: Editor? = linked_garden().map(_ => Editor(own_garden()))
+
 // While the player is visiting a garden from a link, it's saved in the address and not over their
 // own.
-pub var is_visiting = linked_garden() is not none
+pub live is_visiting = @left_at_home is not none
 pub var editor = Editor(garden_to_open())
 pub var choice: Choice = :arrange(:set(:leaning))
 
@@ -42,6 +45,9 @@ pub live hint = hint_at_cursor()
 
 // Between gestures, a reload would bring back just the garden that's shown.
 tested claim if not @editor.is_busy() { @current == garden_to_open() }
+
+// The garden that they'll come home to is the one that's saved.
+tested claim if @left_at_home is some(own) { not own.is_busy() and own.garden == own_garden() }
 
 fn hint_at_cursor() -> Hint? {
   if @editor.carried() is some(stone) { return Hint.grasp(stone) }
@@ -119,7 +125,7 @@ action replace_own(replacement: Garden) {
   if not [Garden(), starter.garden(), replacement].any(other => own.is_same_as(other)) {
     is_agreed = await dialog.confirm(
       "Replace your garden?",
-      detail: "Your own garden will be replaced. Undo can bring it back, but not after a reload.",
+      detail: "Your own garden will be replaced. Undo can bring it back, until you reload or change your garden in another tab.",
       accept: "Replace it",
       is_destructive: true,
     )
@@ -153,14 +159,24 @@ task follow_address {
   restart on router.url
 
   if router.arrival != :back_forward { return }
-  @is_visiting = linked_garden() is not none
-  @editor = Editor(garden_to_open())
+  if linked_garden() is some(garden) { begin_visit(garden) } else { end_visit() }
   warn_if_unread()
+}
+
+fn begin_visit(garden: Garden) {
+  @editor.cancel()
+  left = replace(edit @editor, Editor(garden))
+  if not @is_visiting { @left_at_home = left }
+}
+
+fn end_visit() {
+  if @left_at_home.take() is some(own) { @editor = own }
 }
 
 // The history is dropped, or Undo here would erase the other tab's work.
 fn follow_other_tab() {
-  if not @is_visiting { @editor = Editor(own_garden()) }
+  own = Editor(own_garden())
+  if @is_visiting { @left_at_home = own } else { @editor = own }
 }
 
 task report_unread_garden {
@@ -183,8 +199,7 @@ task report_damaged_link {
 }
 
 pub fn go_home() {
-  @is_visiting = false
-  @editor = Editor(own_garden())
+  end_visit()
   router.step("/")
   warn_if_unread()
 }
