@@ -1,0 +1,91 @@
+// Getting round the page on a small screen, where a swipe on the picture can't scroll.
+import test_tabs { BrowserTab, css, open_blank_tab }
+import ./visitor { canvas, has_saved, spot_of }
+
+with test_tabs
+
+const one_stone = "g19-s1-g380-T287"
+const sideways_phones = [(844, 390), (667, 375), (568, 320)]
+
+fn arrive_by_touch(width: Int, height: Int) -> BrowserTab {
+  tab = open_blank_tab()
+  tab.add_touch_screen()
+  tab.set_frame_rate(4)
+  tab.resize(width, height)
+  tab.store(:local, "garden", "\"{one_stone}\"")
+  tab.visit("/")
+  tab
+}
+
+fn scrolled(tab: BrowserTab) -> F64 { -tab.bounding_box(css("html")).y }
+
+// `x`, `from` and `to` are measured from the screen's corner.
+fn swipe(tab: BrowserTab, x: F64, from: F64, to: F64) {
+  tab.finger_down(css("html"), x, scrolled(tab) + from)
+  tab.finger_move(css("html"), x, scrolled(tab) + to)
+  tab.finger_up()
+}
+
+// Swipes until the target is wholly on the screen, at 44 pixels from its left edge.
+fn swipe_to(tab: BrowserTab, target: Str, height: Int) {
+  middle = F64(height) / 2.0
+  loop {
+    box = tab.bounding_box(target)
+    if box.y >= 0.0 and box.y + box.height <= F64(height) { return }
+    before = scrolled(tab)
+    swipe(tab, 44.0, middle, if box.y < 0.0 { middle + 100.0 } else { middle - 100.0 })
+    expect scrolled(tab) != before and has_saved(tab, one_stone)
+  }
+}
+
+test "on a sideways phone, swipes lead to every control and back, and leave the garden alone" {
+  set_time_limit(120s)
+  (width, height) = each(sideways_phones)
+  tab = arrive_by_touch(width, height)
+  for is_seated in [false, true] {
+    if is_seated { tab.tap(css("#seat-left")) }
+    for target in [css(".tools"), "Undo", css(".gardener"), css("h1")] {
+      swipe_to(tab, target, height)
+    }
+
+    expect tab.bounding_box(canvas()).height <= F64(height)
+    expect not tab.overflows_horizontally(css("html"))
+  }
+
+  swipe_to(tab, "Undo", height)
+  swipe_to(tab, "Stand up", height)
+  tab.tap("Stand up")
+  expect not tab.is_visible("Stand up") and has_saved(tab, one_stone) and tab.is_disabled("Undo")
+}
+
+test "on a sideways phone, a finger drags a stone up and down the gravel without scrolling" {
+  set_time_limit(120s)
+  (width, height) = each(sideways_phones)
+  tab = arrive_by_touch(width, height)
+  tab.scroll_by(canvas(), 0.0, tab.bounding_box(canvas()).y)
+  before = scrolled(tab)
+  for (from, to, cell) in [(11, 3, 87), (3, 13, 337)] {
+    (start, end) = (spot_of(tab, 12, from), spot_of(tab, 12, to))
+    tab.finger_down(canvas(), start.x, start.y)
+    tab.finger_move(canvas(), end.x, end.y)
+    tab.finger_up()
+    expect has_saved(tab, "g19-s1-g380-T{cell}") and scrolled(tab) == before
+  }
+}
+
+test "on upright phones and in large windows, the picture is as wide as its column" {
+  set_time_limit(120s)
+  tab = arrive_by_touch(390, 844)
+  for (width, height, picture_width) in [
+    (390, 844, 366.0),
+    (360, 640, 336.0),
+    (768, 1024, 744.0),
+    (1366, 650, 801.0),
+    (1400, 900, 1004.0),
+    (1920, 1080, 1446.0),
+  ] {
+    tab.resize(width, height)
+    box = tab.bounding_box(canvas())
+    expect box.width == picture_width and (box.height - picture_width / 1.5).abs() < 0.1
+  }
+}
