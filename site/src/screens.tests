@@ -89,3 +89,40 @@ test "on upright phones and in large windows, the picture is as wide as its colu
     expect box.width == picture_width and (box.height - picture_width / 1.5).abs() < 0.1
   }
 }
+
+// A browser gives the picture a touch that only comes this near it.
+const finger_radius = 16.0
+const thumb_room = 44.0
+
+// Each side of where the layout changes, and then evenly up to a large window.
+const widths = [544, 545, 896, 897, 992, 993] + List.filled_by(16, i => 360 + 70 * i)
+const heights = [320, 340, 360, 375, 390, 412, 450, 500, 560, 640, 720, 900]
+
+test "on any screen the whole picture fits, and however it's scrolled there's room to swipe" {
+  set_time_limit(240s)
+  tab = arrive_by_touch(360, 320)
+  for width in widths {
+    for height in heights {
+      tab.resize(width, height)
+      box = tab.bounding_box(canvas())
+      expect box.height <= F64(height) and not tab.overflows_horizontally(css("html"))
+      expect (box.width - 1.5 * box.height).abs() < 0.1
+      beside = max(box.x, F64(width) - box.x - box.width)
+
+      // It leaves the least room above or below when it's scrolled to the middle.
+      above = (F64(height) - box.height) / 2.0
+      expect max(beside, above) >= thumb_room + finger_radius
+    }
+  }
+}
+
+test "where the only room is above or below the picture, a swipe there scrolls" {
+  set_time_limit(120s)
+  (width, height) = each((360, 320), (420, 400), (700, 600))
+  tab = arrive_by_touch(width, height)
+  box = tab.bounding_box(canvas())
+  tab.scroll_by(canvas(), 0.0, box.y - (F64(height) - box.height) / 2.0)
+  before = scrolled(tab)
+  swipe(tab, F64(width) / 2.0, F64(height) - thumb_room, F64(height) / 2.0)
+  expect scrolled(tab) > before and has_saved(tab, one_stone)
+}
