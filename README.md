@@ -36,6 +36,8 @@ It's written in Stet, whose pages are experimental. It has only been tried in Ch
 - If the saved garden can't be read, the page opens on the first one, and warns you. On a visit, the
   warning waits until you go back or keep the shared garden. The next change sets the old text aside
   in the browser's storage, as `garden.unread`.
+- On any screen of at least 360 by 320 pixels, the whole picture fits. A swipe on it can't scroll, so
+  it leaves at least 44 pixels for one, beside it or else above or below it.
 - The **?** button lists the keys. Sound is off until you turn it on. Then a stone knocks as it's set,
   by the pointer or the keys, and as it's carried.
 
@@ -76,6 +78,7 @@ These must always hold:
 - A refused call changes nothing at all.
 - Until the page is loaded afresh or another tab saves, Undo can bring back a garden that you replaced.
 - Undo never writes over another tab's work, and on a visit it never changes your own garden.
+- You can always get to the tools and Undo without changing your garden.
 
 A stone is seen from a seat just when an upright square, half a degree wide and half a degree high,
 fits wholly in the part of its silhouette that no nearer stone covers. Otherwise it's hidden, however
@@ -147,6 +150,7 @@ counts, the shut eyes, the lines of sight and the requests all follow this.
 - That the page asks before it replaces your garden, and warns when the saved one can't be read.
 - Undo and redo, against a plain list of gardens, also on random walks through visits, reloads and
   another tab's saves. Links, other tabs, the pointer and the keys.
+- That the picture fits and leaves room to swipe, on 264 sizes of screen. Swipes are tried on six.
 - That each view is drawn from its own seat, and has all of every stone in its frame. The frames are
   tried with each shape on each cell, and with full gardens.
 - The picture. Tests read its pixels back for stones, moss, slabs, finished lines, the gardener and

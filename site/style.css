@@ -39,7 +39,20 @@ h1 { margin: 0; font-size: 1.7rem; font-weight: 500; letter-spacing: 0 }
 
 .visit span { flex-basis: 100% }
 
-.stage { grid-area: stage; position: relative; display: grid; gap: 0.75rem; align-content: start }
+.stage { grid-area: stage; display: grid; gap: 0.75rem; align-content: start }
+
+/*
+ * A swipe on the picture can't scroll, so it leaves room for a thumb either above and below it, or
+ * on both sides. That's more than 44px, since a browser gives it the touches that only come near.
+ */
+.picture {
+  --thumb-room: 64px;
+  --with-room-above: calc((100svh - 2 * var(--thumb-room)) * 1.5);
+  --with-room-beside: min(100vw - 2 * var(--thumb-room), (100svh - 16px) * 1.5);
+  position: relative;
+  justify-self: center;
+  width: min(100%, max(var(--with-room-above), var(--with-room-beside)));
+}
 
 #courtyard {
   display: block;

@@ -23,11 +23,13 @@ view Page() {
       if studio.is_visiting { <VisitNotice/> }
     </header>
     <div class="stage">
-      <Courtyard/>
-      <Tally/>
-      if studio.seat is not none {
-        <button class="stand" on.click={studio.stand_up()}>"Stand up"</button>
-      }
+      <div class="picture">
+        <Courtyard/>
+        <Tally/>
+        if studio.seat is not none {
+          <button class="stand" on.click={studio.stand_up()}>"Stand up"</button>
+        }
+      </div>
       <Toolbar/>
     </div>
     <aside>
