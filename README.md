@@ -36,6 +36,8 @@ It's written in Stet, whose pages are experimental. It has only been tried in Ch
 - If the saved garden can't be read, the page opens on the first one, and warns you. On a visit, the
   warning waits until you go back or keep the shared garden. The next change sets the old text aside
   in the browser's storage, as `garden.unread`.
+- For half a second after a button closes a dialog, the picture ignores a press where that button
+  was, so a double click sets no stone.
 - On any screen of at least 360 by 320 pixels, the whole picture fits. A swipe on it can't scroll, so
   it leaves at least 44 pixels for one, beside it or else above or below it.
 - The **?** button lists the keys. Sound is off until you turn it on. Then a stone knocks as it's set,
@@ -150,6 +152,7 @@ counts, the shut eyes, the lines of sight and the requests all follow this.
 - That the page asks before it replaces your garden, and warns when the saved one can't be read.
 - Undo and redo, against a plain list of gardens, also on random walks through visits, reloads and
   another tab's saves. Links, other tabs, the pointer and the keys.
+- Where and for how long a press is ignored, after each button of the two questions and the help.
 - That the picture fits and leaves room to swipe, on 264 sizes of screen. Swipes are tried on six.
 - That each view is drawn from its own seat, and has all of every stone in its frame. The frames are
   tried with each shape on each cell, and with full gardens.
@@ -183,6 +186,8 @@ don't clip. Nobody has listened to them.
   out, he goes on with the same outing, and so in the same order.
 - Another tab's save leaves a visit's own Undo alone, since that can't reach your garden. A stone
   that's in your hand as you go Back or Forward is put back.
+- A dialog's button shields its place even if a key pressed it. Escape and a click outside a dialog
+  aren't buttons, so the next press counts at once.
 - On a phone, the tools take two rows.
 - A stone shows the same outline to every seat. Only stones hide stones, so the gardener doesn't.
 - Degrees are measured in the view from the seat, which has one scale both across and up. The count

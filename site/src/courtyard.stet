@@ -10,6 +10,7 @@ import ./picture/rocks
 import ./picture/scenery
 import ./rules/grid { Cell, Point }
 import ./rules/stones { Stone }
+import ./second_click
 import ./studio
 import ./work
 
@@ -75,6 +76,7 @@ fn floor_at(place: Point) -> Cell? {
 
 fn press(event: PointerEvent) {
   if event.button != 0 or @grip is not none or studio.seat is not none { return }
+  if second_click.is_on_vanished_button(event) { return }
   place = place_of(event)
   if scenery.seat_at(place) is some(seat) { return studio.sit(seat) }
   target = target_at(place) else return
