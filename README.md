@@ -8,7 +8,7 @@ It's written in Stet, whose pages are experimental. It has only been tried in Ch
 
     stet run --watch                   # serves it at http://127.0.0.1:8080
     stet prove --thorough              # proves the claims
-    stet test --thorough --scripts     # the page tests need Chromium
+    stet test --thorough --scripts     # needs Chromium, and Python 3 for the scripts
     stet release                       # writes the site to site/dist
 
 ## Using it
@@ -38,6 +38,7 @@ It's written in Stet, whose pages are experimental. It has only been tried in Ch
   in the browser's storage, as `garden.unread`.
 - For half a second after a button closes a dialog, the picture ignores a press where that button
   was, so a double click sets no stone.
+- If the browser resets its graphics, the picture comes back by itself, and nothing is lost.
 - On any screen of at least 360 by 320 pixels, the whole picture fits. A swipe on it can't scroll, so
   it leaves at least 44 pixels for one, beside it or else above or below it.
 - The **?** button lists the keys. Sound is off until you turn it on. Then a stone knocks as it's set,
@@ -160,6 +161,8 @@ counts, the shut eyes, the lines of sight and the requests all follow this.
   the shut eyes, and to see that he passes in front of a stone and behind it. They also find the
   kept lines from each seat and during a drag, a soft edge, and no trace of a finished repair or
   call. They find the tint on the marked cells and not round them, from above and from each seat.
+- That the picture comes back after a graphics reset. A script crashes Chromium's GPU process, and
+  compares the screen before and after.
 - When each sound starts. Tests listen at the `Speaker` port for the rake, for one knock as a stone
   is set and none if it's refused, and for silence while Sound is off.
 
@@ -207,6 +210,9 @@ don't clip. Nobody has listened to them.
 | picture/ | The drawing. One painter serves the overhead view and the seats, through camera.stet |
 | studio.stet, work.stet | The state: the garden that's being arranged, and the gardener's progress |
 | The rest | The views and their handlers, from app.stet down |
+
+The scripts in test/ drive Chromium themselves, for what a page test can't make it do. To run one
+alone, `stet build` and then `SITE=site/tmp/site test/graphics_reset.py`.
 
 It uses Stet's look, icons, tabs, dialog, toasts, tooltips, shortcuts, undo and noise. It leaves out
 extra/zoomable, which pans with the drag and the arrow keys that move stones here.

@@ -93,6 +93,11 @@ with open_tab(FLAGS) as tab:
     tab.click(".tool:nth-child(9)")
     tab.click_at(880, 260)
     slide_to(tab, 0.05)
+
+    # Changes build up paint on the floor's half-covered edge pixels, and a new view starts without it.
+    tab.click("#seat-right")
+    still_picture(tab)
+    tab.click(".stand")
     tab.click("h1")
     assert "1 patch is cut off" in tab.text(".doings") and tab.text(".controls button") == "Carry on"
     expect_recovery(tab, "a call that's half answered")

@@ -23,6 +23,7 @@ const slip = grid.cell_width / 2.0
 
 var grip: Grip? = none
 var canvas_width = 0
+var graphics_resets = 0
 
 live viewpoint = if studio.seat is some(seat) {
   camera.from_seat(seat, studio.current.stones)
@@ -130,8 +131,9 @@ fn measure(canvas: HTMLCanvasElement) {
   @canvas_width = pixels.round().to_int_clamped(300, 2400)
 }
 
-// The layers are only good for one size and one viewpoint.
-live framing = (@canvas_width, @viewpoint)
+// The layers are only good for one size and one viewpoint, and a reset of the browser's graphics
+// wipes them all, along with their pens' settings.
+live framing = (@canvas_width, @viewpoint, @graphics_resets)
 
 fn keep_painted(canvas: HTMLCanvasElement) {
   measure(canvas)
@@ -139,6 +141,7 @@ fn keep_painted(canvas: HTMLCanvasElement) {
 
   // Zooming, or moving to another screen, can change the pixels and leave the size as it was.
   window.on_resize(_ => measure(canvas))
+  canvas.on_contextrestored(_ => @graphics_resets += 1)
   loop {
     canvas.width = @canvas_width
     canvas.height = (F64(@canvas_width) * frame_height / frame_width).round()

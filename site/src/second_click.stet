@@ -9,11 +9,16 @@ data Closing { box: DOMRect, at_ms: F64 }
 var last_closing: Closing? = none
 
 // This hears a click before the button does, while there's still a button to measure.
-task watch_dialogs { document.on_click(click => note(click.target?.as<Element>()), capture: true) }
+task watch_dialogs {
+  document.on_click(click => note(click.target?.as<Element>()), capture: true)
+}
 
 fn note(clicked: Element?) {
   button = clicked?.closest("dialog button") else return
-  @last_closing = Closing { box: button.get_bounding_client_rect(), at_ms: window.performance.now() }
+  @last_closing = Closing {
+    box: button.get_bounding_client_rect(),
+    at_ms: window.performance.now(),
+  }
 }
 
 // It goes by when the press was made, since painting a new garden can keep it waiting.

@@ -95,7 +95,7 @@ class Tab:
             const { data } = pen.getImageData(box.x, box.y, box.width, box.height), colors = []
             for (let at = 0; at < data.length; at += 4 * every) colors.push([...data.slice(at, at + 3)])
             return colors
-        })(...%s)""" % json.dumps([self.send("Page.captureScreenshot")["data"], box, every]))
+        })(...%s)""" % json.dumps([self.send("Page.captureScreenshot", optimizeForSpeed=True)["data"], box, every]))
 
 
 class QuietHandler(http.server.SimpleHTTPRequestHandler):
