@@ -4,9 +4,10 @@ import collections
 
 from support.chromium import open_tab
 
-CHOICES = ".tool, .seat, [role=tab]"
+CHOICES = "[aria-pressed], [aria-selected], [aria-checked], [aria-current]"
 
-# The boxes round a control's words, leaving out those that are only for a screen reader.
+# The boxes round a control's words, leaving out those that are only for a screen reader. If it has
+# none, that's the box round its icon.
 LETTERING = """control => {
     const walk = document.createTreeWalker(control, NodeFilter.SHOW_TEXT), boxes = []
     while (walk.nextNode()) {
@@ -15,7 +16,7 @@ LETTERING = """control => {
         range.selectNode(walk.currentNode)
         boxes.push(range.getBoundingClientRect().toJSON())
     }
-    return boxes
+    return boxes.length ? boxes : [control.querySelector("svg").getBoundingClientRect().toJSON()]
 }"""
 
 
@@ -37,19 +38,20 @@ def paper_and_ink(tab, control):
         colors = collections.Counter(map(tuple, tab.colors(box)))
         paper = colors.most_common(1)[0][0]
         pairs.append((paper, max(colors, key=lambda color: contrast(color, paper))))
-    assert pairs, f"{control} shows nothing"
     return pairs
 
 
 def faults_of(tab, control):
     unchosen = paper_and_ink(tab, control)
     tab.click(control)
+    under_pointer = paper_and_ink(tab, control)
     tab.point_at(0, 0)
-    for (paper, ink), (usual_paper, _) in zip(paper_and_ink(tab, control), unchosen):
-        if contrast(paper, ink) < 4.5:
-            yield f"{ink} on {paper} has a contrast of {contrast(paper, ink):.1f}"
-        if contrast(paper, usual_paper) < 3:
-            yield f"{paper} is too like {usual_paper}, which it has when it isn't chosen"
+    for chosen in [under_pointer, paper_and_ink(tab, control)]:
+        for (paper, ink), (usual_paper, _) in zip(chosen, unchosen):
+            if contrast(paper, ink) < 4.5:
+                yield f"{ink} on {paper} has a contrast of {contrast(paper, ink):.1f}"
+            if contrast(paper, usual_paper) < 3:
+                yield f"{paper} is too like {usual_paper}, which it has when it isn't chosen"
 
 
 faults = []
@@ -57,10 +59,16 @@ with open_tab() as tab:
     for theme in ["light", "dark"]:
         media = {"forced-colors": "active", "prefers-color-scheme": theme}
         tab.send("Emulation.setEmulatedMedia", features=[{"name": k, "value": v} for k, v in media.items()])
-        tab.open(1400, 900, garden="g19-s1-g380-T287")
+
+        # This garden grants a request, whose number then gives way to a tick.
+        tab.open(1400, 900, garden="g400-M364-L43-L166-L265")
+        tab.wait_for("!!document.querySelector('.granted')")
         tab.click(".controls button")
-        names = tab.run(f"[...document.querySelectorAll({CHOICES!r})].map((it, i) => (it.dataset.n = i, it.textContent))")
-        assert len(names) == 9 + 3 + 6
+        names = tab.run(f"""[...document.querySelectorAll({CHOICES!r})].map((it, n) => {{
+            it.dataset.n = n
+            return it.ariaLabel ?? it.textContent
+        }})""")
+        assert {"Rake here", "Sound", "Hurry"} <= set(names) and len(names) >= 9 + 3 + 6 + 2
 
         # Going backward, none is chosen already when its turn comes.
         for n, name in reversed(list(enumerate(names))):
