@@ -41,6 +41,7 @@ It's written in Stet, whose pages are experimental. It has only been tried in Ch
 - If the browser resets its graphics, the picture comes back by itself, and nothing is lost.
 - On any screen of at least 360 by 320 pixels, the whole picture fits. A swipe on it can't scroll, so
   it leaves at least 44 pixels for one, beside it or else above or below it.
+- With forced colors, whatever is chosen is shown in the theme's highlight.
 - The **?** button lists the keys. Sound is off until you turn it on. Then a stone knocks as it's set,
   by the pointer or the keys, and as it's carried.
 
@@ -163,6 +164,8 @@ counts, the shut eyes, the lines of sight and the requests all follow this.
   call. They find the tint on the marked cells and not round them, from above and from each seat.
 - That the picture comes back after a graphics reset. A script crashes Chromium's GPU process, and
   compares the screen before and after.
+- That every chosen control has a contrast of 4.5 to 1, and stands out, with forced colors. A script
+  measures the screen's pixels in Chromium's light theme and its dark one.
 - When each sound starts. Tests listen at the `Speaker` port for the rake, for one knock as a stone
   is set and none if it's refused, and for silence while Sound is off.
 

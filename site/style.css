@@ -190,3 +190,21 @@ aside p, aside header span { margin: 0; font-size: 0.82rem; color: var(--muted-f
 @media (max-width: 34rem) {
   .tools { grid-template-columns: repeat(5, minmax(0, 1fr)) }
 }
+
+/*
+ * The look takes a chosen control out of forced colors, to paint it in the theme's highlight. So any
+ * color of ours would show on it, or on what's in it, and these have to win over them all.
+ */
+@media (forced-colors: active) {
+  [aria-pressed="true"], [aria-selected="true"] {
+    border-color: Highlight !important;
+    background: Highlight !important;
+    color: HighlightText !important;
+
+    :is(span, strong) { border-color: inherit !important; background: none !important; color: inherit !important }
+  }
+
+  .tool[aria-pressed="true"] :is(.stone, .moss, .slab) { fill: currentColor }
+  .tool[aria-pressed="true"] :is(.slab, .gravel, .rake) { stroke: currentColor }
+  .requests [aria-selected="true"] .seal { outline: none }
+}
