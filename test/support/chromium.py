@@ -54,9 +54,10 @@ class Tab:
         while not self.run(script):
             time.sleep(0.05)
 
-    def open(self, width, height, garden=None):
+    def open(self, width, height, garden=None, is_phone=False):
         """Loads the page afresh, with only this garden saved."""
-        self.send("Emulation.setDeviceMetricsOverride", width=width, height=height, deviceScaleFactor=1, mobile=False)
+        self.send("Emulation.setDeviceMetricsOverride", width=width, height=height, deviceScaleFactor=1, mobile=is_phone)
+        self.send("Emulation.setTouchEmulationEnabled", enabled=is_phone, maxTouchPoints=5)
         self.send("Page.navigate", url=f"{self.address}/icon.svg")
         self.wait_for("location.pathname == '/icon.svg'")
         self.run("localStorage.clear()")
