@@ -40,7 +40,8 @@ It's written in Stet, whose pages are experimental. It has only been tried in Ch
   was, so a double click sets no stone.
 - If the browser resets its graphics, the picture comes back by itself, and nothing is lost.
 - On any screen of at least 360 by 320 pixels, the whole picture fits. A swipe on it can't scroll, so
-  it leaves at least 44 pixels for one, beside it or else above or below it.
+  it leaves at least 44 pixels for one, beside it or else above or below it. If you've zoomed in,
+  two fingers on the picture move the page or zoom out, and take back what the first one began.
 - With forced colors, whatever is chosen is shown in the theme's highlight.
 - The **?** button lists the keys. Sound is off until you turn it on. Then a stone knocks as it's set,
   by the pointer or the keys, and as it's carried.
@@ -155,7 +156,8 @@ counts, the shut eyes, the lines of sight and the requests all follow this.
 - Undo and redo, against a plain list of gardens, also on random walks through visits, reloads and
   another tab's saves. Links, other tabs, the pointer and the keys.
 - Where and for how long a press is ignored, after each button of the two questions and the help.
-- That the picture fits and leaves room to swipe, on 264 sizes of screen. Swipes are tried on six.
+- That the picture fits and leaves room to swipe, on 264 sizes of screen. Swipes are tried on six,
+  and pinching out of a zoomed picture on two.
 - That each view is drawn from its own seat, and has all of every stone in its frame. The frames are
   tried with each shape on each cell, and with full gardens.
 - The picture. Tests read its pixels back for stones, moss, slabs, finished lines, the gardener and

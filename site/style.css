@@ -64,6 +64,8 @@ h1 { margin: 0; font-size: 1.7rem; font-weight: 500; letter-spacing: 0 }
   user-select: none;
 }
 
+/* Zoomed in, it may fill the screen after all, so two fingers can move the page and zoom out. */
+#courtyard.zoomed { touch-action: pinch-zoom }
 #courtyard.grasping { cursor: grab }
 #courtyard.inviting { cursor: pointer }
 .stand { position: absolute; inset: 0.6rem 0.6rem auto auto; background: var(--raised) }

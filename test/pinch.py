@@ -42,12 +42,13 @@ def zoom_in_on_picture(tab, scale):
     assert tab.run(IS_FILLED_BY_PICTURE)
 
 
-with open_tab() as tab:
-    for width, height, scale in [(844, 390, 2), (390, 844, 4)]:
+# A page that's loaded after a pinch gets no touches from DevTools, so each has a browser of its own.
+for width, height, scale in [(844, 390, 2), (390, 844, 4)]:
+    with open_tab() as tab:
         tab.open(width, height, garden=ONE_STONE, is_phone=True)
         x, y = width / scale / 2, height / scale / 2
         zoom_in_on_picture(tab, scale)
-        slide(tab, (x, 0.1 * y, x, 0.8 * y), (x, 1.9 * y, x, 1.2 * y))
+        slide(tab, (0.4 * x, 0.6 * y, 0.9 * x, 0.9 * y), (1.6 * x, 1.4 * y, 1.1 * x, 1.1 * y))
         assert tab.saved() == ONE_STONE, f"a pinch saved {tab.saved()}"
         assert tab.text(".tally") == "1 stone, 1 island" and not tab.run(IS_FILLED_BY_PICTURE)
 

@@ -24,6 +24,7 @@ const slip = grid.cell_width / 2.0
 var grip: Grip? = none
 var canvas_width = 0
 var graphics_resets = 0
+var is_zoomed_in = false
 
 live viewpoint = if studio.seat is some(seat) {
   camera.from_seat(seat, studio.current.stones)
@@ -126,6 +127,12 @@ fn release(event: PointerEvent, is_canceled: Bool) {
   if event.touch { studio.point_at(none) }
 }
 
+task follow_zoom {
+  viewport = window.visual_viewport else return
+  @is_zoomed_in = viewport.scale > 1.0
+  viewport.on_resize(_ => @is_zoomed_in = viewport.scale > 1.0)
+}
+
 fn measure(canvas: HTMLCanvasElement) {
   pixels = F64(canvas.client_width) * window.device_pixel_ratio
   @canvas_width = pixels.round().to_int_clamped(300, 2400)
@@ -182,6 +189,7 @@ pub view Courtyard() {
     }
     class.inviting={studio.seat is none and studio.considered_seat is not none}
     class.grasping={studio.hint is some(:grasp(_))}
+    class.zoomed={@is_zoomed_in}
     on.pointerdown={press(event)}
     on.pointermove={move(event)}
     on.pointerup={release(event, false)}
