@@ -81,7 +81,8 @@ These must always hold:
 - Whenever he finishes, he's at the gate, and all the gravel that isn't cut off is raked.
 - Calling him changes nothing in the garden, and smooths no finished cell.
 - A refused call changes nothing at all.
-- Until the page is loaded afresh or another tab saves, Undo can bring back a garden that you replaced.
+- Until the page is loaded afresh or another tab saves, Undo can bring back a garden that you've
+  replaced.
 - Undo never writes over another tab's work, and on a visit it never changes your own garden.
 - You can always get to the tools and Undo without changing your garden.
 
@@ -155,6 +156,8 @@ counts, the shut eyes, the lines of sight and the requests all follow this.
 - That the page asks before it replaces your garden, and warns when the saved one can't be read.
 - Undo and redo, against a plain list of gardens, also on random walks through visits, reloads and
   another tab's saves. Links, other tabs, the pointer and the keys.
+- That during a visit, the garden that waits for you is the one that's saved. The page tests check
+  this after every event.
 - Where and for how long a press is ignored, after each button of the two questions and the help.
 - That the picture fits and leaves room to swipe, on 264 sizes of screen. Swipes are tried on six,
   and pinching out of a zoomed picture on two.
