@@ -1,6 +1,6 @@
 import test_tabs { css, wait }
+import ./player { arrive, canvas }
 import ./toolbar
-import ./visitor { arrive, canvas }
 
 with test_tabs
 
@@ -39,7 +39,7 @@ test "the picture stays sharp on a denser screen" {
   expect tab.attribute(canvas(), "width") == "800"
 }
 
-test "the page survives a visitor who presses things at random" {
+test "the page survives a player who presses things at random" {
   set_time_limit(120s)
   tab = arrive()
   tab.run_random_steps(40)

@@ -1,11 +1,13 @@
-import test_tabs { css, open_blank_tab, wait }
+import test_tabs { css, wait }
+import ./player {
+  arrive, arrive_at_empty, canvas, has_saved, link_to, looks, point, saved_garden, spot_of, stroke,
+  tally,
+}
 import ./rules/garden { Cover }
 import ./rules/grid
+import ./rules/samples { empty }
 import ./rules/stones { Shape, Stone }
 import ./toolbar
-import ./visitor {
-  saved_garden, arrive, arrive_at_empty, canvas, looks, spot_of, point, stroke, tally,
-}
 
 with test_tabs
 
@@ -65,7 +67,7 @@ test "a press at the foot of a wide stone leaves it there, though the hand slips
   tab.pointer_down()
   tab.point_at(canvas(), foot.x + 1.0, foot.y)
   tab.pointer_up()
-  expect tab.stored(:local, "garden") == `"g19-s1-g380-F210"`
+  expect has_saved(tab, "{empty}-F210")
 }
 
 test "a stone goes just as far as the hand does, by whichever of its cells it's held" {
@@ -106,7 +108,7 @@ test "clearing from the top of a stone goes on under the pointer, and not along 
 test "a stroke that begins on a stone changes just the ground that the pointer passes over" {
   set_time_limit(240s)
   for (letter, rows) in [("T", [6, 8]), ("M", [7, 9])] {
-    tab = arrive(address: "/?garden=g100-m150-g150-{letter}205")
+    tab = arrive(address: link_to("g100-m150-g150-{letter}205"))
     tab.click("Keep this instead")
 
     // The second of these gardens takes the place of the first.
@@ -150,10 +152,7 @@ test "a stone that's refused says why, and a press on the wall sets nothing" {
 
 test "a second finger is ignored, and a touch that's interrupted is taken back" {
   set_time_limit(120s)
-  tab = open_blank_tab()
-  tab.add_touch_screen()
-  tab.set_frame_rate(4)
-  tab.visit("/")
+  tab = arrive(has_touch: true)
   tab.click("Start over")
   (first, second) = (spot_of(tab, 6, 8), spot_of(tab, 16, 8))
   tab.finger_down(canvas(), first.x, first.y)

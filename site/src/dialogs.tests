@@ -1,17 +1,14 @@
 // A second click on a dialog's button, which lands on the picture once the dialog has gone.
 import test_tabs { BoundingBox, BrowserTab, css, wait }
 import vectors { vec2 }
+import ./player { arrive, canvas, has_saved, is_asking, saved_text, tally }
 import ./rules/grid { Point }
-import ./visitor { arrive_with, canvas, has_saved, is_asking, tally }
+import ./rules/samples { empty, one_stone }
 
 with test_tabs
 
-const one_stone = "g19-s1-g380-T287"
-
 fn arrive_at(address: Str) -> BrowserTab {
-  tab = arrive_with(one_stone, address)
-  tab.resize(1400, 900)
-  tab
+  arrive(address: address, saved: one_stone, size: (1400, 900))
 }
 
 // Places are measured from the window's corner.
@@ -51,7 +48,7 @@ test "a double click on Replace it leaves an empty courtyard, and one step to un
   tab = arrive_at("/")
   tab.click("Start over")
   _ = click_twice(tab, "Replace it")
-  expect has_saved(tab, "g19-s1-g380")
+  expect has_saved(tab, empty)
   tab.click("Undo")
   expect has_saved(tab, one_stone)
 }
@@ -66,9 +63,9 @@ fn arrive_with_slabs(address: Str) -> BrowserTab {
 }
 
 fn lays_a_slab(tab: BrowserTab, press: fn()) -> Bool {
-  before = (tab.stored(:local, "garden"), tab.address())
+  before = (saved_text(tab), tab.address())
   press()
-  if (tab.stored(:local, "garden"), tab.address()) == before { return false }
+  if (saved_text(tab), tab.address()) == before { return false }
   tab.click("Undo")
   true
 }

@@ -1,14 +1,14 @@
 import random
-import test_tabs { BrowserTab, css, open_blank_tab, wait }
+import test_tabs { BrowserTab, css, wait }
 import vectors { vec2 }
+import ./player {
+  arrive, arrive_at_empty, canvas, finish, link_to, looks, looks_raked, spot_of, stroke, text_of,
+}
 import ./rules/garden { Cover }
 import ./rules/grid { Cell, Point }
 import ./rules/route
 import ./rules/samples { Change, garden_after, garden_of }
 import ./rules/spelling
-import ./visitor {
-  arrive, arrive_at_empty, canvas, finish, looks, looks_raked, spot_of, stroke, text_of,
-}
 
 with test_tabs
 
@@ -109,7 +109,7 @@ test "cut-off gravel is counted by the patch, and a slab joins nothing" {
     ("g19-s1-g280-m25-g75", "1 patch is"),
     ("g19-s1-g280-m25-g12-s1-g24-s1-g24-s1-g12", "2 patches are"),
   ] {
-    tab = arrive(address: "/?garden={garden}")
+    tab = arrive(address: link_to(garden))
     finish(tab)
     expect text_of(tab, ".doings")
       == "He's finished, without a footprint. {patches} cut off, and left to grow moss."
@@ -142,7 +142,7 @@ test "the page names as many patches as there are pieces of gravel that he doesn
     }))
 
     count = count_pieces(route.cut_off(garden, route.plan(garden)).keys())
-    tab.visit("/?garden={spelling.spell(garden)}")
+    tab.visit(link_to(spelling.spell(garden)))
     expect tab.has_text(css(".doings"), ". {count.with_noun("patch is", "patches are")} cut off")
     counts.add(count)
   }
@@ -159,11 +159,9 @@ test "with the gate walled in, there's nothing to rake" {
   expect tab.is_disabled("Rake") and looks(tab, 12, 8) == :moss
 }
 
-test "a visitor who wants less motion finds the work done" {
+test "a player who wants less motion finds the work done" {
   set_time_limit(120s)
-  tab = open_blank_tab()
-  tab.set_reduced_motion(true)
-  tab.visit("/")
+  tab = arrive(reduces_motion: true)
   expect tab.is_visible("Rake again")
 }
 
@@ -197,7 +195,7 @@ fn shows_jacket(tab: BrowserTab, column: Int, row: Int, spots: [Point]) -> Bool 
 
 test "the gardener is painted over a stone that he's in front of, and under one that he's behind" {
   set_time_limit(120s)
-  tab = arrive(address: "/?garden=g400-T287")
+  tab = arrive(address: link_to("g400-T287"))
 
   // These are all on the stone, down its right side from above and down its middle from the seat.
   side = List.filled_by(21, i => spot_of(tab, 12, 11, height: F64(i * 5 - 10)) + vec2(10.0, 0.0))

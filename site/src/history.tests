@@ -1,16 +1,15 @@
 // Undo and Redo, as the player goes between their own garden and a shared one.
 import random
 import test_tabs { BrowserTab, wait }
-import ./visitor { arrive_with, has_saved, is_asking, point, stroke, tally, text_of }
+import ./player {
+  arrive, has_saved, is_asking, link_to, point, save_from_other_tab, stroke, tally, text_of,
+}
+import ./rules/samples { empty, one_stone, shared }
 
 with test_tabs
 
-const empty = "g19-s1-g380"
-const one_stone = "g19-s1-g380-T287"
-const shared = "g19-s1-g380-M364-L43"
-
 fn follow_link() -> BrowserTab {
-  tab = arrive_with(one_stone, "/?garden={shared}")
+  tab = arrive(address: link_to(shared), saved: one_stone)
   tab.type("Steps taken", "0")
   tab
 }
@@ -73,7 +72,7 @@ test "another tab's save ends Undo and Redo even during a visit, as the dialog s
     == "Your own garden will be replaced. Undo can bring it back, until you reload or change your garden in another tab."
   tab.click("Replace it")
   tab.back()
-  tab.store(:local, "garden", "\"{empty}-L100\"")
+  save_from_other_tab(tab, "{empty}-L100")
   wait(1s)
   tab.click("Back to mine")
   expect tally(tab) == "1 stone, 1 island" and has_saved(tab, "{empty}-L100")
@@ -163,7 +162,7 @@ fn Model.make(edit self, move: Move) {
   if move is :keep | :go_home { @addresses.add("/") }
   linked = @linked() else return
   if move is :back | :forward | :reload { @visit = Timeline(linked) }
-  @addresses.gardens[@addresses.at] = "/?garden={@visit.now()}"
+  @addresses.gardens[@addresses.at] = link_to(@visit.now())
 }
 
 fn make_on_page(tab: BrowserTab, move: Move, before: Model) {
@@ -177,7 +176,7 @@ fn make_on_page(tab: BrowserTab, move: Move, before: Model) {
     :back => tab.back()
     :forward => tab.forward()
     :reload => tab.reload()
-    :other_tab => tab.store(:local, "garden", "\"{with_another_stone(before.own.now())}\"")
+    :other_tab => save_from_other_tab(tab, with_another_stone(before.own.now()))
   }
 
   if is_asking(tab) { tab.click("Replace it") }

@@ -1,5 +1,6 @@
 import test_tabs { BrowserTab, css }
-import ./visitor { arrive, arrive_at_empty, canvas, point, tally, text_of }
+import ./player { arrive, arrive_at_empty, canvas, has_saved, point, tally, text_of }
+import ./rules/samples { empty }
 
 with test_tabs
 
@@ -12,15 +13,15 @@ test "a garden can be arranged with the keys alone" {
   tab = arrive_at_empty()
   tab.focus(canvas())
   press_all(tab, "3 enter enter right 6 space")
-  expect tab.stored(:local, "garden") == `"g19-s1-g193-m1-g186-T212"`
+  expect has_saved(tab, "g19-s1-g193-m1-g186-T212")
   expect text_of(tab, ".cursor") == "Row 9, column 14: moss"
   press_all(tab, "left 1 enter up up enter")
-  expect tab.stored(:local, "garden") == `"g19-s1-g193-m1-g186-T162"`
+  expect has_saved(tab, "g19-s1-g193-m1-g186-T162")
   expect text_of(tab, ".cursor") == "Row 7, column 13: tall stone"
   press_all(tab, "enter down escape down")
   expect text_of(tab, ".cursor") == "Row 9, column 13: gravel"
   press_all(tab, "ctrl+z ctrl+z ctrl+z ctrl+shift+z")
-  expect tab.stored(:local, "garden") == `"g19-s1-g380-T212"`
+  expect has_saved(tab, "{empty}-T212")
 }
 
 test "a stone that's carried by the keys ignores the mouse, and is put down when the focus leaves" {
@@ -30,7 +31,7 @@ test "a stone that's carried by the keys ignores the mouse, and is put down when
   press_all(tab, "3 enter enter enter left")
   point(tab, 3, 3)
   tab.press("tab")
-  expect tab.stored(:local, "garden") == `"g19-s1-g380-T211"`
+  expect has_saved(tab, "{empty}-T211")
 }
 
 test "a wide stone that's picked up by its edge moves one cell for one arrow" {
@@ -38,9 +39,9 @@ test "a wide stone that's picked up by its edge moves one cell for one arrow" {
   tab = arrive_at_empty()
   tab.focus(canvas())
   press_all(tab, "4 enter enter")
-  expect tab.stored(:local, "garden") == `"g19-s1-g380-F212"`
+  expect has_saved(tab, "{empty}-F212")
   press_all(tab, "left enter left enter")
-  expect tab.stored(:local, "garden") == `"g19-s1-g380-F211"`
+  expect has_saved(tab, "{empty}-F211")
 }
 
 test "Escape takes back a drag, and the pointer then carries nothing" {

@@ -1,6 +1,6 @@
 import test_tabs { css, role }
+import ./player { arrive, arrive_at_empty, point, set_stones, stroke, text_of }
 import ./rules/samples { solution_of }
-import ./visitor { arrive, arrive_at_empty, point, set_stones, stroke, text_of }
 
 with test_tabs
 

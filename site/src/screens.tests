@@ -1,20 +1,14 @@
 // Getting round the page on a small screen, where a swipe on the picture can't scroll.
-import test_tabs { BrowserTab, css, open_blank_tab }
-import ./visitor { canvas, has_saved, spot_of }
+import test_tabs { BrowserTab, css }
+import ./player { arrive, canvas, has_saved, spot_of }
+import ./rules/samples { empty, one_stone }
 
 with test_tabs
 
-const one_stone = "g19-s1-g380-T287"
 const sideways_phones = [(844, 390), (667, 375), (568, 320)]
 
 fn arrive_by_touch(width: Int, height: Int) -> BrowserTab {
-  tab = open_blank_tab()
-  tab.add_touch_screen()
-  tab.set_frame_rate(4)
-  tab.resize(width, height)
-  tab.store(:local, "garden", "\"{one_stone}\"")
-  tab.visit("/")
-  tab
+  arrive(saved: one_stone, size: (width, height), has_touch: true)
 }
 
 fn scrolled(tab: BrowserTab) -> F64 { -tab.bounding_box(css("html")).y }
@@ -69,7 +63,7 @@ test "on a sideways phone, a finger drags a stone up and down the gravel without
     tab.finger_down(canvas(), start.x, start.y)
     tab.finger_move(canvas(), end.x, end.y)
     tab.finger_up()
-    expect has_saved(tab, "g19-s1-g380-T{cell}") and scrolled(tab) == before
+    expect has_saved(tab, "{empty}-T{cell}") and scrolled(tab) == before
   }
 }
 

@@ -1,5 +1,9 @@
-import test_tabs { BrowserTab, css, open_blank_tab, wait }
-import ./visitor { arrive, arrive_at_empty, point, stroke, tally }
+import test_tabs { BrowserTab, css, wait }
+import ./player {
+  arrive, arrive_at_empty, has_saved, link_to, point, save_from_other_tab, saved_text, stroke,
+  tally,
+}
+import ./rules/samples { empty, one_stone }
 
 with test_tabs
 
@@ -21,7 +25,7 @@ test "a wide stone that's dragged at a wall stops short of it, and is there afte
   stroke(tab, "Flat", [(5, 8), (1, 8), (0, 8)])
   tab.reload()
   expect tally(tab) == "1 stone, 1 island"
-  expect tab.stored(:local, "garden") == `"g19-s1-g380-F201"`
+  expect has_saved(tab, "{empty}-F201")
 }
 
 test "if the browser can't save, the garden stays, and is saved by the next change that can be" {
@@ -29,11 +33,11 @@ test "if the browser can't save, the garden stays, and is saved by the next chan
   tab = arrive_at_empty()
   tab.set_storage_full(true)
   stroke(tab, "Tall", [(12, 11)])
-  expect tally(tab) == "1 stone, 1 island" and tab.stored(:local, "garden") == `"g19-s1-g380"`
+  expect tally(tab) == "1 stone, 1 island" and has_saved(tab, empty)
   expect tab.has_text(css("body"), "Your changes couldn't be saved on this device.")
   tab.set_storage_full(false)
   stroke(tab, "Low", [(0, 4)])
-  expect tab.stored(:local, "garden") == `"g19-s1-g380-T287-L100"`
+  expect has_saved(tab, "{one_stone}-L100")
 }
 
 test "a link carries the garden" {
@@ -44,7 +48,7 @@ test "a link carries the garden" {
   expect (tab.copied() else "").ends_with("/?garden=g19-s1-g380-T287")
 }
 
-test "changing a shared garden leaves the visitor's own alone" {
+test "changing a shared garden leaves the player's own alone" {
   set_time_limit(120s)
   tab = arrive_at_empty()
   tab.visit(two_stones)
@@ -60,7 +64,7 @@ test "changes to a shared garden are still there after a reload" {
   stroke(tab, "Low", [(4, 10)])
   tab.reload()
   expect tally(tab) == "3 stones, 3 islands" and tab.is_visible("Back to mine")
-  expect tab.stored(:local, "garden") is none
+  expect saved_text(tab) is none
 }
 
 test "after going home, a visitor can go back to the shared garden that they changed" {
@@ -75,29 +79,29 @@ test "after going home, a visitor can go back to the shared garden that they cha
   stroke(tab, "Low", [(20, 10)])
   tab.forward()
   expect tally(tab) == "1 stone, 1 island" and not tab.is_visible("Back to mine")
-  expect tab.stored(:local, "garden") == `"g19-s1-g380-T287"`
+  expect has_saved(tab, one_stone)
 }
 
 test "a shared garden can be kept, and Undo brings back the one that it replaced" {
   set_time_limit(120s)
   tab = arrive(address: two_stones)
   tab.click("Keep this instead")
-  expect tab.stored(:local, "garden") == `"g19-s1-g380-T287-L100"` and tab.address() == "/"
+  expect has_saved(tab, "{one_stone}-L100") and tab.address() == "/"
   tab.click("Undo")
   expect tally(tab) == "7 stones, 5 islands" and not tab.is_visible("Back to mine")
 }
 
 test "a shared garden grants no request until it's kept" {
   set_time_limit(120s)
-  tab = arrive(address: "/?garden=g400-M364-L43-L166-L265")
+  tab = arrive(address: link_to("g400-M364-L43-L166-L265"))
   expect tab.count(css(".granted")) == 0
   tab.click("Keep this instead")
   expect tab.count(css(".granted")) == 1
 }
 
-test "a damaged link says so, and opens the visitor's own garden" {
+test "a damaged link says so, and opens the player's own garden" {
   set_time_limit(120s)
-  tab = arrive(address: "/?garden=g12")
+  tab = arrive(address: link_to("g12"))
   expect tab.is_visible("That link is damaged, so this is your own garden.")
   expect tally(tab) == "7 stones, 5 islands"
 }
@@ -105,18 +109,18 @@ test "a damaged link says so, and opens the visitor's own garden" {
 test "a change in another tab shows here, and can't be undone from here" {
   set_time_limit(120s)
   tab = arrive_at_empty()
-  tab.store(:local, "garden", `"g400-T287"`)
+  save_from_other_tab(tab, "g400-T287")
   wait(1s)
   expect tally(tab) == "1 stone, 1 island" and tab.is_disabled("Undo")
-  tab.store(:local, "garden", `"nonsense"`)
+  save_from_other_tab(tab, "nonsense")
   tab.reload()
-  expect tally(tab) == "7 stones, 5 islands" and tab.stored(:local, "garden") == `"nonsense"`
+  expect tally(tab) == "7 stones, 5 islands" and has_saved(tab, "nonsense")
 }
 
 test "a change in another tab leaves a shared garden in view, and is there on going back" {
   set_time_limit(120s)
   tab = arrive(address: two_stones)
-  tab.store(:local, "garden", `"g400-T287"`)
+  save_from_other_tab(tab, "g400-T287")
   wait(1s)
   expect tally(tab) == "2 stones, 2 islands"
   tab.click("Back to mine")
@@ -126,7 +130,7 @@ test "a change in another tab leaves a shared garden in view, and is there on go
 test "a saved garden that can't be read is set aside, and not written over" {
   set_time_limit(120s)
   tab = arrive()
-  tab.store(:local, "garden", `"g400-T287-X12"`)
+  save_from_other_tab(tab, "g400-T287-X12")
   tab.reload()
   stroke(tab, "Low", [(4, 13)])
   expect tab.stored(:local, "garden.unread") == `"g400-T287-X12"`
@@ -152,15 +156,14 @@ test "a saved garden that can't be read gets a warning, until a new one is saved
 // The ways in which the page comes to open the player's own garden.
 type Opening = arrival | damaged_link | back_to_mine | forward | keep | other_tab
 
-fn open_own(opening: Opening, stored: Str) -> BrowserTab {
-  tab = open_blank_tab()
-  tab.set_frame_rate(4)
-  if opening is not :other_tab { tab.store(:local, "garden", stored) }
-  tab.visit(match opening {
+fn open_own(opening: Opening, garden: Str) -> BrowserTab {
+  address = match opening {
     :arrival | :other_tab => "/"
     :damaged_link => "/?garden=g12"
     :back_to_mine | :forward | :keep => two_stones
-  })
+  }
+
+  tab = arrive(address: address, saved: if opening == :other_tab { none } else { garden })
 
   // A friend's garden isn't a new one of the player's.
   if tab.address() == two_stones { expect not tab.is_visible(unread_warning) }
@@ -168,7 +171,7 @@ fn open_own(opening: Opening, stored: Str) -> BrowserTab {
     :arrival | :damaged_link => {}
     :back_to_mine => tab.click("Back to mine")
     :keep => tab.click("Keep this instead")
-    :other_tab => tab.store(:local, "garden", stored)
+    :other_tab => save_from_other_tab(tab, garden)
     :forward => {
       tab.click("Back to mine")
       tab.back()
@@ -183,15 +186,15 @@ fn open_own(opening: Opening, stored: Str) -> BrowserTab {
 
 test "however the player's garden is opened, they're warned just if it can't be read" {
   set_time_limit(120s)
-  (stored, is_readable) = each((`"g400"`, true), (`"g400-T287-X12"`, false))
-  tab = open_own(each(Opening.all), stored)
+  (garden, is_readable) = each(("g400", true), ("g400-T287-X12", false))
+  tab = open_own(each(Opening.all), garden)
   expect tab.count(css(".toast"), showing: unread_warning) == if is_readable { 0 } else { 1 }
 }
 
 test "two open tabs build on each other's changes, and both show what's granted" {
   set_time_limit(120s)
   first = arrive_at_empty()
-  second = arrive(address: "/?garden=g400-M364-L43-L166-L265")
+  second = arrive(address: link_to("g400-M364-L43-L166-L265"))
   second.click("Keep this instead")
   stroke(first, "Low", [(2, 4)])
   stroke(second, "Low", [(2, 10)])

@@ -1,6 +1,6 @@
 import test_tabs { BrowserTab, becomes_true, wait }
+import ./player { arrive, canvas, link_to, point, stroke, tally, text_of }
 import ./toolbar
-import ./visitor { arrive, canvas, point, stroke, tally, text_of }
 
 with test_tabs
 
@@ -73,7 +73,7 @@ test "a press knocks once if it sets a stone while Sound is on, and otherwise do
     with Speaker = Listener {} {
   set_time_limit(240s)
   hand = each(Hand.all)
-  tab = arrive(address: "/?garden=g400")
+  tab = arrive(address: link_to("g400"))
   tab.click("Pause")
   for is_on in [true, false] {
     tab.click("Sound")
@@ -95,7 +95,7 @@ test "a press knocks once if it sets a stone while Sound is on, and otherwise do
 test "a stone that's carried knocks as it's picked up, and on each cell that it comes to"
     with Speaker = Listener {} {
   set_time_limit(120s)
-  tab = arrive(address: "/?garden=g400-T287")
+  tab = arrive(address: link_to("g400-T287"))
   tab.click("Sound")
   stroke(tab, "Low", [(12, 11), (13, 11), (14, 11)])
   expect heard(:knock) == 3

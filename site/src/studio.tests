@@ -1,24 +1,23 @@
 import test_tabs { BrowserTab, css, wait }
+import ./player {
+  arrive, arrive_at_empty, has_saved, is_asking, link_to, save_from_other_tab, stroke, tally,
+  text_of,
+}
+import ./rules/samples { empty, one_stone, shared }
 import ./rules/spelling
 import ./rules/starter
-import ./visitor {
-  arrive, arrive_at_empty, arrive_with, has_saved, is_asking, stroke, tally, text_of,
-}
 
 with test_tabs
 
-const one_stone = "g19-s1-g380-T287"
-const shared = "g19-s1-g380-M364-L43"
-
 test "keeping a shared garden asks first, and can be canceled or undone" {
   set_time_limit(120s)
-  tab = arrive_with(one_stone, "/?garden={shared}")
+  tab = arrive(address: link_to(shared), saved: one_stone)
   tab.click("Keep this instead")
   expect is_asking(tab) and tab.has_text(css("dialog"), "Your own garden will be replaced.")
   expect tab.texts(css("dialog button")) == ["Cancel", "Replace it"] and tab.is_focused("Cancel")
   tab.click("Cancel")
   expect not is_asking(tab) and tab.is_visible("Back to mine")
-  expect tab.address() == "/?garden={shared}" and has_saved(tab, one_stone)
+  expect tab.address() == link_to(shared) and has_saved(tab, one_stone)
   tab.click("Keep this instead")
   tab.click("Replace it")
   expect tally(tab) == "2 stones, 2 islands" and tab.address() == "/" and has_saved(tab, shared)
@@ -28,7 +27,7 @@ test "keeping a shared garden asks first, and can be canceled or undone" {
 
 test "starting over asks first, and Escape leaves the garden as it was" {
   set_time_limit(120s)
-  tab = arrive_with(one_stone, "/")
+  tab = arrive(saved: one_stone)
   tab.click("Start over")
   expect is_asking(tab) and tab.is_focused("Cancel")
   tab.press("escape")
@@ -36,7 +35,7 @@ test "starting over asks first, and Escape leaves the garden as it was" {
   expect tab.is_disabled("Undo")
   tab.click("Start over")
   tab.click("Replace it")
-  expect tally(tab) == "0 stones, 0 islands" and has_saved(tab, "g19-s1-g380")
+  expect tally(tab) == "0 stones, 0 islands" and has_saved(tab, empty)
   tab.click("Undo")
   expect has_saved(tab, one_stone)
 }
@@ -46,8 +45,8 @@ test "starting over doesn't ask on a first visit, or in a shared garden" {
   tab = arrive()
   tab.click("Start over")
   expect not is_asking(tab) and tally(tab) == "0 stones, 0 islands"
-  tab.store(:local, "garden", "\"{one_stone}\"")
-  tab.visit("/?garden={shared}")
+  save_from_other_tab(tab, one_stone)
+  tab.visit(link_to(shared))
   tab.click("Start over")
   expect not is_asking(tab) and tally(tab) == "0 stones, 0 islands" and has_saved(tab, one_stone)
 }
@@ -93,7 +92,7 @@ test "the shortcuts do nothing while it asks, wherever the focus has gone" {
 test "it asks about a garden that the browser couldn't save" {
   set_time_limit(120s)
   is_keeping = each(false, true)
-  tab = arrive_with("g19-s1-g380", "/?garden={shared}")
+  tab = arrive(address: link_to(shared), saved: empty)
   tab.click("Back to mine")
   tab.set_storage_full(true)
   stroke(tab, "Tall", [(12, 11)])
@@ -104,7 +103,7 @@ test "it asks about a garden that the browser couldn't save" {
 
 test "if another tab changes the garden while it asks, Undo brings back that change" {
   set_time_limit(120s)
-  tab = arrive_with(one_stone, "/?garden={shared}")
+  tab = arrive(address: link_to(shared), saved: one_stone)
   tab.click("Keep this instead")
   other = arrive()
   stroke(other, "Low", [(0, 4)])
@@ -117,7 +116,7 @@ test "if another tab changes the garden while it asks, Undo brings back that cha
 
 test "going back while it asks replaces nothing" {
   set_time_limit(120s)
-  tab = arrive_with(one_stone, "/?garden={shared}")
+  tab = arrive(address: link_to(shared), saved: one_stone)
   tab.click("Back to mine")
   tab.click("Start over")
   tab.back()
@@ -129,7 +128,7 @@ test "going back while it asks replaces nothing" {
 fn own_gardens() -> List<(Text, Bool, Bool)> {
   first = spelling.spell(starter.garden())
   [
-    ("g19-s1-g380", false, false),
+    (empty, false, false),
     (first, false, false),
     (first.replace("-M130", "") + "-M130", false, false),
     (first.replace("-M130", ""), true, true),
@@ -137,9 +136,9 @@ fn own_gardens() -> List<(Text, Bool, Bool)> {
     ("g19-s1-g379-m1", true, true),
     ("g19-s2-g379", true, true),
     (shared, true, false),
-    ("g19-s1-g380-L43-M364", true, false),
-    ("g19-s1-g380-M364", true, true),
-    ("g19-s1-g380-M364-T43", true, true),
+    ("{empty}-L43-M364", true, false),
+    ("{empty}-M364", true, true),
+    ("{empty}-M364-T43", true, true),
     // Its moss is hidden under a stone.
     ("g19-s1-g23-m1-g356-M364-L43", true, true),
   ]
@@ -149,13 +148,13 @@ test "either button asks just when something of the player's would be lost" {
   set_time_limit(240s)
   is_keeping = each(false, true)
   (button, address, replacement) = if is_keeping {
-    ("Keep this instead", "/?garden={shared}", shared)
+    ("Keep this instead", link_to(shared), shared)
   } else {
-    ("Start over", "/", "g19-s1-g380")
+    ("Start over", "/", empty)
   }
 
   for (own, is_lost_by_emptying, is_lost_by_keeping) in own_gardens() {
-    tab = arrive_with(own, address)
+    tab = arrive(address: address, saved: own)
     tab.click(button)
     expect is_asking(tab) == if is_keeping { is_lost_by_keeping } else { is_lost_by_emptying }
     if is_asking(tab) {

@@ -1,8 +1,9 @@
 import test_tabs { BrowserTab, TestColor, css, wait }
-import ./rules/sight { Seat }
-import ./visitor {
-  arrive, arrive_at_empty, canvas, point, set_stones, spot_of, stroke, tally, text_of,
+import ./player {
+  arrive, arrive_at_empty, canvas, link_to, point, set_stones, spot_of, stroke, tally, text_of,
 }
+import ./rules/samples { empty }
+import ./rules/sight { Seat }
 
 with test_tabs
 
@@ -22,7 +23,7 @@ test "each seat counts the stones that it can see, and marks the ones that it ca
   expect counts(tab) == "3 of 3 seen | 3 of 3 seen | 3 of 3 seen"
 }
 
-test "a visitor sits on a cushion, where nothing can be set, and stands to use a tool" {
+test "a player sits on a cushion, where nothing can be set, and stands to use a tool" {
   set_time_limit(120s)
   tab = arrive_at_empty()
   size = tab.bounding_box(canvas())
@@ -112,7 +113,7 @@ test "each seat's picture is the same with the focus on it as with the pointer o
 
 test "a stone at the foot of a seat is inside its small view" {
   set_time_limit(120s)
-  tab = arrive(address: "/?garden=g19-s1-g380-L387")
+  tab = arrive(address: link_to("{empty}-L387"))
   expect counts(tab) == "1 of 1 seen | 1 of 1 seen | 1 of 1 seen"
   for seat in ["left", "middle", "right"] {
     frame = tab.bounding_box(css("#seat-{seat} svg"))
@@ -163,7 +164,7 @@ test "the large view is drawn from the seat that's taken" {
 }
 
 // The corner is 0.85 to the left of the left seat, whose usual view ends at 0.37.
-test "the large view widens for a stone in a corner, even while the visitor is sitting" {
+test "the large view widens for a stone in a corner, even while the player is sitting" {
   set_time_limit(120s)
   tab = arrive_at_empty()
   stroke(tab, "Tall", [(0, 15)])
@@ -205,7 +206,7 @@ test "a stone that shows only a sliver isn't counted, and gets that seat's shut 
     ("T262-L186", 11, 7, 36.0),
     ("F237-L187", 12, 7, 36.0),
   ] {
-    tab = arrive(address: "/?garden=g19-s1-g380-{words}")
+    tab = arrive(address: link_to("{empty}-{words}"))
     expect counts(tab) == "2 of 2 seen | 1 of 2 seen | 2 of 2 seen"
     expect tab.count(css("#seat-middle .hidden")) == 1 and tab.count(css(".seat .hidden")) == 1
     point(tab, 3, 14)

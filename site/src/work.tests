@@ -1,20 +1,20 @@
-// Columns and rows are counted from 0 here, so each is one less than the page announces.
-import test_tabs { BrowserTab, TestColor, css, open_blank_tab, wait }
+import test_tabs { BrowserTab, TestColor, css, wait }
 import vectors { vec2 }
 import ./picture/camera
+import ./player {
+  arrive, arrive_at_empty, canvas, finish, link_to, looks, looks_raked, point, save_from_other_tab,
+  saved_text, spot_of, stroke, tally, text_of,
+}
 import ./rules/model
-import ./rules/samples
+import ./rules/samples { empty, garden_of }
 import ./rules/sight { Seat }
 import ./rules/spelling
 import ./rules/stones { Stone }
-import ./visitor { arrive, canvas, finish, looks_raked, point, spot_of, stroke, text_of }
 
 with test_tabs
 
-const bare = "g19-s1-g380"
-
 fn arrive_at_finished(garden: Str) -> BrowserTab {
-  tab = arrive(address: "/?garden={garden}")
+  tab = arrive(address: link_to(garden))
   finish(tab)
   tab
 }
@@ -52,7 +52,7 @@ fn looks_raked_from(tab: BrowserTab, viewpoint: camera.Camera, column: Int, row:
 
 test "a stone spoils just the gravel round it, from above and from each seat" {
   set_time_limit(120s)
-  tab = arrive_at_finished(bare)
+  tab = arrive_at_finished(empty)
   stroke(tab, "Low", [(7, 10)])
   expect raked(tab) == "349 of 398"
   tab.type("Steps taken", "0")
@@ -84,7 +84,7 @@ test "his way takes the slabs, and goes round moss" {
 
 test "dragging leaves no trail, and Escape or Undo brings his work back" {
   set_time_limit(120s)
-  tab = arrive_at_finished("{bare}-L257")
+  tab = arrive_at_finished("{empty}-L257")
   point(tab, 7, 10)
   tab.pointer_down()
   for column in [2, 7, 12] { point(tab, column, 0) }
@@ -111,16 +111,16 @@ test "a stone that goes from moss to moss spoils nothing" {
   tab = arrive_at_finished("g19-s1-g237-m2-g141-L257")
   stroke(tab, "Low", [(7, 10), (8, 10)])
   expect raked(tab) == "397 of 397" and tab.is_visible("He's finished, without a footprint.")
-  expect visitor.looks(tab, 7, 10) == :moss and visitor.looks(tab, 8, 10) == :stone
+  expect looks(tab, 7, 10) == :moss and looks(tab, 8, 10) == :stone
 }
 
 test "a change leaves him where he stood, even in midstride" {
   set_time_limit(120s)
-  tab = arrive(address: "/?garden={bare}")
+  tab = arrive(address: link_to(empty))
   wait(1s)
   tab.click("Pause")
   wait(1s)
-  cell = Raking.of(samples.garden_of([])).steps[steps_on_slider(tab)].from
+  cell = Raking.of(garden_of([])).steps[steps_on_slider(tab)].from
   stood = jacket_near(tab, cell)
   stroke(tab, "Low", [(7, 13)])
   wait(1s)
@@ -129,7 +129,7 @@ test "a change leaves him where he stood, even in midstride" {
 
 test "he comes by himself after two seconds, and repairs what was spoiled" {
   set_time_limit(120s)
-  tab = arrive_at_finished(bare)
+  tab = arrive_at_finished(empty)
   stroke(tab, "Low", [(7, 10)])
   wait(1900ms)
   expect steps_on_slider(tab) == 0 and stands_at(tab, grid.gate) and tab.is_visible("Rake")
@@ -149,12 +149,12 @@ test "he comes by himself after two seconds, and repairs what was spoiled" {
 test "he goes on from where he stood, but only at the button if he was paused" {
   set_time_limit(120s)
   is_paused = each(true, false)
-  tab = arrive_at_finished(bare)
+  tab = arrive_at_finished(empty)
   tab.click("Hurry")
   tab.click("Rake again")
   wait(4500ms)
   if is_paused { tab.click("Pause") }
-  first = Raking.of(samples.garden_of([]))
+  first = Raking.of(garden_of([]))
   taken = steps_on_slider(tab)
   stroke(tab, "Low", [(if grid.column_of(first.steps[taken].from) < 12 { 20 } else { 4 }, 15)])
   wait(500ms)
@@ -170,7 +170,7 @@ test "he goes on from where he stood, but only at the button if he was paused" {
 
 test "he stands still through a gesture that changes nothing, and then carries on" {
   set_time_limit(120s)
-  tab = arrive(address: "/?garden={bare}")
+  tab = arrive(address: link_to(empty))
   tab.click("Clear")
   point(tab, 3, 14)
   taken = steps_on_slider(tab)
@@ -191,7 +191,7 @@ test "he stands still through a gesture that changes nothing, and then carries o
 
 test "the button puts down a stone that the keys are carrying, and sends him at once" {
   set_time_limit(120s)
-  tab = arrive_at_finished("{bare}-L257")
+  tab = arrive_at_finished("{empty}-L257")
   point(tab, 7, 10)
   for key in ["enter", "left"] { tab.press_in(canvas(), key) }
   tab.click("Rake")
@@ -201,7 +201,7 @@ test "the button puts down a stone that the keys are carrying, and sends him at 
 
 test "a slider that's left short of its end holds him through any changes" {
   set_time_limit(120s)
-  tab = arrive_at_finished(bare)
+  tab = arrive_at_finished(empty)
   tab.type("Steps taken", "200")
   for column in [3, 20] {
     stroke(tab, "Low", [(column, 14)])
@@ -217,8 +217,8 @@ test "a slider that's left short of its end holds him through any changes" {
 
 test "he's put back at the gate if his cell is covered, or cut off" {
   set_time_limit(120s)
-  tab = arrive_at_finished(bare)
-  steps = Raking.of(samples.garden_of([])).steps
+  tab = arrive_at_finished(empty)
+  steps = Raking.of(garden_of([])).steps
   taken = steps.find_where(step => step.is_raking and step.from == grid.cell_at(8, 8))
   tab.type("Steps taken", "{taken else panic("he goes everywhere")}")
   tab.click("Carry on")
@@ -238,7 +238,7 @@ test "he's put back at the gate if his cell is covered, or cut off" {
 
 test "with nothing to rake he doesn't set out, so Undo still brings his work back" {
   set_time_limit(120s)
-  tab = arrive_at_finished(bare)
+  tab = arrive_at_finished(empty)
   stroke(tab, "Moss", [(18, 0), (18, 1), (19, 1), (20, 0)])
   wait(3s)
   expect raked(tab) == "0 of 0"
@@ -262,13 +262,13 @@ test "every other replacement of the garden is a change like any other" {
   set_time_limit(120s)
   replacement = each(Replacement.all)
   tab = arrive()
-  tab.store(:local, "garden", "\"{bare}-L257\"")
+  save_from_other_tab(tab, "{empty}-L257")
   if replacement == :redo {
     stroke(tab, "Clear", [(7, 10)])
     tab.click("Undo")
   } else if replacement != :other_tab {
-    tab.store(:local, "garden", "\"{bare}\"")
-    tab.visit("/?garden={bare}-L257")
+    save_from_other_tab(tab, empty)
+    tab.visit("/?garden={empty}-L257")
   }
 
   finish(tab)
@@ -276,7 +276,7 @@ test "every other replacement of the garden is a change like any other" {
     :redo => tab.click("Redo")
     :start_over => tab.click("Start over")
     :leave_visit => tab.click("Back to mine")
-    :other_tab => tab.store(:local, "garden", "\"{bare}\"")
+    :other_tab => save_from_other_tab(tab, empty)
   }
 
   wait(1s)
@@ -287,10 +287,7 @@ test "every other replacement of the garden is a change like any other" {
 
 test "with reduced motion, the repair is shown finished, and he's never seen to walk" {
   set_time_limit(120s)
-  tab = open_blank_tab()
-  tab.set_reduced_motion(true)
-  tab.set_frame_rate(4)
-  tab.visit("/?garden={bare}")
+  tab = arrive(address: link_to(empty), reduces_motion: true)
   stroke(tab, "Low", [(7, 10)])
   for moment in 1..=10 {
     wait(300ms)
@@ -323,10 +320,10 @@ test "gravel that's cut off loses its lines and grows moss, until a slab lets hi
   wait(1s)
   expect not looks_raked(tab, 20, 14) and looks_raked(tab, 20, 10)
   wait(5s)
-  expect raked(tab) == "299 of 299" and visitor.looks(tab, 20, 14) == :moss
+  expect raked(tab) == "299 of 299" and looks(tab, 20, 14) == :moss
   stroke(tab, "Slab", [(12, 12)])
   expect raked(tab) == "275 of 374" and text_of(tab, ".doings") == "He's waiting at the gate."
-  expect visitor.looks(tab, 20, 14) == :gravel
+  expect looks(tab, 20, 14) == :gravel
   wait(10s)
   expect raked(tab) == "374 of 374" and looks_raked(tab, 20, 14)
 }
@@ -335,7 +332,7 @@ test "wild moss stays just as it is, while its gravel is cut off" {
   set_time_limit(120s)
   tab = arrive_at_finished("g19-s1-g280-m25-g75")
   mossy = colors_along(tab, [14])
-  expect visitor.looks(tab, 8, 14) == :moss
+  expect looks(tab, 8, 14) == :moss
   for place in [(7, 5), (19, 14)] {
     stroke(tab, "Low", [place])
     expect are_alike(colors_along(tab, [14]), mossy)
@@ -352,7 +349,7 @@ test "wild moss stays just as it is, while its gravel is cut off" {
 
 test "a repaired garden looks just like one that was raked in one go" {
   set_time_limit(120s)
-  tab = arrive_at_finished(bare)
+  tab = arrive_at_finished(empty)
   tab.click("Hurry")
   stroke(tab, "Low", [(7, 10)])
   wait(3500ms)
@@ -370,7 +367,7 @@ const nothing_there = "There's nothing to rake there."
 fn call(tab: BrowserTab, column: Int, row: Int) { stroke(tab, "Rake here", [(column, row)]) }
 
 fn arrive_at_smooth(garden: Str) -> BrowserTab {
-  tab = arrive(address: "/?garden={garden}")
+  tab = arrive(address: link_to(garden))
   tab.type("Steps taken", "0")
   tab
 }
@@ -388,7 +385,7 @@ fn skip_to_count(tab: BrowserTab, count: Int) {
 
 test "a call sends him at once, and the garden ends up as it would have" {
   set_time_limit(120s)
-  tab = arrive_at_smooth(bare)
+  tab = arrive_at_smooth(empty)
   call(tab, 7, 5)
   expect raked(tab) == "0 of 399" and tab.is_visible("Pause")
   wait(1s)
@@ -404,10 +401,10 @@ test "a call sends him at once, and the garden ends up as it would have" {
 
 test "a call begins a new outing from where he stands, and the count carries on" {
   set_time_limit(120s)
-  tab = arrive_at_smooth(bare)
+  tab = arrive_at_smooth(empty)
   skip_to_count(tab, 105)
   wait(1s)
-  cell = Raking.of(samples.garden_of([])).steps[steps_on_slider(tab)].from
+  cell = Raking.of(garden_of([])).steps[steps_on_slider(tab)].from
   stood = jacket_near(tab, cell)
   call(tab, 7, 4)
   expect raked(tab) == "105 of 399" and steps_on_slider(tab) == 0
@@ -421,7 +418,7 @@ test "a call begins a new outing from where he stands, and the count carries on"
 
 test "a refused call doesn't stop him, or move the slider" {
   set_time_limit(120s)
-  tab = arrive(address: "/?garden=g19-s1-g280-m25-g75")
+  tab = arrive(address: link_to("g19-s1-g280-m25-g75"))
   tab.click("Rake here")
   (taken, steps) = (steps_on_slider(tab), tab.attribute("Steps taken", "max"))
   call(tab, 12, 15)
@@ -440,7 +437,7 @@ test "a refused call doesn't stop him, or move the slider" {
 
 test "a refused call neither sends him nor holds him back while he waits" {
   set_time_limit(120s)
-  tab = arrive_at_finished(bare)
+  tab = arrive_at_finished(empty)
   stroke(tab, "Low", [(7, 10)])
   call(tab, 22, 14)
   expect tab.is_visible(nothing_there)
@@ -462,14 +459,14 @@ test "a refused call neither sends him nor holds him back while he waits" {
 
 test "a call isn't saved or undone, and leaves Redo as it was" {
   set_time_limit(120s)
-  tab = visitor.arrive_at_empty()
+  tab = arrive_at_empty()
   stroke(tab, "Low", [(7, 10)])
   tab.click("Undo")
-  saved = tab.stored(:local, "garden")
+  saved = saved_text(tab)
   stroke(tab, "Rake here", [(3, 3), (9, 9)])
-  expect tab.is_visible("Pause") and tab.stored(:local, "garden") == saved and tab.address() == "/"
+  expect tab.is_visible("Pause") and saved_text(tab) == saved and tab.address() == "/"
   tab.click("Redo")
-  expect visitor.tally(tab) == "1 stone, 1 island"
+  expect tally(tab) == "1 stone, 1 island"
 }
 
 // The gardener's hat, hands and rake are warm too, but they're brighter or darker.
@@ -507,10 +504,10 @@ fn expect_called_to(tab: BrowserTab, marked: Set<Cell>, raked_before: Int) {
 test "a call tints the gravel within three steps, until he has raked it" {
   set_time_limit(120s)
   (row, raked_before) = each((5, 0), (4, 105))
-  tab = arrive_at_smooth(bare)
+  tab = arrive_at_smooth(empty)
   skip_to_count(tab, raked_before)
   call(tab, 7, row)
-  marked = marks_at(bare, 7, row)
+  marked = marks_at(empty, 7, row)
   expect marked.size == 37
   expect_called_to(tab, marked, raked_before)
 
@@ -521,22 +518,22 @@ test "a call tints the gravel within three steps, until he has raked it" {
 
 test "a call can be made with the keys, and leaves Undo and the address alone" {
   set_time_limit(120s)
-  tab = arrive_at_smooth(bare)
+  tab = arrive_at_smooth(empty)
   tab.press_in(canvas(), "9")
   for _ in 0..13 { tab.press("left") }
   for _ in 0..8 { tab.press("up") }
   expect text_of(tab, ".cursor") == "Row 1, column 1: gravel"
   tab.press("enter")
-  expect tab.is_visible("Pause") and tab.is_disabled("Undo") and tab.address() == "/?garden={bare}"
-  expect marks_at(bare, 0, 0).size == 12
-  expect_called_to(tab, marks_at(bare, 0, 0), 0)
+  expect tab.is_visible("Pause") and tab.is_disabled("Undo") and tab.address() == link_to(empty)
+  expect marks_at(empty, 0, 0).size == 12
+  expect_called_to(tab, marks_at(empty, 0, 0), 0)
 }
 
 type Aim = foot | top | keys
 
 test "a call on any part of a stone is a call to its middle, and doesn't pick it up" {
   set_time_limit(120s)
-  garden = "{bare}-M187"
+  garden = "{empty}-M187"
   tab = arrive_at_smooth(garden)
   tab.click("Rake here")
   aim = each(Aim.all)
@@ -551,7 +548,7 @@ test "a call on any part of a stone is a call to its middle, and doesn't pick it
     tab.pointer_up()
   }
 
-  expect tab.is_disabled("Undo") and tab.address() == "/?garden={garden}"
+  expect tab.is_disabled("Undo") and tab.address() == link_to(garden)
 
   // Two of the thirty are behind the stone, and one is in its shadow.
   marked = marks_at(garden, 12, 7)
@@ -566,22 +563,22 @@ test "a call on any part of a stone is a call to its middle, and doesn't pick it
 
 test "a call before a repair marks just what was spoiled, and smooths nothing more" {
   set_time_limit(120s)
-  tab = arrive_at_finished(bare)
+  tab = arrive_at_finished(empty)
   stroke(tab, "Low", [(7, 10)])
   call(tab, 5, 13)
   expect raked(tab) == "349 of 398" and tab.is_visible("Pause")
-  marked = marks_at("{bare}-L257", 5, 13).intersection(marks_at("{bare}-L257", 7, 10))
+  marked = marks_at("{empty}-L257", 5, 13).intersection(marks_at("{empty}-L257", 7, 10))
   expect marked.size == 15
   expect_called_to(tab, marked, 349)
 }
 
 test "another call replaces the marks, and a change drops them" {
   set_time_limit(120s)
-  tab = arrive_at_smooth(bare)
+  tab = arrive_at_smooth(empty)
   call(tab, 7, 5)
   call(tab, 17, 11)
-  marked = marks_at(bare, 17, 11)
-  expect marked.size == 37 and tinted(tab, marks_at(bare, 7, 5)).is_empty()
+  marked = marks_at(empty, 17, 11)
+  expect marked.size == 37 and tinted(tab, marks_at(empty, 7, 5)).is_empty()
   expect_called_to(tab, marked, 0)
   skip_to_count(tab, 10)
   tab.click("Carry on")
@@ -597,7 +594,7 @@ type Event = pause | refusal | empty_gesture | escape | undo | moss_to_moss | ra
 
 test "the marks of a call outlast all but a change to the garden, and Rake again" {
   set_time_limit(240s)
-  tab = arrive(address: "/?garden=g19-s1-g280-m25-g75-L302")
+  tab = arrive(address: link_to("g19-s1-g280-m25-g75-L302"))
   some_marks = Set.of([grid.cell_at(1, 3), grid.cell_at(3, 5), grid.cell_at(5, 6)])
   for event in Event.all {
     tab.type("Steps taken", "0")
@@ -630,13 +627,14 @@ test "the marks of a call outlast all but a change to the garden, and Rake again
 
 test "the tint of a call shows from each seat" {
   set_time_limit(120s)
-  tab = arrive_at_smooth(bare)
+  tab = arrive_at_smooth(empty)
   call(tab, 12, 9)
   tab.click("Pause")
   nearby = grid.cells_where(cell => grid.steps_between(cell, grid.cell_at(12, 9)) <= 4)
   for seat in Seat.all {
     tab.click(css("#seat-{seat.name}"))
-    expect tinted(tab, nearby, viewpoint: camera.from_seat(seat, [])).same_as(marks_at(bare, 12, 9))
+    expect tinted(tab, nearby, viewpoint: camera.from_seat(seat, []))
+      .same_as(marks_at(empty, 12, 9))
   }
 }
 
@@ -644,7 +642,7 @@ test "the tint of a call shows from each seat" {
 fn colors_of_footprints(tab: BrowserTab) -> List<Int> {
   tab.hover(css("h1"))
   wait(1s)
-  Raking.of(samples.garden_of([])).steps[2..5].flat_map(step => {
+  Raking.of(garden_of([])).steps[2..5].flat_map(step => {
     spot = spot_of(tab, grid.column_of(step.from), grid.row_of(step.from))
     List.filled_by(13, i => tab.color_at(canvas(), spot.x + F64(i - 6), spot.y).r)
   })
@@ -652,7 +650,7 @@ fn colors_of_footprints(tab: BrowserTab) -> List<Int> {
 
 test "his footprints stay through a call, but not through a change or Rake again" {
   set_time_limit(120s)
-  tab = arrive_at_smooth(bare)
+  tab = arrive_at_smooth(empty)
   smooth = colors_of_footprints(tab)
   tab.type("Steps taken", "14")
   printed = colors_of_footprints(tab)
@@ -678,7 +676,7 @@ test "his footprints stay through a call, but not through a change or Rake again
 
 test "a call takes back no wild moss" {
   set_time_limit(120s)
-  tab = arrive(address: "/?garden=g19-s1-g280-m25-g75")
+  tab = arrive(address: link_to("g19-s1-g280-m25-g75"))
   tab.click("Pause")
   mossy = colors_along(tab, [14])
   call(tab, 3, 0)
@@ -688,10 +686,7 @@ test "a call takes back no wild moss" {
 
 test "with reduced motion, a call sends him walking, as the button does" {
   set_time_limit(120s)
-  tab = open_blank_tab()
-  tab.set_reduced_motion(true)
-  tab.set_frame_rate(4)
-  tab.visit("/?garden={bare}")
+  tab = arrive(address: link_to(empty), reduces_motion: true)
   stroke(tab, "Low", [(7, 10)])
   call(tab, 5, 13)
   wait(2500ms)

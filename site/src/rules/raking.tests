@@ -133,10 +133,11 @@ fn first_outing(garden: Str) -> Raking {
 }
 
 test "a call marks the gravel within three steps, and he finishes that first" {
-  bare = first_outing("g19-s1-g380")
-  expect marked_and_first(bare, 0, 7, 5) == (37, 37) and marked_and_first(bare, 0, 0, 0) == (12, 12)
+  first = first_outing(samples.empty)
+  expect marked_and_first(first, 0, 7, 5) == (37, 37)
+    and marked_and_first(first, 0, 0, 0) == (12, 12)
   expect marked_and_first(first_outing("g19-s1-g380-M187"), 0, 13, 7) == (30, 30)
-  repair = bare.after_change(first_outing("g19-s1-g380-L257").garden, bare.steps.size, gate)
+  repair = first.after_change(first_outing("g19-s1-g380-L257").garden, first.steps.size, gate)
   expect marked_and_first(repair, 0, 5, 13) == (15, 15)
 }
 

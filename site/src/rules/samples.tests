@@ -6,6 +6,11 @@ import ./requests { Request }
 import ./sight { Seat }
 import ./stones { Shape, Stone }
 
+// These are spelled as they're saved. The one stone is a tall one, in column 12 of row 11.
+pub const empty = "g19-s1-g380"
+pub const one_stone = "{empty}-T287"
+pub const shared = "{empty}-M364-L43"
+
 // Long strokes cut off gravel and make narrow passages far more often than single cells would.
 pub type Change = stroke(Cover, Cell, Cell) | ring(Cover, Cell) | stone(Stone)
 

@@ -1,4 +1,5 @@
-// What a visitor does in the courtyard, for the page tests.
+// What a player does in the courtyard, for the page tests. Columns and rows are counted from 0, so
+// each is one less than the page announces.
 import test_tabs { BrowserTab, TestColor, css, open_blank_tab, wait }
 import ./picture/camera { Camera }
 import ./rules/garden { Garden }
@@ -8,20 +9,25 @@ import ./rules/stones { Shape }
 
 pub fn canvas() -> Text { css("#courtyard") }
 
-pub fn arrive(address: Str = "/") -> BrowserTab {
+// Every page test opens its tabs here. `saved` is the garden that the browser has from before.
+pub fn arrive(
+  address: Str = "/",
+  saved: Str? = none,
+  size: (Int, Int)? = none,
+  has_touch: Bool = false,
+  reduces_motion: Bool = false,
+) -> BrowserTab {
   tab = open_blank_tab()
   tab.set_frame_rate(4)
+  if has_touch { tab.add_touch_screen() }
+  if reduces_motion { tab.set_reduced_motion(true) }
+  if size is some((width, height)) { tab.resize(width, height) }
+  if saved is some(garden) { save_from_other_tab(tab, garden) }
   tab.visit(address)
   tab
 }
 
-pub fn arrive_with(own: Str, address: Str) -> BrowserTab {
-  tab = open_blank_tab()
-  tab.set_frame_rate(4)
-  tab.store(:local, "garden", "\"{own}\"")
-  tab.visit(address)
-  tab
-}
+pub fn link_to(garden: Str) -> Text { "/?garden={garden}" }
 
 // Nothing is raked, and the gardener waits at the gate for the button.
 pub fn arrive_at_empty() -> BrowserTab {
@@ -69,12 +75,17 @@ pub fn tally(tab: BrowserTab) -> Text { text_of(tab, ".tally") }
 
 pub fn is_asking(tab: BrowserTab) -> Bool { tab.count(css("dialog[open]")) == 1 }
 
-pub fn has_saved(tab: BrowserTab, garden: Str) -> Bool {
-  tab.stored(:local, "garden") == "\"{garden}\""
+pub fn save_from_other_tab(tab: BrowserTab, garden: Str) {
+  tab.store(:local, "garden", "\"{garden}\"")
 }
 
+// Just what's in the browser's storage, which has the garden's spelling in quotes.
+pub fn saved_text(tab: BrowserTab) -> Text? { tab.stored(:local, "garden") }
+
+pub fn has_saved(tab: BrowserTab, garden: Str) -> Bool { saved_text(tab) == "\"{garden}\"" }
+
 pub fn saved_garden(tab: BrowserTab) -> Garden {
-  text = tab.stored(:local, "garden") else panic("a garden has been saved")
+  text = saved_text(tab) else panic("a garden has been saved")
   spelling.read(text.replace(`"`, "")) else panic("what's saved is a garden")
 }
 
