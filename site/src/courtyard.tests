@@ -1,7 +1,7 @@
 import test_tabs { css, wait }
+import ./pixels { color_at, looks }
 import ./player {
-  arrive, arrive_at_empty, canvas, has_saved, link_to, looks, point, saved_garden, spot_of, stroke,
-  tally,
+  arrive, arrive_at_empty, canvas, has_saved, link_to, point, saved_garden, spot_of, stroke, tally,
 }
 import ./rules/garden { Cover }
 import ./rules/grid
@@ -179,12 +179,10 @@ test "a picture that's been repainted in parts matches one that's painted afresh
   wait(1s)
   spots = List.filled_by(40, i => spot_of(tab, 3 + i % 20, 9 + i / 20 * 3))
     + [spot_of(tab, 19, 13, height: -32.0)]
-  before = spots.map(spot => tab.color_at(canvas(), spot.x, spot.y))
+  before = spots.map(spot => color_at(tab, spot))
   tab.reload()
   tab.type("Steps taken", "0")
   tab.hover(css("h1"))
   wait(1s)
-  for i, spot in spots {
-    expect (tab.color_at(canvas(), spot.x, spot.y).r - before[i].r).abs() <= 3
-  }
+  for i, spot in spots { expect (color_at(tab, spot).r - before[i].r).abs() <= 3 }
 }

@@ -1,9 +1,8 @@
 import random
 import test_tabs { BrowserTab, css, wait }
 import vectors { vec2 }
-import ./player {
-  arrive, arrive_at_empty, canvas, finish, link_to, looks, looks_raked, spot_of, stroke, text_of,
-}
+import ./pixels { color_at, looks, looks_raked, shows_jacket }
+import ./player { arrive, arrive_at_empty, canvas, finish, link_to, spot_of, stroke, text_of }
 import ./rules/garden { Cover }
 import ./rules/grid { Cell, Point }
 import ./rules/route
@@ -64,7 +63,7 @@ test "the edge between raked and smooth gravel is soft" {
   reds = [0, halfway, steps.size].map(taken => {
     tab.type("Steps taken", "{taken}")
     wait(1s)
-    spots.map(spot => F64(tab.color_at(canvas(), spot.x, spot.y).r))
+    spots.map(spot => F64(color_at(tab, spot).r))
   })
 
   // How raked each spot looks, of those where it's easy to tell.
@@ -172,25 +171,22 @@ test "the gardener is drawn where his route has got to" {
   for taken in [200, 120] {
     tab.type("Steps taken", "{taken}")
     wait(1s)
-
-    // His jacket is the only blue thing on the gravel.
     for at in [200, 120] {
       cell = steps[at].from
       spot = spot_of(tab, grid.column_of(cell), grid.row_of(cell), height: 35.0)
-      color = tab.color_at(canvas(), spot.x, spot.y)
-      expect (color.b > color.r + 30) == (at == taken)
+      expect shows_jacket(tab, spot) == (at == taken)
     }
   }
 }
 
 // Sends him to a cell of the garden that has one tall stone, and looks for his jacket at some
 // spots.
-fn shows_jacket(tab: BrowserTab, column: Int, row: Int, spots: [Point]) -> Bool {
+fn shows_when_sent_to(tab: BrowserTab, column: Int, row: Int, spots: [Point]) -> Bool {
   steps = route.plan(garden_of([(:tall, 12, 11)]))
   taken = steps.find_where(step => step.from == grid.cell_at(column, row))
   tab.type("Steps taken", "{taken else panic("he goes everywhere")}")
   wait(1s)
-  spots.map(spot => tab.color_at(canvas(), spot.x, spot.y)).any(color => color.b > color.r + 30)
+  spots.any(spot => shows_jacket(tab, spot))
 }
 
 test "the gardener is painted over a stone that he's in front of, and under one that he's behind" {
@@ -201,7 +197,7 @@ test "the gardener is painted over a stone that he's in front of, and under one 
   side = List.filled_by(21, i => spot_of(tab, 12, 11, height: F64(i * 5 - 10)) + vec2(10.0, 0.0))
   size = tab.bounding_box(canvas())
   middle = List.filled_by(17, i => vec2(size.width * 0.52, size.height * F64(48 + i) / 100.0))
-  expect shows_jacket(tab, 13, 12, side) and not shows_jacket(tab, 13, 10, side)
+  expect shows_when_sent_to(tab, 13, 12, side) and not shows_when_sent_to(tab, 13, 10, side)
   tab.click(css("#seat-middle"))
-  expect shows_jacket(tab, 12, 13, middle) and not shows_jacket(tab, 12, 9, middle)
+  expect shows_when_sent_to(tab, 12, 13, middle) and not shows_when_sent_to(tab, 12, 9, middle)
 }

@@ -1,6 +1,6 @@
 // What a player does in the courtyard, for the page tests. Columns and rows are counted from 0, so
 // each is one less than the page announces.
-import test_tabs { BrowserTab, TestColor, css, open_blank_tab, wait }
+import test_tabs { BrowserTab, css, open_blank_tab }
 import ./picture/camera { Camera }
 import ./rules/garden { Garden }
 import ./rules/grid { Point }
@@ -41,10 +41,13 @@ pub fn finish(tab: BrowserTab) {
   tab.type("Steps taken", tab.attribute("Steps taken", "max") else "")
 }
 
+// How many of the canvas's pixels there are to a unit of the picture's frame.
+pub fn scale_of(tab: BrowserTab) -> F64 { tab.bounding_box(canvas()).width / camera.frame_width }
+
 // Where a cell is on the canvas, or something that's this high above it.
 pub fn spot_of(tab: BrowserTab, column: Int, row: Int, height: F64 = 0.0) -> Point {
   place = Camera.overhead.project(grid.center_of(grid.cell_at(column, row)), height: height)
-  place * (tab.bounding_box(canvas()).width / camera.frame_width)
+  place * scale_of(tab)
 }
 
 pub fn point(tab: BrowserTab, column: Int, row: Int, height: F64 = 0.0) {
@@ -87,32 +90,4 @@ pub fn has_saved(tab: BrowserTab, garden: Str) -> Bool { saved_text(tab) == "\"{
 pub fn saved_garden(tab: BrowserTab) -> Garden {
   text = saved_text(tab) else panic("a garden has been saved")
   spelling.read(text.replace(`"`, "")) else panic("what's saved is a garden")
-}
-
-// The average color round a cell's center, which evens out the furrows and the grain.
-pub fn color_of(tab: BrowserTab, column: Int, row: Int) -> TestColor {
-  place = spot_of(tab, column, row)
-  colors = List.filled_by(8, i => tab.color_at(canvas(), place.x, place.y + F64(i - 4)))
-  TestColor {
-    r: colors.sum(it => it.r) / 8,
-    g: colors.sum(it => it.g) / 8,
-    b: colors.sum(it => it.b) / 8,
-  }
-}
-
-// Only a finished line has a sunlit side.
-pub fn looks_raked(tab: BrowserTab, column: Int, row: Int) -> Bool {
-  spot = spot_of(tab, column, row)
-  any i in -5..=5 { tab.color_at(canvas(), spot.x, spot.y + F64(i)).r > 228 }
-}
-
-pub type Looks = gravel | moss | stone
-
-// What the picture shows at a cell, once the pointer is out of the way.
-pub fn looks(tab: BrowserTab, column: Int, row: Int) -> Looks {
-  tab.hover(css("h1"))
-  wait(1s)
-  color = color_of(tab, column, row)
-  if color.g > color.r + 8 and color.g > color.b + 25 { return :moss }
-  if color.r > 175 { :gravel } else { :stone }
 }

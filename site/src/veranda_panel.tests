@@ -1,6 +1,7 @@
 import test_tabs { BrowserTab, TestColor, css, wait }
 import ./player {
-  arrive, arrive_at_empty, canvas, link_to, point, set_stones, spot_of, stroke, tally, text_of,
+  arrive, arrive_at_empty, canvas, link_to, point, scale_of, set_stones, spot_of, stroke, tally,
+  text_of,
 }
 import ./rules/samples { empty }
 import ./rules/sight { Seat }
@@ -52,7 +53,7 @@ test "a hidden stone gets a shut eye in the color of the seat that misses it" {
   set_stones(tab, [(:low, 4, 5), (:tall, 4, 11)])
 
   // The left seat's eye is blue, and goes above the stone and to its left.
-  scale = tab.bounding_box(canvas()).width / 1440.0
+  scale = scale_of(tab)
   top = spot_of(tab, 4, 5, height: 36.0)
   (x, y) = (top.x - 27.0 * scale, top.y - 24.0 * scale)
   for (seat, is_marked) in [("#seat-left", true), ("#seat-right", false)] {
@@ -187,7 +188,7 @@ test "pointing at the garden shuts an eye over each hidden stone, for just the s
   tab.type("Steps taken", "0")
   point(tab, 8, 14)
   wait(1s)
-  scale = tab.bounding_box(canvas()).width / 1440.0
+  scale = scale_of(tab)
   colors = [(63, 95, 148), (194, 86, 47), (125, 74, 124)]
   for pair, column in [4, 12, 20] {
     top = spot_of(tab, column, 5, height: 36.0)
@@ -212,7 +213,7 @@ test "a stone that shows only a sliver isn't counted, and gets that seat's shut 
     point(tab, 3, 14)
     wait(1s)
     top = spot_of(tab, column, row, height: height)
-    eye = tab.color_at(canvas(), top.x, top.y - 24.0 * tab.bounding_box(canvas()).width / 1440.0)
+    eye = tab.color_at(canvas(), top.x, top.y - 24.0 * scale_of(tab))
     expect (eye.r, eye.g, eye.b) == (194, 86, 47)
     tab.close()
   }

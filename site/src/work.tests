@@ -1,9 +1,10 @@
 import test_tabs { BrowserTab, TestColor, css, wait }
 import vectors { vec2 }
 import ./picture/camera
+import ./pixels { are_alike, color_at, colors_along, jacket_near, looks, looks_raked, stands_at }
 import ./player {
-  arrive, arrive_at_empty, canvas, finish, link_to, looks, looks_raked, point, save_from_other_tab,
-  saved_text, spot_of, stroke, tally, text_of,
+  arrive, arrive_at_empty, canvas, finish, link_to, point, save_from_other_tab, saved_text,
+  scale_of, spot_of, stroke, tally, text_of,
 }
 import ./rules/model
 import ./rules/samples { empty, garden_of }
@@ -25,31 +26,6 @@ fn steps_on_slider(tab: BrowserTab) -> Int {
   tab.value("Steps taken").to_int() else panic("the slider has a number")
 }
 
-// His jacket is the only blue thing on the gravel. One of the two spots may be on his belt.
-fn stands_at(tab: BrowserTab, cell: grid.Cell) -> Bool {
-  [35.0, 50.0].any(height => {
-    spot = spot_of(tab, grid.column_of(cell), grid.row_of(cell), height: height)
-    color = tab.color_at(canvas(), spot.x, spot.y)
-    color.b > color.r + 30
-  })
-}
-
-// The spots that show his jacket, along a line across the picture.
-fn jacket_near(tab: BrowserTab, cell: grid.Cell) -> List<grid.Point> {
-  middle = spot_of(tab, grid.column_of(cell), grid.row_of(cell), height: 45.0)
-  List
-    .filled_by(41, i => middle + vec2(F64(2 * i - 40), 0.0))
-    .filter(spot => tab.color_at(canvas(), spot.x, spot.y).r < 70)
-}
-
-fn looks_raked_from(tab: BrowserTab, viewpoint: camera.Camera, column: Int, row: Int) -> Bool {
-  scale = tab.bounding_box(canvas()).width / camera.frame_width
-  center = grid.center_of(grid.cell_at(column, row))
-  List
-    .filled_by(17, i => viewpoint.project(center + vec2(0.0, F64(i - 8))) * scale)
-    .any(spot => tab.color_at(canvas(), spot.x, spot.y).r > 225)
-}
-
 test "a stone spoils just the gravel round it, from above and from each seat" {
   set_time_limit(120s)
   tab = arrive_at_finished(empty)
@@ -63,7 +39,8 @@ test "a stone spoils just the gravel round it, from above and from each seat" {
     tab.click(css("#seat-{seat.name}"))
     wait(1s)
     viewpoint = camera.from_seat(seat, [Stone { shape: :low, cell: 257 }])
-    expect looks_raked_from(tab, viewpoint, 12, 12) and not looks_raked_from(tab, viewpoint, 9, 11)
+    expect looks_raked(tab, 12, 12, viewpoint: viewpoint)
+    expect not looks_raked(tab, 9, 11, viewpoint: viewpoint)
   }
 
   finish(tab)
@@ -296,21 +273,6 @@ test "with reduced motion, the repair is shown finished, and he's never seen to 
   }
 }
 
-fn colors_along(tab: BrowserTab, rows: [Int]) -> List<Int> {
-  tab.hover(css("h1"))
-  wait(1s)
-  rows.flat_map(row => {
-    (from, to) = (spot_of(tab, 0, row), spot_of(tab, 16, row))
-    List
-      .filled_by(30, i => from.mix(to, F64(i) / 29.0))
-      .map(it => tab.color_at(canvas(), it.x, it.y).r)
-  })
-}
-
-fn are_alike(a: [Int], b: [Int]) -> Bool {
-  every i in 0..a.size { (a[i] - b[i]).abs() <= 3 }
-}
-
 test "gravel that's cut off loses its lines and grows moss, until a slab lets him in" {
   set_time_limit(120s)
   tab = arrive_at_finished("g19-s1-g281-m24-g75")
@@ -476,12 +438,12 @@ fn is_tint(color: TestColor) -> Bool { 13 < color.r - color.g < 32 and 140 < col
 fn tinted(tab: BrowserTab, cells: Set<Cell>, viewpoint: camera.Camera = :overhead) -> Set<Cell> {
   tab.hover(css("h1"))
   wait(300ms)
-  scale = tab.bounding_box(canvas()).width / camera.frame_width
+  scale = scale_of(tab)
 
   // These two spots are clear of the dots that show his way, and his belt can't cover both.
   cells.filter(cell => [-14.0, 14.0].all(aside => {
     spot = viewpoint.project(grid.center_of(cell) + vec2(aside, aside / 2.0)) * scale
-    is_tint(tab.color_at(canvas(), spot.x, spot.y))
+    is_tint(color_at(tab, spot))
   }))
 }
 
