@@ -37,6 +37,12 @@ pub fn arrive_at_empty() -> BrowserTab {
   tab
 }
 
+pub fn arrive_at_finished(garden: Str) -> BrowserTab {
+  tab = arrive(address: link_to(garden))
+  finish(tab)
+  tab
+}
+
 pub fn finish(tab: BrowserTab) {
   tab.type("Steps taken", tab.attribute("Steps taken", "max") else "")
 }
@@ -75,6 +81,12 @@ pub fn set_stones(tab: BrowserTab, stones: [(Shape, Int, Int)]) {
 
 pub fn text_of(tab: BrowserTab, selector: Str) -> Text { tab.texts(css(selector)).join(" | ") }
 pub fn tally(tab: BrowserTab) -> Text { text_of(tab, ".tally") }
+
+pub fn raked(tab: BrowserTab) -> Text { text_of(tab, ".raked").replace(" raked", "") }
+
+pub fn steps_on_slider(tab: BrowserTab) -> Int {
+  tab.value("Steps taken").to_int() else panic("the slider has a number")
+}
 
 pub fn is_asking(tab: BrowserTab) -> Bool { tab.count(css("dialog[open]")) == 1 }
 
