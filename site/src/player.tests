@@ -4,6 +4,7 @@ import test_tabs { BrowserTab, css, open_blank_tab }
 import ./picture/camera { Camera }
 import ./rules/garden { Garden }
 import ./rules/grid { Point }
+import ./rules/samples { one_stone, shared }
 import ./rules/spelling
 import ./rules/stones { Shape }
 
@@ -40,6 +41,13 @@ pub fn arrive_at_empty() -> BrowserTab {
 pub fn arrive_at_finished(garden: Str) -> BrowserTab {
   tab = arrive(address: link_to(garden))
   finish(tab)
+  tab
+}
+
+// The player has one stone saved, and visits a shared garden, where the gardener waits at the gate.
+pub fn follow_link() -> BrowserTab {
+  tab = arrive(address: link_to(shared), saved: one_stone)
+  tab.type("Steps taken", "0")
   tab
 }
 
@@ -88,6 +96,7 @@ pub fn steps_on_slider(tab: BrowserTab) -> Int {
   tab.value("Steps taken").to_int() else panic("the slider has a number")
 }
 
+pub fn is_visiting(tab: BrowserTab) -> Bool { tab.is_visible("Back to mine") }
 pub fn is_asking(tab: BrowserTab) -> Bool { tab.count(css("dialog[open]")) == 1 }
 
 pub fn save_from_other_tab(tab: BrowserTab, garden: Str) {

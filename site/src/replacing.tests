@@ -1,3 +1,4 @@
+// Start over and Keep this instead, which ask before they replace the player's own garden.
 import test_tabs { BrowserTab, css, wait }
 import ./player {
   arrive, arrive_at_empty, has_saved, is_asking, link_to, save_from_other_tab, stroke, tally,
