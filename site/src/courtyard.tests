@@ -5,7 +5,7 @@ import ./player {
 }
 import ./rules/garden { Cover }
 import ./rules/grid
-import ./rules/samples { empty }
+import ./rules/samples { empty, one_stone }
 import ./rules/stones { Shape, Stone }
 import ./toolbar
 
@@ -148,6 +148,17 @@ test "a stone that's refused says why, and a press on the wall sets nothing" {
   tab.pointer_up()
   tab.right_click(canvas())
   expect tally(tab) == "0 stones, 0 islands"
+}
+
+test "a stone is refused if another is in its way, or there are fifteen already" {
+  set_time_limit(120s)
+  tab = arrive(address: link_to(one_stone))
+  stroke(tab, "Flat", [(13, 11)])
+  expect tab.is_visible("There's another stone in the way.") and tally(tab) == "1 stone, 1 island"
+  tab.visit(link_to(empty + List.filled_by(15, i => "-L{50 + i}").join("")))
+  stroke(tab, "Low", [(7, 10)])
+  expect tab.is_visible("Fifteen stones are as many as this garden holds.")
+  expect tally(tab) == "15 stones, 1 island"
 }
 
 test "a second finger is ignored, and a touch that's interrupted is taken back" {

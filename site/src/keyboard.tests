@@ -1,6 +1,6 @@
 import test_tabs { BrowserTab, css }
 import ./player { arrive, arrive_at_empty, canvas, has_saved, point, tally, text_of }
-import ./rules/samples { empty }
+import ./rules/samples { empty, one_stone }
 
 with test_tabs
 
@@ -70,4 +70,22 @@ test "the keys take a seat and pause the gardener, but not while the help is ope
     and tab.has_text(css(".help p"), "Rake here")
   press_all(tab, "s r escape")
   expect tab.is_visible("Carry on") and not tab.is_visible("Stand up")
+}
+
+test "sitting down puts down the stone that the keys are carrying, as one step to undo" {
+  set_time_limit(120s)
+  tab = arrive(saved: one_stone)
+  point(tab, 12, 11)
+  tab.focus(canvas())
+  press_all(tab, "enter left")
+  for seat in ["left", "middle", "right"] {
+    tab.press("s")
+    expect tab.name_of(canvas()) == "The courtyard, from the {seat} seat"
+    expect has_saved(tab, "{empty}-T286")
+  }
+
+  tab.press("s")
+  expect tab.name_of(canvas()) == "The courtyard"
+  tab.click("Undo")
+  expect has_saved(tab, one_stone)
 }

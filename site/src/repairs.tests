@@ -92,6 +92,22 @@ test "a change leaves him where he stood, even in midstride" {
   expect stood.size > 3 and jacket_near(tab, cell) == stood
 }
 
+test "a cell that's half raked as a change comes is unraked" {
+  set_time_limit(120s)
+  tab = arrive(address: link_to(empty))
+  tab.type("Steps taken", "100")
+  expect raked(tab) == "85 of 399"
+
+  // A step takes 222 milliseconds.
+  tab.set_frame_rate(60)
+  tab.click("Carry on")
+  wait(170ms)
+  tab.click("Pause")
+  expect steps_on_slider(tab) == 100
+  stroke(tab, "Low", [(7, 3)])
+  expect raked(tab) == "85 of 398"
+}
+
 test "he's put back at the gate if his cell is covered, or cut off" {
   set_time_limit(120s)
   tab = arrive_at_finished(empty)
@@ -186,6 +202,15 @@ test "wild moss stays just as it is, while its gravel is cut off" {
   expect are_alike(colors_along(tab, [14]), mossy)
   tab.click("Rake again")
   expect are_alike(colors_along(tab, [14]), mossy)
+}
+
+test "the slider takes back no wild moss" {
+  set_time_limit(120s)
+  tab = arrive_at_finished("g19-s1-g280-m25-g75")
+  mossy = colors_along(tab, [14])
+  expect raked(tab) == "299 of 299" and looks(tab, 8, 14) == :moss
+  tab.type("Steps taken", "0")
+  expect raked(tab) == "0 of 299" and colors_along(tab, [14]) == mossy
 }
 
 test "a repaired garden looks just like one that was raked in one go" {

@@ -43,6 +43,20 @@ test "a double click on Cancel sets no stone, but a click there a second later d
   expect has_saved(tab, "{one_stone}-N344")
 }
 
+test "a button shields its place even if a key pressed it" {
+  set_time_limit(120s)
+  tab = arrive_at("/")
+  tab.click("Start over")
+  place = middle_of(tab, "Cancel")
+  tab.press("enter")
+  wait(150ms)
+  press_picture(tab, place)
+  expect not is_asking(tab) and has_saved(tab, one_stone)
+  wait(1s)
+  press_picture(tab, place)
+  expect has_saved(tab, "{one_stone}-N344")
+}
+
 test "a double click on Replace it leaves an empty courtyard, and one step to undo" {
   set_time_limit(120s)
   tab = arrive_at("/")

@@ -24,6 +24,13 @@ test "each seat counts the stones that it can see, and marks the ones that it ca
   expect counts(tab) == "3 of 3 seen | 3 of 3 seen | 3 of 3 seen"
 }
 
+test "the garden that README.md links to has four stones, which are one from the middle seat" {
+  set_time_limit(120s)
+  tab = arrive(address: "/?garden=g19-s1-g380-M364-L43-L166-L265")
+  expect tally(tab) == "4 stones, 4 islands"
+  expect counts(tab) == "4 of 4 seen | 1 of 4 seen | 4 of 4 seen"
+}
+
 test "a player sits on a cushion, where nothing can be set, and stands to use a tool" {
   set_time_limit(120s)
   tab = arrive_at_empty()

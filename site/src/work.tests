@@ -10,6 +10,13 @@ import ./rules/samples { empty, garden_of }
 
 with test_tabs
 
+test "as the page opens, he's already two thirds of the way through his work" {
+  set_time_limit(120s)
+  tab = arrive(address: link_to(empty))
+  expect steps_on_slider(tab) == 279 and tab.attribute("Steps taken", "max") == "419"
+  expect raked(tab) == "264 of 399" and tab.is_visible("Pause")
+}
+
 test "he comes by himself after two seconds, and repairs what was spoiled" {
   set_time_limit(120s)
   tab = arrive_at_finished(empty)
@@ -70,6 +77,36 @@ test "he stands still through a gesture that changes nothing, and then carries o
   expect steps_on_slider(tab) == taken and tab.is_visible("He's waiting until you're done.")
   wait(1100ms)
   expect steps_on_slider(tab) > taken
+}
+
+test "during a gesture, the button's key only ends a pause" {
+  set_time_limit(120s)
+  tab = arrive(address: link_to(empty))
+  tab.type("Steps taken", "100")
+  expect tab.is_visible("Carry on")
+  cell = Raking.of(garden_of([])).steps[100].from
+  tab.click("Low")
+  point(tab, 7, 3)
+  tab.pointer_down()
+  tab.press("r")
+  wait(3s)
+  expect stands_at(tab, cell) and steps_on_slider(tab) == 0 and tab.is_visible("Rake")
+  tab.pointer_up()
+  wait(1900ms)
+  expect stands_at(tab, cell) and steps_on_slider(tab) == 0 and tab.is_visible("Rake")
+  wait(1100ms)
+  expect steps_on_slider(tab) > 0 and tab.is_visible("Pause")
+}
+
+test "a press that's refused isn't a gesture, and doesn't stop him" {
+  set_time_limit(120s)
+  tab = arrive(address: link_to(empty))
+  taken = steps_on_slider(tab)
+  stroke(tab, "Flat", [(0, 8)])
+  expect tab.is_visible("That stone is too wide to stand so near the edge.")
+  expect tab.is_visible("Pause") and tab.is_disabled("Undo")
+  wait(1s)
+  expect steps_on_slider(tab) > taken + 2
 }
 
 test "the button puts down a stone that the keys are carrying, and sends him at once" {
