@@ -8,8 +8,10 @@ with open_tab(FLAGS) as tab:
     slide_to(tab, 1)
     expect_recovery(tab, "a finished garden")
     assert tab.text(".raked") == "356 of 356 raked"
-    tab.click(".tool:nth-child(8)")
-    tab.click_at(310, 280)
+
+    # A press still acts on what's under it.
+    tab.choose_tool("Clear")
+    tab.click_cell(310, 280, "Row 6, column 6: mountain stone")
     assert tab.text(".tally").startswith("6 stones") and "-M" not in tab.saved()
     slide_to(tab, 1)
     tab.click("#seat-left")

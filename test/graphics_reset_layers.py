@@ -6,11 +6,11 @@ from support.graphics import FLAGS, expect_picture, expect_recovery, picture, re
 # This has something on every layer: wild moss in a corner, slabs, kept lines, footprints and marks.
 with open_tab(FLAGS) as tab:
     tab.open(1400, 900, garden="g4-m1-g14-s1-g9-m1-g20-m5-g150-s3-g192-T287")
-    tab.click(".tool:nth-child(1)")
-    tab.click_at(800, 480)
+    tab.choose_tool("Low")
+    tab.click_cell(800, 480, "Row 14, column 21: gravel")
     slide_to(tab, 0.3)
-    tab.click(".tool:nth-child(9)")
-    tab.click_at(880, 260)
+    tab.choose_tool("Rake here")
+    tab.click_cell(880, 260, "Row 4, column 24: gravel")
     slide_to(tab, 0.05)
 
     # Changes build up paint on the floor's half-covered edge pixels, and a new view starts without it.

@@ -2,9 +2,7 @@
 """A player who has zoomed in until the picture fills the screen can get out, and keeps their garden."""
 import time
 
-from support.chromium import open_tab
-
-ONE_STONE = "g19-s1-g380-T287"
+from support.chromium import ONE_STONE, open_tab
 
 
 def slide(tab, *fingers):
@@ -46,8 +44,10 @@ def zoom_in_on_picture(tab, scale):
 for width, height, scale in [(844, 390, 2), (390, 844, 4)]:
     with open_tab() as tab:
         tab.open(width, height, garden=ONE_STONE, is_phone=True)
-        x, y = width / scale / 2, height / scale / 2
         zoom_in_on_picture(tab, scale)
+
+        # Two fingers close in on the screen's middle, from opposite corners. Both land on the gravel.
+        x, y = width / scale / 2, height / scale / 2
         slide(tab, (0.4 * x, 0.6 * y, 0.9 * x, 0.9 * y), (1.6 * x, 1.4 * y, 1.1 * x, 1.1 * y))
         assert tab.saved() == ONE_STONE, f"a pinch saved {tab.saved()}"
         assert tab.text(".tally") == "1 stone, 1 island" and not tab.run(IS_FILLED_BY_PICTURE)

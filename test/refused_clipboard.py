@@ -1,8 +1,6 @@
 #!/usr/bin/env python3
 """If the browser won't let the page write to the clipboard, a dialog shows the link instead."""
-from support.chromium import open_tab
-
-ONE_STONE = "g19-s1-g380-T287"
+from support.chromium import ONE_STONE, open_tab
 
 with open_tab() as tab:
     tab.open(1400, 900, garden=ONE_STONE)

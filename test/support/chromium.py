@@ -13,6 +13,7 @@ import threading
 import time
 
 TIME_LIMIT = 300
+ONE_STONE = "g19-s1-g380-T287"
 
 
 class Tab:
@@ -83,9 +84,22 @@ class Tab:
         for kind in ["mousePressed", "mouseReleased"]:
             self.send("Input.dispatchMouseEvent", type=kind, x=x, y=y, button="left", clickCount=1)
 
-    def click(self, selector):
-        box = self.box(selector)
+    def click_middle(self, box):
         self.click_at(box["x"] + box["width"] / 2, box["y"] + box["height"] / 2)
+
+    def click(self, selector):
+        self.click_middle(self.box(selector))
+
+    def choose_tool(self, name):
+        tool = f"[...document.querySelectorAll('.tool')].find(it => it.textContent == {name!r})"
+        self.click_middle(self.run(f"{tool}.getBoundingClientRect().toJSON()"))
+
+    def click_cell(self, x, y, announced):
+        """Clicks a pixel of the window, once the page has said which cell that is, and what's on it."""
+        self.point_at(x, y)
+        self.run("new Promise(requestAnimationFrame)")
+        assert self.text(".cursor") == announced, self.text(".cursor")
+        self.click_at(x, y)
 
     def colors(self, box, every=1):
         """What the screen shows in a box, as the red, green and blue of every so many pixels."""
