@@ -1,12 +1,10 @@
 // How far the gardener has got, and what he has left to do.
 import widgets/toasts
 import ./frames
-import ./picture/gardener
+import ./outing { Outing }
 import ./picture/wild_moss { Growth }
 import ./rules/garden { Garden }
 import ./rules/grid { Cell }
-import ./rules/raking { Raking }
-import ./rules/route { Step }
 import ./rules/spoiling
 import ./studio
 
@@ -21,14 +19,9 @@ pub type Phase = waiting | standing_by | raking | paused | finished | shut_out
 // What he does about any gravel that's left to rake.
 type Intent = work | wait_for_quiet | wait_for_button
 
-// The last outing that he set out on, how he stood then, and how many of its steps he has taken.
-// Changing the garden leaves these alone, so undoing the change brings all his work back.
-var outing = Frozen.of(Raking.of(studio.current))
-var first_pose = gardener.pose_at(@outing, 0.0)
-var walked = 0.0
-
-// The steps that he took on outings that calls cut short, whose footprints stay.
-var earlier_steps: List<Step> = []
+// The last outing that he set out on. Changing the garden leaves it alone, so undoing the change
+// brings all his work back.
+var last = Outing.from_gate(studio.current)
 
 // The wild moss that had grown when he last set out, or the garden last came to rest.
 var grown: Growth = Map()
@@ -39,23 +32,20 @@ var called_in: Garden? = none
 var intent = Intent.wait_for_quiet
 pub var is_hurrying = false
 
-pub live worked_on = @outing.garden
-live steps_walked = @walked.floor().to_int_clamped(0, @outing.steps.size)
-live is_current = spoiling.changed_cells(@worked_on, studio.current).is_empty()
+pub live worked_on = @last.plan.garden
+live needs_repair = not spoiling.changed_cells(@worked_on, studio.current).is_empty()
 
-// After a change, this is the outing that he has yet to set out on.
-pub live plan = if @is_current { @outing } else { Frozen.of(plan_repair()) }
-pub live progress = if @is_current { @walked } else { 0.0 }
-pub live steps_taken = @progress.floor().to_int_clamped(0, @plan.steps.size)
+// The outing that's shown. After a change, that's the repair, which he has yet to set out on.
+live shown = if @needs_repair { @last.after_change(studio.current) } else { @last }
+
+pub live plan = @shown.plan
+pub live progress = @shown.progress
+pub live steps_taken = @shown.steps_taken()
+pub live pose = @shown.pose()
+pub live trodden = @shown.trodden()
 pub live phase = current_phase()
-pub live pose = current_pose()
 pub live growth = current_growth()
-pub live trodden = if @is_current { @earlier_steps + @outing.steps[..@steps_walked] } else { [] }
 pub live marks = marks_left()
-
-fn plan_repair() -> Raking {
-  @outing.after_change(studio.current, @steps_walked, @outing.cell_at(@walked))
-}
 
 fn marks_left() -> List<Cell> {
   if @called_in != studio.current { return [] }
@@ -67,47 +57,39 @@ fn current_phase() -> Phase {
     return if @plan.raked_after(@steps_taken) == 0 { :shut_out } else { :finished }
   }
 
-  if @is_current and @intent == :work { return :raking }
+  if not @needs_repair and @intent == :work { return :raking }
   if @progress == 0.0 and @plan.start == grid.gate { return :waiting }
   if @intent == :wait_for_button { :paused } else { :standing_by }
 }
 
-// A change may catch him in midstride. He stays like that, and eases out of it as he sets out.
-fn current_pose() -> gardener.Pose {
-  is_put_back = not @is_current and @plan.start != @outing.cell_at(@walked)
-  if is_put_back or @plan.steps.is_empty() { return gardener.pose_at(@plan, 0.0) }
-  @first_pose.mix(gardener.pose_at(@outing, @walked), min(2.0 * @walked, 1.0))
-}
+// How far wild moss has grown during the last outing.
+live stages_so_far = wild_moss.stages_after(@last.plan, @last.steps_taken())
 
 fn current_growth() -> Growth {
-  was_cut_off = Set.of(@outing.cut_off)
-  so_far = wild_moss.stages_after(@outing, @steps_walked)
+  was_cut_off = Set.of(@last.plan.cut_off)
   least = wild_moss.stages_after(@plan, @steps_taken)
   Map.of(@plan.cut_off, cell => {
-    stages = if was_cut_off.has(cell) { max(so_far, least) } else { least }
+    stages = if was_cut_off.has(cell) { max(@stages_so_far, least) } else { least }
     (cell, max(@grown.get(cell) else 0, stages))
   })
 }
 
 // The moss in the garden that he last worked on is remembered too, since Undo may bring it back.
 fn remember_growth() {
-  var known = @grown.filter((cell, _) => @outing.cut_off.has(cell))
+  var known = @grown.filter((cell, _) => @last.plan.cut_off.has(cell))
   for cell, stages in @growth { known[cell] = stages }
   @grown = known
 }
 
-fn set_out(progress: F64) {
+// Every outing is begun or taken up here, so that none takes back wild moss that has grown.
+fn set_out(take outing: Outing) {
   @grown = @growth
-  if not @is_current { (@outing, @first_pose, @earlier_steps) = (@plan, @pose, []) }
-  @walked = progress
+  @last = outing
 }
 
-fn smooth_everything() {
-  @grown = @growth
-  @outing = Frozen.of(Raking.of(studio.current))
-  @first_pose = gardener.pose_at(@outing, 0.0)
-  @earlier_steps = []
-  @walked = 0.0
+fn set_out_at(progress: F64) {
+  set_out(@shown)
+  @last.go_to(progress)
 }
 
 pub fn start_or_pause() {
@@ -120,19 +102,16 @@ pub fn start_or_pause() {
   was_raking = @phase == :raking
   match @phase {
     :shut_out => return
-    :finished => smooth_everything()
-    else => set_out(@progress)
+    :finished => set_out(Outing.from_gate(studio.current))
+    else => set_out(@shown)
   }
 
   @intent = if was_raking { :wait_for_button } else { :work }
 }
 
 pub fn call_to(cell: Cell) {
-  answer = @plan.after_call(studio.current.middle_of(cell), @steps_taken, @plan.cell_at(@progress))
-  called = answer else return toasts.show("There's nothing to rake there.")
-  @grown = @growth
-  (@outing, @first_pose, @earlier_steps) = (Frozen.of(called), @pose, @trodden)
-  @walked = 0.0
+  answer = @shown.after_call(studio.current.middle_of(cell))
+  set_out(answer else return toasts.show("There's nothing to rake there."))
   @called_in = studio.current
   @intent = :work
 }
@@ -140,7 +119,7 @@ pub fn call_to(cell: Cell) {
 pub fn skip_to(steps: Int) {
   // A second finger can get here in the middle of a gesture.
   if studio.editor.is_busy() { studio.finish() }
-  set_out(F64(steps.clamp(0, @plan.steps.size)))
+  set_out_at(F64(steps))
   @intent = if steps < @plan.steps.size { :wait_for_button } else { :wait_for_quiet }
 }
 
@@ -149,7 +128,7 @@ pub fn toggle_hurry() { @is_hurrying = not @is_hurrying }
 // Someone who'd rather that nothing moved finds the work finished instead.
 fn set_out_unasked(progress: F64) {
   is_still = Window.matches_media("(prefers-reduced-motion: reduce)")
-  set_out(if is_still { F64(@plan.steps.size) } else { progress })
+  set_out_at(if is_still { F64(@plan.steps.size) } else { progress })
   @intent = :work
 }
 
@@ -175,6 +154,6 @@ task rake {
   loop {
     seconds = await frames.next_frame(edit last_frame)
     pace = if @is_hurrying { hurried_steps_a_second } else { steps_a_second }
-    @walked = min(@walked + pace * seconds, F64(@outing.steps.size))
+    @last.go_to(@last.progress + pace * seconds)
   }
 }
