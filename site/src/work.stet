@@ -3,7 +3,6 @@ import widgets/toasts
 import ./frames
 import ./outing { Outing }
 import ./picture/wild_moss { Growth }
-import ./rules/garden { Garden }
 import ./rules/grid { Cell }
 import ./rules/spoiling
 import ./studio
@@ -16,8 +15,8 @@ const patience = 2s
 
 pub type Phase = waiting | standing_by | raking | paused | finished | shut_out
 
-// What he does about any gravel that's left to rake.
-type Intent = work | wait_for_quiet | wait_for_button
+// What he does about any gravel that's left to rake. As the page opens, he's found at work.
+type Intent = be_found_at_work | work | wait_for_quiet | wait_for_button
 
 // The last outing that he set out on. Changing the garden leaves it alone, so undoing the change
 // brings all his work back.
@@ -26,10 +25,8 @@ var last = Outing.from_gate(studio.current)
 // The wild moss that had grown when he last set out, or the garden last came to rest.
 var grown: Growth = Map()
 
-// The garden as it was when he was called, until a change to it drops the marks for good.
-var called_in: Garden? = none
-
-var intent = Intent.wait_for_quiet
+var shows_marks = false
+var intent = Intent.be_found_at_work
 pub var is_hurrying = false
 
 pub live worked_on = @last.plan.garden
@@ -48,7 +45,7 @@ pub live growth = current_growth()
 pub live marks = marks_left()
 
 fn marks_left() -> List<Cell> {
-  if @called_in != studio.current { return [] }
+  if not @shows_marks { return [] }
   @plan.marked.difference(@plan.finished_after(@steps_taken)).keys()
 }
 
@@ -75,7 +72,10 @@ fn current_growth() -> Growth {
 }
 
 // The moss in the garden that he last worked on is remembered too, since Undo may bring it back.
-fn remember_growth() {
+task remember_growth {
+  run while not studio.editor.is_busy()
+  restart on studio.current
+
   var known = @grown.filter((cell, _) => @last.plan.cut_off.has(cell))
   for cell, stages in @growth { known[cell] = stages }
   @grown = known
@@ -112,8 +112,21 @@ pub fn start_or_pause() {
 pub fn call_to(cell: Cell) {
   answer = @shown.after_call(studio.current.middle_of(cell))
   set_out(answer else return toasts.show("There's nothing to rake there."))
-  @called_in = studio.current
   @intent = :work
+  keep_marks()
+}
+
+// The marks go as soon as the garden changes, and come back only if that gesture puts it back.
+action keep_marks() {
+  restart if running
+
+  unchanged = copy studio.current
+  while studio.current == unchanged {
+    @shows_marks = true
+    await until studio.current != unchanged
+    @shows_marks = false
+    await until studio.current == unchanged or not studio.editor.is_busy()
+  }
 }
 
 pub fn skip_to(steps: Int) {
@@ -132,20 +145,16 @@ fn set_out_unasked(progress: F64) {
   @intent = :work
 }
 
+// Each gesture or change stops him, and he comes again once the garden has been left alone.
 task come_by_himself {
   restart on studio.current, studio.editor.is_busy(), studio.gestures_begun
 
+  if @intent == :be_found_at_work { return set_out_unasked(F64(@plan.steps.size * 2 / 3)) }
   if @intent == :work { @intent = :wait_for_quiet }
   if studio.editor.is_busy() { return }
-  if @called_in != studio.current { @called_in = none }
-  remember_growth()
   await sleep(patience)
   if @intent == :wait_for_quiet and @steps_taken < @plan.steps.size { set_out_unasked(@progress) }
 }
-
-// A visitor finds him already at work. This has to start after the task above, which would stop
-// him.
-task greet_visitor { set_out_unasked(F64(@plan.steps.size * 2 / 3)) }
 
 task rake {
   run while @phase == :raking
