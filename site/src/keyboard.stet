@@ -2,7 +2,6 @@
 import widgets/shortcuts { Command }
 import ./rules/grid { Cell }
 import ./rules/sight { Seat }
-import ./sound
 import ./studio { Choice }
 import ./toolbar
 import ./work
@@ -64,14 +63,19 @@ fn move_cursor(across: Int, down: Int) {
 }
 
 // A stone that's already there is carried until the next press. Anything else is done at once.
-fn use_tool() {
+action use_tool() {
+  queue if running
+
   if studio.editor.is_busy() { return studio.finish() }
   cell = studio.cursor else return move_cursor(0, 0)
   :arrange(tool) = studio.choice else return work.call_to(cell)
   picks_up = tool is :set(_) and studio.current.stone_on(cell) is not none
   studio.begin(tool, cell)
   if picks_up { return }
-  sound.knock_before_letting_go()
+
+  // A task would miss a gesture that ended in the event that began it, so the gardener wouldn't
+  // stop, and the stone wouldn't knock. This wait is over before the browser takes any more input.
+  await next_draw()
   studio.finish()
 }
 

@@ -49,11 +49,6 @@ task knock {
   Speaker.play(:knock)
 }
 
-// The task never sees a stone that's let go in the event that set it, so call this in between.
-pub fn knock_before_letting_go() {
-  if @is_on and @carried_to is not none { Speaker.play(:knock) }
-}
-
 pub data WebAudio {}
 
 pub WebAudio is Speaker {

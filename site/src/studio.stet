@@ -29,9 +29,6 @@ pub live is_visiting = @left_at_home is not none
 pub var editor = Editor(garden_to_open())
 pub var choice: Choice = :arrange(:set(:leaning))
 
-// The keys can begin and end a gesture in one event, and this is how a task hears of it.
-pub var gestures_begun = 0
-
 // The cell that the player is pointing at.
 pub var cursor: Cell? = none
 
@@ -88,7 +85,6 @@ pub fn point_at(cell: Cell?) {
 pub fn begin(tool: Tool, cell: Cell) {
   finish()
   @editor.begin(tool, cell) catch refusal { toasts.show(refusal.message) }
-  if @editor.is_busy() { @gestures_begun += 1 }
 
   // A stone is carried by its middle, whichever of its cells it was picked up by.
   @cursor = @editor.carried()?.cell else cell

@@ -147,7 +147,7 @@ fn set_out_unasked(progress: F64) {
 
 // Each gesture or change stops him, and he comes again once the garden has been left alone.
 task come_by_himself {
-  restart on studio.current, studio.editor.is_busy(), studio.gestures_begun
+  restart on studio.current, studio.editor.is_busy()
 
   if @intent == :be_found_at_work { return set_out_unasked(F64(@plan.steps.size * 2 / 3)) }
   if @intent == :work { @intent = :wait_for_quiet }
