@@ -5,6 +5,7 @@ import ./courtyard { Courtyard }
 import ./gardener_panel { GardenerPanel }
 import ./keyboard
 import ./requests_panel { RequestsPanel }
+import ./seats
 import ./sharing { VisitNotice }
 import ./sound { Speaker, WebAudio }
 import ./studio
@@ -26,8 +27,8 @@ view Page() {
       <div class="picture">
         <Courtyard/>
         <Tally/>
-        if studio.seat is not none {
-          <button class="stand" on.click={studio.stand_up()}>"Stand up"</button>
+        if seats.taken is not none {
+          <button class="stand" on.click={seats.stand_up()}>"Stand up"</button>
         }
       </div>
       <Toolbar/>

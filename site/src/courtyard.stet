@@ -2,6 +2,7 @@
 import browser
 import vectors { vec2 }
 import ./frames
+import ./hand
 import ./keyboard
 import ./picture/camera { Camera, frame_height, frame_width }
 import ./picture/marks { SightLine }
@@ -10,6 +11,7 @@ import ./picture/rocks
 import ./picture/scenery
 import ./rules/grid { Cell, Point }
 import ./rules/stones { Stone }
+import ./seats
 import ./second_click
 import ./studio
 import ./work
@@ -26,7 +28,7 @@ var canvas_width = 0
 var graphics_resets = 0
 var is_zoomed_in = false
 
-live viewpoint = if studio.seat is some(seat) {
+live viewpoint = if seats.taken is some(seat) {
   camera.from_seat(seat, studio.current.stones)
 } else {
   Camera.overhead
@@ -43,16 +45,16 @@ live scene = Scene {
   pose: work.pose,
   growth: work.growth,
   marked: work.marks,
-  hint: studio.hint,
+  hint: hand.hint,
   sight_lines: @sight_lines,
 }
 
 // Pointing at a seat shows all its lines. Pointing at the garden shows just those that are blocked.
 fn lines_to_show() -> List<SightLine> {
-  if studio.seat is not none { return [] }
+  if seats.taken is not none { return [] }
   lines = studio.survey.sights.flat_map(sight => marks.sight_lines(sight, studio.current.stones))
-  if studio.considered_seat is some(seat) { return lines.filter(line => line.seat == seat) }
-  lines.filter(line => studio.cursor is not none and not line.is_seen)
+  if seats.considered is some(seat) { return lines.filter(line => line.seat == seat) }
+  lines.filter(line => hand.cursor is not none and not line.is_seen)
 }
 
 fn place_of(event: PointerEvent) -> Point { vec2(event.x, event.y) * (frame_width / event.width) }
@@ -64,7 +66,7 @@ fn target_at(place: Point) -> Cell? {
 
 // The stone that a press would take, by its body or by the ground that it covers.
 fn stone_at(place: Point) -> Stone? {
-  if not studio.takes_stones { return none }
+  if not hand.takes_stones { return none }
   stones = studio.current.stones
   if rocks.stone_at(stones, place) is some(stone) { return stone }
   cell = try floor_at(place)
@@ -77,42 +79,42 @@ fn floor_at(place: Point) -> Cell? {
 }
 
 fn press(event: PointerEvent) {
-  if event.button != 0 or @grip is not none or studio.seat is not none { return }
+  if event.button != 0 or @grip is not none or seats.taken is not none { return }
   if second_click.is_on_vanished_button(event) { return }
   place = place_of(event)
-  if scenery.seat_at(place) is some(seat) { return studio.sit(seat) }
+  if scenery.seat_at(place) is some(seat) { return seats.sit(seat) }
   target = target_at(place) else return
   @grip = Grip { pointer: event.id, start: camera.ground_at(place), stone: stone_at(place) }
-  match studio.choice {
-    :arrange(tool) => studio.begin(tool, target)
+  match hand.choice {
+    :arrange(tool) => hand.begin(tool, target)
     :call => work.call_to(target)
   }
 }
 
 fn move(event: PointerEvent) {
-  if studio.seat is not none { return }
+  if seats.taken is not none { return }
   held = @grip else return hover(place_of(event))
   if held.pointer != event.id { return }
   ground = camera.ground_at(place_of(event))
-  stone = held.stone else return studio.point_at(grid.cell_under(ground))
+  stone = held.stone else return hand.point_at(grid.cell_under(ground))
   if studio.editor.carried() is not none {
-    studio.point_at(grid.cell_under(grid.center_of(stone.cell) + ground - held.start))
+    hand.point_at(grid.cell_under(grid.center_of(stone.cell) + ground - held.start))
   } else if (ground - held.start).length() > slip {
     @grip = Grip { ..held, stone: none }
-    for point in [held.start, ground] { studio.point_at(grid.cell_under(point)) }
+    for point in [held.start, ground] { hand.point_at(grid.cell_under(point)) }
   }
 }
 
 // A stone that's being carried with the keys doesn't follow the mouse.
 fn hover(place: Point) {
   if studio.editor.is_busy() { return }
-  studio.point_at(target_at(place))
-  studio.consider(scenery.seat_at(place))
+  hand.point_at(target_at(place))
+  seats.consider(scenery.seat_at(place))
 }
 
 fn leave() {
-  studio.consider(none)
-  if not studio.editor.is_busy() { studio.point_at(none) }
+  seats.consider(none)
+  if not studio.editor.is_busy() { hand.point_at(none) }
 }
 
 fn lose_focus() {
@@ -124,7 +126,7 @@ fn release(event: PointerEvent, is_canceled: Bool) {
   if @grip?.pointer != event.id { return }
   @grip = none
   if is_canceled { studio.cancel() } else { studio.finish() }
-  if event.touch { studio.point_at(none) }
+  if event.touch { hand.point_at(none) }
 }
 
 task follow_zoom {
@@ -181,14 +183,14 @@ pub view Courtyard() {
     on.keydown={keyboard.press_on_courtyard(event)}
     on.blur={lose_focus()}
     aria-label={
-      if studio.seat is some(seat) {
+      if seats.taken is some(seat) {
         "The courtyard, from the {seat.name} seat"
       } else {
         "The courtyard"
       }
     }
-    class.inviting={studio.seat is none and studio.considered_seat is not none}
-    class.grasping={studio.hint is some(:grasp(_))}
+    class.inviting={seats.taken is none and seats.considered is not none}
+    class.grasping={hand.hint is some(:grasp(_))}
     class.zoomed={@is_zoomed_in}
     on.pointerdown={press(event)}
     on.pointermove={move(event)}
@@ -197,5 +199,5 @@ pub view Courtyard() {
     on.pointerleave={leave()}
     on.mount={await keep_painted(element)}
   ></canvas>
-  <p class="cursor sr-only" aria-live="polite">{studio.cursor.map(keyboard.describe) else ""}</p>
+  <p class="cursor sr-only" aria-live="polite">{hand.cursor.map(keyboard.describe) else ""}</p>
 }

@@ -1,8 +1,9 @@
 // The page's shortcuts, and the keys that work on the courtyard while it has the focus.
 import widgets/shortcuts { Command }
+import ./hand { Choice }
 import ./rules/grid { Cell }
-import ./rules/sight { Seat }
-import ./studio { Choice }
+import ./seats
+import ./studio
 import ./toolbar
 import ./work
 
@@ -27,23 +28,17 @@ fn tool_commands() -> List<Command<Shortcut>> {
 
 pub fn press_shortcut(event: KeyEvent) {
   match @listener.press(event, @commands) else return {
-    :choose(choice) => studio.choose(choice)
+    :choose(choice) => hand.choose(choice)
     :rake => work.start_or_pause()
-    :next_seat => take_next_seat()
-    :escape => if studio.editor.is_busy() { studio.cancel() } else { studio.stand_up() }
+    :next_seat => seats.sit_in_next()
+    :escape => if studio.editor.is_busy() { studio.cancel() } else { seats.stand_up() }
     :undo => studio.undo()
     :redo => studio.redo()
   }
 }
 
-// After the last seat, the player stands up again.
-fn take_next_seat() {
-  next = if studio.seat is some(seat) { Int(seat) + 1 } else { 0 }
-  studio.sit(Seat.all.get(next) else return studio.stand_up())
-}
-
 pub fn press_on_courtyard(event: KeyEvent) {
-  if studio.seat is not none or event.ctrl or event.alt or event.meta { return }
+  if seats.taken is not none or event.ctrl or event.alt or event.meta { return }
   match event.key {
     "ArrowLeft" => move_cursor(-1, 0)
     "ArrowRight" => move_cursor(1, 0)
@@ -58,8 +53,8 @@ pub fn press_on_courtyard(event: KeyEvent) {
 
 // The first key only shows the cursor, in the middle of the courtyard.
 fn move_cursor(across: Int, down: Int) {
-  cell = studio.cursor else return studio.point_at(grid.cell_at(grid.columns / 2, grid.rows / 2))
-  studio.point_at(grid.cell_at(grid.column_of(cell) + across, grid.row_of(cell) + down))
+  cell = hand.cursor else return hand.point_at(grid.cell_at(grid.columns / 2, grid.rows / 2))
+  hand.point_at(grid.cell_at(grid.column_of(cell) + across, grid.row_of(cell) + down))
 }
 
 // A stone that's already there is carried until the next press. Anything else is done at once.
@@ -67,10 +62,10 @@ action use_tool() {
   queue if running
 
   if studio.editor.is_busy() { return studio.finish() }
-  cell = studio.cursor else return move_cursor(0, 0)
-  :arrange(tool) = studio.choice else return work.call_to(cell)
+  cell = hand.cursor else return move_cursor(0, 0)
+  :arrange(tool) = hand.choice else return work.call_to(cell)
   picks_up = tool is :set(_) and studio.current.stone_on(cell) is not none
-  studio.begin(tool, cell)
+  hand.begin(tool, cell)
   if picks_up { return }
 
   // A task would miss a gesture that ended in the event that began it, so the gardener wouldn't

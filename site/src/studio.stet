@@ -1,21 +1,15 @@
-// The garden that's being arranged, and the player's hand in it.
+// The garden that's being arranged.
 import json
 import router
 import storage
 import widgets/dialog
 import widgets/toasts
-import ./picture/marks { Hint }
 import ./rules/editor { Editor, Tool }
 import ./rules/garden { Garden }
 import ./rules/grid { Cell }
 import ./rules/requests
-import ./rules/sight { Seat }
 import ./rules/spelling
 import ./rules/starter
-import ./rules/stones { Stone }
-
-// What a press is for. Calling the gardener isn't an edit, so the editor never hears of it.
-pub type Choice = arrange(Tool) | call
 
 live saved =
   storage.slot("garden", "", from_text: readable_spelling, on.outside_change: follow_other_tab())
@@ -27,18 +21,8 @@ var left_at_home: Editor? = linked_garden().map(_ => Editor(own_garden()))
 // own.
 pub live is_visiting = @left_at_home is not none
 pub var editor = Editor(garden_to_open())
-pub var choice: Choice = :arrange(:set(:leaning))
-
-// The cell that the player is pointing at.
-pub var cursor: Cell? = none
-
-// The seat that the player is sitting in, and the one that only has the pointer or the focus.
-pub var seat: Seat? = none
-pub var considered_seat: Seat? = none
-
 pub live current = @editor.garden
 pub live survey = requests.survey(@current)
-pub live hint = hint_at_cursor()
 
 // Between gestures, a reload would bring back just the garden that's shown.
 tested claim if not @editor.is_busy() { @current == garden_to_open() }
@@ -46,49 +30,12 @@ tested claim if not @editor.is_busy() { @current == garden_to_open() }
 // The garden that they'll come home to is the one that's saved.
 tested claim if @left_at_home is some(own) { not own.is_busy() and own.garden == own_garden() }
 
-fn hint_at_cursor() -> Hint? {
-  if @editor.carried() is some(stone) { return Hint.grasp(stone) }
-  cell = try @cursor
-  if @takes_stones and @current.stone_on(cell) is some(index) {
-    stone = @current.stones[index]
-    return if @choice == :call { Hint.single_out(stone) } else { Hint.grasp(stone) }
-  }
-
-  :arrange(:set(shape)) = @choice else return Hint.lay(cell)
-  stone = Stone { shape, cell }
-  if @current.refusal_of(stone) is none { Hint.set(stone) } else { Hint.refuse(stone) }
-}
-
-// Whether a press on a stone is meant for that stone, and not for the ground behind it.
-pub live takes_stones = @choice is :arrange(:set(_) | :lay(:gravel)) | :call
-
-pub fn choose(choice: Choice) {
-  finish()
-  @choice = choice
-  stand_up()
-}
-
-pub fn sit(seat: Seat) {
-  finish()
-  @seat = seat
-  @cursor = none
-}
-
-pub fn stand_up() { @seat = none }
-pub fn consider(seat: Seat?) { @considered_seat = seat }
-
-pub fn point_at(cell: Cell?) {
-  @cursor = cell
-  if cell is some(target) { @editor.move_to(target) }
-}
-
 pub fn begin(tool: Tool, cell: Cell) {
   finish()
   @editor.begin(tool, cell) catch refusal { toasts.show(refusal.message) }
-
-  // A stone is carried by its middle, whichever of its cells it was picked up by.
-  @cursor = @editor.carried()?.cell else cell
 }
+
+pub fn move_to(cell: Cell) { @editor.move_to(cell) }
 
 pub fn finish() {
   @editor.finish()

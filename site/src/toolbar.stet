@@ -1,12 +1,13 @@
 // The things to set in the garden, the call for the gardener, and the buttons for undoing.
 import icons { Icon }
+import ./hand { Choice }
 import ./help { HelpButton }
 import ./picture/rocks
 import ./rules/editor { Tool }
 import ./rules/stones { Shape }
 import ./sharing { ShareButton }
 import ./sound { SoundButton }
-import ./studio { Choice }
+import ./studio
 
 pub const tools: List<Tool> =
   Shape.all.map(shape => Tool.set(shape)) + [Tool.lay(:moss), Tool.lay(:slab), Tool.lay(:gravel)]
@@ -39,10 +40,10 @@ pub view Toolbar() {
       for i, choice in choices key i {
         <button
           class="plain tool"
-          aria-pressed={studio.choice == choice}
+          aria-pressed={hand.choice == choice}
           data-tip={tip_of(choice)}
           data-tip-keys="{i + 1}"
-          on.click={studio.choose(choice)}
+          on.click={hand.choose(choice)}
         >
           <Sample choice={choice}/>
           {title_of(choice)}

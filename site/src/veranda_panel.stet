@@ -7,6 +7,7 @@ import ./picture/scenery
 import ./rules/grid { Point }
 import ./rules/sight { Sight }
 import ./rules/stones { Stone }
+import ./seats
 import ./studio
 
 pub view VerandaPanel() {
@@ -20,18 +21,18 @@ pub view VerandaPanel() {
 }
 
 view SeatButton(sight: Sight) {
-  live is_taken = studio.seat == sight.seat
+  live is_taken = seats.taken == sight.seat
 
   <button
     class="plain seat"
     id="seat-{sight.seat.name}"
     style.--seat={scenery.color_of(sight.seat)}
     aria-pressed={@is_taken}
-    on.click={if @is_taken { studio.stand_up() } else { studio.sit(sight.seat) }}
-    on.pointerenter={studio.consider(sight.seat)}
-    on.pointerleave={studio.consider(none)}
-    on.focus={studio.consider(sight.seat)}
-    on.blur={studio.consider(none)}
+    on.click={if @is_taken { seats.stand_up() } else { seats.sit(sight.seat) }}
+    on.pointerenter={seats.consider(sight.seat)}
+    on.pointerleave={seats.consider(none)}
+    on.focus={seats.consider(sight.seat)}
+    on.blur={seats.consider(none)}
   >
     <Glimpse sight={sight} stones={studio.current.stones}/>
     <span class="caption">
