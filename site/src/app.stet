@@ -11,6 +11,7 @@ import ./sound { Speaker, WebAudio }
 import ./studio
 import ./toolbar { Toolbar }
 import ./veranda_panel { VerandaPanel }
+import ./visit
 
 with Speaker = WebAudio {}
 
@@ -21,7 +22,7 @@ view Page() {
       <p>
         "Press the gravel to set a stone, or drag one. The gardener will find a way to rake around it."
       </p>
-      if studio.is_visiting { <VisitNotice/> }
+      if visit.is_under_way { <VisitNotice/> }
     </header>
     <div class="stage">
       <div class="picture">

@@ -4,13 +4,13 @@ import vectors { vec2 }
 import ./picture/camera
 import ./pixels { are_alike, color_at, colors_along, jacket_near, looks_raked, stands_at }
 import ./player {
-  arrive, arrive_at_empty, arrive_at_finished, canvas, finish, link_to, point, raked, saved_text,
-  scale_of, spot_of, steps_on_slider, stroke, tally, text_of,
+  arrive, arrive_at_empty, arrive_at_finished, canvas, finish, follow_link, has_saved, link_to,
+  point, raked, saved_text, scale_of, spot_of, steps_on_slider, stroke, tally, text_of,
 }
 import ./rules/grid { Cell }
 import ./rules/model
 import ./rules/raking { Raking }
-import ./rules/samples { empty, garden_of }
+import ./rules/samples { empty, garden_of, one_stone }
 import ./rules/sight { Seat }
 import ./rules/spelling
 
@@ -277,6 +277,19 @@ test "the marks of a call outlast all but a change to the garden, and Rake again
     are_kept = event is :pause | :refusal | :empty_gesture | :escape
     expect tinted(tab, some_marks).size == if are_kept { 3 } else { 0 }
   }
+}
+
+test "going Back drops the marks, and going Forward doesn't bring them back" {
+  set_time_limit(120s)
+  tab = follow_link()
+  tab.click("Back to mine")
+  call(tab, 3, 5)
+  tab.click("Pause")
+  marked = marks_at(one_stone, 3, 5)
+  expect not tinted(tab, marked).is_empty()
+  tab.back()
+  tab.forward()
+  expect has_saved(tab, one_stone) and tinted(tab, marked).is_empty()
 }
 
 test "the tint of a call shows from each seat" {

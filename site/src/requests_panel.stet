@@ -6,6 +6,7 @@ import widgets/tabs
 import widgets/toasts
 import ./rules/requests { Condition, Request }
 import ./studio
+import ./visit
 
 // A request stays granted once the garden has moved on.
 data Granted is Json { requests: List<Request> = [] }
@@ -13,7 +14,7 @@ data Granted is Json { requests: List<Request> = [] }
 live granted = storage.slot("granted", Granted {})
 
 // A stone that's only passing through the right place doesn't count, and nor does a friend's work.
-live counts = not studio.editor.is_busy() and not studio.is_visiting
+live counts = not studio.editor.is_busy() and not visit.is_under_way
 live met = Request.all.filter(request => @counts and request.is_met(studio.survey))
 
 fn is_granted(request: Request) -> Bool { @granted.value.requests.has(request) }

@@ -1,10 +1,12 @@
-// Sending a garden to a friend as a link, and visiting one.
+// The button that copies a link to the garden, and the notice that's shown during a visit.
 import browser
 import icons { Icon }
 import widgets/dialog
 import widgets/toasts
+import ./replacing
 import ./rules/spelling
 import ./studio
+import ./visit
 
 pub view ShareButton() {
   var uncopied_link: Text? = none
@@ -40,7 +42,7 @@ pub view ShareButton() {
 pub view VisitNotice() {
   <div class="visit">
     <span>"You're visiting a shared garden. Your own is safe."</span>
-    <button class="small" on.click={studio.go_home()}>"Back to mine"</button>
-    <button class="small" on.click={studio.keep_visited()}>"Keep this instead"</button>
+    <button class="small" on.click={visit.go_home()}>"Back to mine"</button>
+    <button class="small" on.click={replacing.keep_visited()}>"Keep this instead"</button>
   </div>
 }

@@ -3,6 +3,7 @@ import icons { Icon }
 import ./hand { Choice }
 import ./help { HelpButton }
 import ./picture/rocks
+import ./replacing
 import ./rules/editor { Tool }
 import ./rules/stones { Shape }
 import ./sharing { ShareButton }
@@ -72,7 +73,7 @@ pub view Toolbar() {
       <button
         class="ghost"
         data-tip="Empty the courtyard. You can undo this."
-        on.click={studio.start_over()}
+        on.click={replacing.start_over()}
       >
         "Start over"
       </button>
