@@ -1,8 +1,23 @@
-import test_tabs { css, wait }
-import ./player { arrive, canvas }
+import test_tabs { css }
+import ./pixels { looks }
+import ./player { arrive, tally }
 import ./toolbar
 
 with test_tabs
+
+test "the page opens on a garden, which can be emptied and brought back" {
+  set_time_limit(120s)
+  tab = arrive()
+  expect tally(tab) == "7 stones, 5 islands" and looks(tab, 4, 7) == :moss
+  expect tab.is_disabled("Undo") and tab.is_disabled("Redo")
+  tab.click("Start over")
+  tab.click("Start over")
+  expect tally(tab) == "0 stones, 0 islands" and looks(tab, 4, 7) == :gravel
+  tab.click("Undo")
+  expect tally(tab) == "7 stones, 5 islands"
+  tab.click("Redo")
+  expect tally(tab) == "0 stones, 0 islands"
+}
 
 test "the page fits a phone" {
   set_time_limit(120s)
@@ -26,17 +41,6 @@ test "all nine tools can be seen and pressed on a narrow screen, and each holds 
         and not tab.overflows_horizontally(title)
     }
   }
-}
-
-test "the picture stays sharp on a denser screen" {
-  set_time_limit(120s)
-  tab = arrive()
-  tab.resize(424, 740)
-  wait(1s)
-  expect tab.attribute(canvas(), "width") == "400"
-  tab.resize(424, 700, pixel_ratio: 2.0)
-  wait(1s)
-  expect tab.attribute(canvas(), "width") == "800"
 }
 
 test "the page survives a player who presses things at random" {

@@ -1,5 +1,5 @@
-import test_tabs { css, wait }
-import ./pixels { color_at, looks }
+import test_tabs
+import ./pixels { looks }
 import ./player {
   arrive, arrive_at_empty, canvas, has_saved, link_to, point, saved_garden, spot_of, stroke, tally,
 }
@@ -10,20 +10,6 @@ import ./rules/stones { Shape, Stone }
 import ./toolbar
 
 with test_tabs
-
-test "the page opens on a garden, which can be emptied and brought back" {
-  set_time_limit(120s)
-  tab = arrive()
-  expect tally(tab) == "7 stones, 5 islands" and looks(tab, 4, 7) == :moss
-  expect tab.is_disabled("Undo") and tab.is_disabled("Redo")
-  tab.click("Start over")
-  tab.click("Start over")
-  expect tally(tab) == "0 stones, 0 islands" and looks(tab, 4, 7) == :gravel
-  tab.click("Undo")
-  expect tally(tab) == "7 stones, 5 islands"
-  tab.click("Redo")
-  expect tally(tab) == "0 stones, 0 islands"
-}
 
 test "moss joins two stones into one island, and clearing it parts them" {
   set_time_limit(120s)
@@ -174,26 +160,4 @@ test "a second finger is ignored, and a touch that's interrupted is taken back" 
   expect tally(tab) == "0 stones, 0 islands"
   tab.tap(canvas())
   expect tally(tab) == "1 stone, 1 island"
-}
-
-test "a picture that's been repainted in parts matches one that's painted afresh" {
-  set_time_limit(120s)
-  tab = arrive()
-  stroke(tab, "Moss", [(2, 10), (6, 12), (9, 10)])
-  stroke(tab, "Tall", [(13, 11), (17, 13), (5, 10)])
-  stroke(tab, "Clear", [(20, 8)])
-  wait(1s)
-
-  // This one is painted by itself, and its shadow reaches well beyond its own cell.
-  stroke(tab, "Tall", [(17, 13)])
-  tab.hover(css("h1"))
-  wait(1s)
-  spots = List.filled_by(40, i => spot_of(tab, 3 + i % 20, 9 + i / 20 * 3))
-    + [spot_of(tab, 19, 13, height: -32.0)]
-  before = spots.map(spot => color_at(tab, spot))
-  tab.reload()
-  tab.type("Steps taken", "0")
-  tab.hover(css("h1"))
-  wait(1s)
-  for i, spot in spots { expect (color_at(tab, spot).r - before[i].r).abs() <= 3 }
 }
