@@ -132,7 +132,7 @@ fn tinted(tab: BrowserTab, cells: Set<Cell>, viewpoint: camera.Camera = :overhea
   wait(300ms)
   scale = scale_of(tab)
 
-  // These two spots are clear of the dots that show his way, and his belt can't cover both.
+  // These two spots are clear of the dots that show his next steps, and his belt can't cover both.
   cells.filter(cell => [-14.0, 14.0].all(aside => {
     spot = viewpoint.project(grid.center_of(cell) + vec2(aside, aside / 2.0)) * scale
     is_tint(color_at(tab, spot))
@@ -336,7 +336,7 @@ test "his footprints stay through a call, but not through a change or Rake again
     tab.click("Rake again")
   }
 
-  // At the slider's start, there are no dots to show his way.
+  // At the slider's start, there are no dots to show his next steps.
   for steps in ["1", "0"] { tab.type("Steps taken", steps) }
   expect are_alike(colors_of_footprints(tab), smooth)
 }

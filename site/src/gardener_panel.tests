@@ -56,7 +56,7 @@ test "the edge between raked and smooth gravel is soft" {
   steps = route.plan(garden_of([]))
   halfway = steps.find_where(step => step.is_raking and grid.row_of(step.from) == 7) else 0
 
-  // This is at the far end of the row from him, beyond the dots that show his way ahead.
+  // This is at the far end of the row from him, beyond the dots that show his next steps.
   column = if grid.column_of(steps[halfway].from) < 12 { 22 } else { 3 }
   (from, to) = (spot_of(tab, column, 7), spot_of(tab, column, 8))
   spots = List.filled_by(25, i => from.mix(to, F64(i) / 24.0))

@@ -1,5 +1,5 @@
 // The tool that the player has chosen, and the cell that they're pointing at.
-import ./picture/marks { Hint }
+import ./picture/guides { Hint }
 import ./rules/editor { Tool }
 import ./rules/grid { Cell }
 import ./rules/stones { Stone }

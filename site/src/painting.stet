@@ -4,7 +4,7 @@ import ./display
 import ./frames
 import ./hand
 import ./picture/camera { Camera, frame_height, frame_width }
-import ./picture/marks { SightLine }
+import ./picture/guides { SightLine }
 import ./picture/painter { Painter, Scene }
 import ./seats
 import ./studio
@@ -34,7 +34,7 @@ live scene = Scene {
 // Pointing at a seat shows all its lines. Pointing at the garden shows just those that are blocked.
 fn lines_to_show() -> List<SightLine> {
   if seats.taken is not none { return [] }
-  lines = studio.survey.sights.flat_map(sight => marks.sight_lines(sight, studio.current.stones))
+  lines = studio.survey.sights.flat_map(sight => guides.sight_lines(sight, studio.current.stones))
   if seats.considered is some(seat) { return lines.filter(line => line.seat == seat) }
   lines.filter(line => hand.cursor is not none and not line.is_seen)
 }

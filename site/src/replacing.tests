@@ -41,7 +41,7 @@ test "starting over asks first, and Escape leaves the garden as it was" {
   expect has_saved(tab, one_stone)
 }
 
-test "starting over doesn't ask on a first visit, or in a shared garden" {
+test "starting over doesn't ask a new player, or in a shared garden" {
   set_time_limit(120s)
   tab = arrive()
   tab.click("Start over")

@@ -3,9 +3,9 @@ import ../rules/lanes { Lane }
 import ../rules/raking { Raking }
 import ../rules/route { Step }
 import ./brush { Brush }
+import ./footprints
 import ./gravel
 import ./pattern { Pattern }
-import ./traces
 
 // How long the pattern takes to settle round a change.
 const reforming_seconds = 0.55
@@ -47,7 +47,7 @@ pub fn Ground.update(edit self, trodden: [Step], seconds: F64) {
   if trodden.size < @steps_painted { @smooth() }
   for step in trodden[@steps_painted..] {
     is_on_gravel = @lanes[step.from] != :island
-    if is_on_gravel and not step.is_raking { traces.paint_footprints(@layer, step) }
+    if is_on_gravel and not step.is_raking { footprints.paint(@layer, step) }
   }
 
   @steps_painted = trodden.size

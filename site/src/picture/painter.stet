@@ -9,8 +9,8 @@ import ./camera { Camera }
 import ./gardener
 import ./gravel
 import ./ground { Ground }
+import ./guides { Hint, SightLine }
 import ./handiwork { Handiwork }
-import ./marks { Hint, SightLine }
 import ./planting
 import ./rocks
 import ./scenery
@@ -82,15 +82,18 @@ pub fn Painter.paint(edit self, scene: Scene, seconds: F64) {
   @screen.lay_over(@ground.layer)
   @wild_moss.paint(@screen, scene.growth)
   @screen.lay_over(@handiwork.layer)
-  marks.paint_tint(@screen, scene.marked)
+  guides.paint_tint(@screen, scene.marked)
   @screen.lay_over(@planting)
-  if @screen.camera is :overhead { marks.paint_way_ahead(@screen, scene.raking, scene.progress) }
-  for line in scene.sight_lines { marks.paint_sight_line(@screen, line) }
-  if scene.hint is some(hint) { marks.paint_place(@screen, hint) }
+  if @screen.camera is :overhead {
+    guides.paint_steps_ahead(@screen, scene.raking, scene.progress)
+  }
+
+  for line in scene.sight_lines { guides.paint_sight_line(@screen, line) }
+  if scene.hint is some(hint) { guides.paint_place(@screen, hint) }
   @paint_standing(scene.pose)
-  if scene.hint is some(hint) { marks.paint_ghost(@screen, hint) }
+  if scene.hint is some(hint) { guides.paint_ghost(@screen, hint) }
   for line in scene.sight_lines {
-    if not line.is_seen { marks.paint_shut_eye(@screen, line) }
+    if not line.is_seen { guides.paint_shut_eye(@screen, line) }
   }
 }
 

@@ -76,7 +76,7 @@ fn fill_shapes(brush: Brush, color: Str, outlines: [List<Point>], shift: Point) 
   )
 }
 
-// The lighter shades only grow in patches, which makes the moss look mounded.
+// The lighter shades only grow here and there, which makes the moss look mounded.
 fn trace_tufts(brush: Brush, cell: Cell, shade: Int, edge: field.Field) {
   mounds = perlin.Noise { grid_spacing: 70.0, seed: 4 }
   var rng = random.stream(shade, cell)

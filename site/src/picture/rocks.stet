@@ -116,10 +116,10 @@ fn paint_weathering(brush: Brush, shape: Shape, edit rng: Rng) {
   }
 
   for color in ["#d3d9b455", "#8fa25a55", "#11131122"] {
-    patch = chance.near(edit rng, middle, reach * 0.6)
+    cluster = chance.near(edit rng, middle, reach * 0.6)
     for _ in 0..14 {
       size = chance.between(edit rng, 0.7, 2.4)
-      brush.oval(color, chance.near(edit rng, patch, 14.0), size, size)
+      brush.oval(color, chance.near(edit rng, cluster, 14.0), size, size)
     }
   }
 }

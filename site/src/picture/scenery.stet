@@ -74,7 +74,7 @@ fn paint_hills(brush: Brush, color: Str, seed: u64, height: F64) {
   brush.fill(color, ridge + [vec2(frame_width, frame_height), vec2(0.0, frame_height)])
 }
 
-// The edge of the roof that the visitor is sitting under.
+// The edge of the roof that the player is sitting under.
 fn paint_eaves(brush: Brush) {
   for i in 0..=20 {
     x = F64(i) * frame_width / 20.0

@@ -106,7 +106,7 @@ pub spec fn is_walk(cells: [Cell]) -> Bool {
 
 // The shortest walk over open cells between two positions in the order, with both its ends. There
 // is one as long as all the cells up to those two are open, since they're joined through the start.
-pub fn Flood.way(self, open: Set<Cell>, from: Size, to: Size) -> List<Cell> {
+pub fn Flood.walk_between(self, open: Set<Cell>, from: Size, to: Size) -> List<Cell> {
   proved require from < @order.size and to < @order.size
   proved require every i in 0..=max(from, to) { open.has(@order[i].cell) }
   claim result.first() == @order[from].cell and result.last() == @order[to].cell
@@ -127,13 +127,13 @@ pub fn Flood.way(self, open: Set<Cell>, from: Size, to: Size) -> List<Cell> {
     search.advance(0)
   }
 
-  search.way_back()
+  search.walk_back()
 }
 
 pub fn Flood.newest(self) -> Cell { @order[@order.size - 1].cell }
 
 // The walk from the newest cell back to the start.
-pub fn Flood.way_back(self) -> List<Cell> {
+pub fn Flood.walk_back(self) -> List<Cell> {
   claim result.first() == @newest() and result.last() == @order[0].cell
   claim is_walk(result) and every cell in result { @open.has(cell) }
   claim terminates

@@ -1,4 +1,4 @@
-// A slow model of what a change spoils, of the gardener's way and of a call, from the tickets'
+// A slow model of what a change spoils, of the gardener's way and of a call, from the rules'
 // words. It measures between the cells' centers, so that it shares nothing with the floods.
 import ./garden { Garden }
 import ./grid { Cell, cell_count, gate }

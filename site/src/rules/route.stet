@@ -224,12 +224,12 @@ fn rake_backward(garden: Garden, reach: Flood, open: Set<Cell>, first: Size) -> 
 
     link = reach.order[next]
     if not garden.shows(link.cell, :gravel) { continue }
-    trail.walk(reach.way(trail.unfinished, here, next))
+    trail.walk(reach.walk_between(trail.unfinished, here, next))
     trail.rake_toward(reach.order[link.parent].cell)
     here = link.parent
   }
 
-  trail.walk(reach.way(trail.unfinished, here, 0))
+  trail.walk(reach.walk_between(trail.unfinished, here, 0))
   trail.steps
 }
 

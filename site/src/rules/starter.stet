@@ -1,4 +1,4 @@
-// The garden that a first visit opens on.
+// The garden that a new player finds.
 import ./garden { Garden }
 import ./grid { cell_at }
 import ./stones { Shape, Stone }

@@ -143,7 +143,7 @@ fn cheapest_walk(garden: Garden, finished: Set<Cell>, goals: Set<Cell>) -> List<
     search.advance(choice)
   }
 
-  search.way_back()
+  search.walk_back()
 }
 
 // A cell costs the same from any side, so the links are compared by the cells that they come from.

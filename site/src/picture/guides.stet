@@ -41,7 +41,7 @@ fn hexagon_of(cell: Cell) -> List<Point> {
 }
 
 // A line of dots shows the next few steps that the gardener has in mind.
-pub fn paint_way_ahead(brush: Brush, raking: Raking, progress: F64) {
+pub fn paint_steps_ahead(brush: Brush, raking: Raking, progress: F64) {
   if progress <= 0.0 { return }
   for i in 2..30 {
     ahead = ((progress * 2.0).floor() + F64(i)) / 2.0
