@@ -5,6 +5,7 @@ import ./frames
 import ./hand
 import ./picture/camera { Camera, frame_height, frame_width }
 import ./picture/guides { SightLine }
+import ./picture/handiwork
 import ./picture/painter { Painter, Scene }
 import ./seats
 import ./studio
@@ -16,17 +17,19 @@ live viewpoint = if seats.taken is some(seat) {
   Camera.overhead
 }
 
+live shares_finished = handiwork.shares_finished(work.plan, work.progress)
+live dots_ahead = if seats.taken is none { guides.dots_ahead(work.plan, work.progress) } else { [] }
 live sight_lines = lines_to_show()
 
 live scene = Scene {
   garden: studio.current,
-  raking: work.plan,
   worked_on: work.worked_on,
-  progress: work.progress,
+  shares_finished: @shares_finished,
   trodden: work.trodden,
-  pose: work.pose,
   growth: work.growth,
+  pose: work.pose,
   marked: work.marks,
+  dots_ahead: @dots_ahead,
   hint: hand.hint,
   sight_lines: @sight_lines,
 }

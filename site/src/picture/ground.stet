@@ -1,6 +1,5 @@
 // The layer of smooth gravel for one garden. It's brought up to date by painting just what's new.
-import ../rules/lanes { Lane }
-import ../rules/raking { Raking }
+import ../rules/garden { Garden }
 import ../rules/route { Step }
 import ./brush { Brush }
 import ./footprints
@@ -12,30 +11,24 @@ const reforming_seconds = 0.55
 
 pub type Ground {
   pub readonly layer: Brush,
-  pub readonly lanes: List<Lane>,
+  garden: Garden,
   pattern: Pattern,
   sketch: Pattern,
   reforming_left: F64 = 0.0,
   steps_painted: Int = 0,
 }
 
-pub fn Ground.new(screen: Brush, raking: Raking) -> Ground {
-  pattern = Pattern.of(raking.garden)
-  var ground = Ground {
-    layer: screen.new_floor_layer(),
-    lanes: lanes.lanes_of(raking.garden),
-    pattern,
-    sketch: pattern,
-  }
-
+pub fn Ground.new(screen: Brush, garden: Garden) -> Ground {
+  pattern = Pattern.of(garden)
+  var ground = Ground { layer: screen.new_floor_layer(), garden, pattern, sketch: pattern }
   ground.smooth()
   ground
 }
 
 // The sketch starts from wherever it has got to, and flows toward the new garden's pattern.
-pub fn Ground.change_to(edit self, raking: Raking) {
-  @lanes = lanes.lanes_of(raking.garden)
-  @pattern = Pattern.of(raking.garden)
+pub fn Ground.change_to(edit self, garden: Garden) {
+  @garden = garden
+  @pattern = Pattern.of(garden)
   @reforming_left = reforming_seconds
 }
 
@@ -46,8 +39,7 @@ pub fn Ground.update(edit self, trodden: [Step], seconds: F64) {
   if @is_reforming() { @reform(seconds) }
   if trodden.size < @steps_painted { @smooth() }
   for step in trodden[@steps_painted..] {
-    is_on_gravel = @lanes[step.from] != :island
-    if is_on_gravel and not step.is_raking { footprints.paint(@layer, step) }
+    if not step.is_raking and @garden.shows(step.from, :gravel) { footprints.paint(@layer, step) }
   }
 
   @steps_painted = trodden.size

@@ -40,16 +40,25 @@ fn hexagon_of(cell: Cell) -> List<Point> {
   })
 }
 
-// A line of dots shows the next few steps that the gardener has in mind.
-pub fn paint_steps_ahead(brush: Brush, raking: Raking, progress: F64) {
-  if progress <= 0.0 { return }
-  for i in 2..30 {
-    ahead = ((progress * 2.0).floor() + F64(i)) / 2.0
-    if ahead >= F64(raking.steps.size) { return }
-    brush.faded(0.55 * (1.0 - (ahead - progress) / 15.0), () => {
-      brush.fill_path("#31486f", () => brush.trace_spot(raking.position_at(ahead), 2.4))
+// A line of fading dots shows the next few steps that the gardener has in mind.
+pub data Dot { center: Point, opacity: F64 }
+
+pub fn dots_ahead(raking: Raking, progress: F64) -> List<Dot> {
+  if progress <= 0.0 { return [] }
+  List
+    .filled_by(28, i => ((progress * 2.0).floor() + F64(i + 2)) / 2.0)
+    .filter(ahead => ahead < F64(raking.steps.size))
+    .map(ahead => Dot {
+      center: raking.position_at(ahead),
+      opacity: 0.55 * (1.0 - (ahead - progress) / 15.0),
     })
-  }
+}
+
+pub fn paint_dot(brush: Brush, dot: Dot) {
+  brush.faded(
+    dot.opacity,
+    () => brush.fill_path("#31486f", () => brush.trace_spot(dot.center, 2.4)),
+  )
 }
 
 // A line from a seat to a stone, which is dashed if the stone is hidden from there.

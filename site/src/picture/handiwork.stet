@@ -1,7 +1,6 @@
 // The layer of finished lines, which lies over the smooth gravel and fades into it at its edges.
 import ../rules/garden { Garden }
 import ../rules/grid { Cell, Point, cell_count }
-import ../rules/lanes { Lane }
 import ../rules/raking { Raking }
 import ./brush { Brush, circle }
 import ./field { Field }
@@ -17,30 +16,50 @@ const shades = 6
 // How long the lines take to give way to another garden's.
 const fading_seconds = 0.55
 
-// `whole` has all of the garden's pattern as it looks once it's raked. It shows wherever most of
-// the gravel nearby is finished, so there's no edge left when all of it is.
+// How much of each cell is finished, from 0 to 1. The one under the rake comes in by quarters.
+pub fn shares_finished(raking: Raking, progress: F64) -> List<F64> {
+  var shares = List.filled(cell_count, 0.0)
+  taken = progress.floor().to_int_clamped(0, raking.steps.size)
+  for cell in raking.finished_after(taken) { shares[cell] = 1.0 }
+  if raking.step_at(progress) is some(step) and step.is_raking {
+    shares[step.from] = ((progress - progress.floor()) * 4.0).floor() / 4.0
+  }
+
+  shares
+}
+
+// `whole` has all the pattern of the garden that he last worked on, as it looks once it's raked. It
+// shows wherever most of the gravel nearby is finished, so there's no edge left when all of it is.
 pub type Handiwork {
   pub readonly layer: Brush,
   whole: Brush,
-  garden: Garden,
+  worked_on: Garden,
+  is_gravel: List<Bool>,
   gravel: Blur = Blur {},
   finished: Blur = Blur {},
   fading_left: F64 = 0.0,
 }
 
-pub fn Handiwork.new(screen: Brush, garden: Garden) -> Handiwork {
+pub fn Handiwork.new(screen: Brush, garden: Garden, worked_on: Garden) -> Handiwork {
   whole = screen.new_layer()
-  gravel.paint_raked(whole, Pattern.of(garden).lines())
-  Handiwork { layer: screen.new_floor_layer(), whole, garden }
+  gravel.paint_raked(whole, Pattern.of(worked_on).lines())
+  Handiwork { layer: screen.new_floor_layer(), whole, worked_on, is_gravel: gravel_in(garden) }
+}
+
+// A change moves the gravel at once, though the lines stay as he raked them until he sets out.
+pub fn Handiwork.change_to(edit self, garden: Garden) { @is_gravel = gravel_in(garden) }
+
+fn gravel_in(garden: Garden) -> List<Bool> {
+  List.filled_by(cell_count, cell => garden.shows(cell, :gravel))
 }
 
 pub fn Handiwork.is_fading(self) -> Bool { @fading_left > 0.0 }
 
 // The lines are those of the garden that he last worked on. They're slow to paint, and so a drag
 // never has to. `seconds` have passed since the last call.
-pub fn Handiwork.follow(edit self, worked_on: Garden, seconds: F64) {
-  if worked_on != @garden {
-    @garden = worked_on
+pub fn Handiwork.update_lines(edit self, worked_on: Garden, seconds: F64) {
+  if worked_on != @worked_on {
+    @worked_on = worked_on
     gravel.paint_raked(@whole, Pattern.of(worked_on).lines())
     @fading_left = fading_seconds
   }
@@ -50,18 +69,11 @@ pub fn Handiwork.follow(edit self, worked_on: Garden, seconds: F64) {
   @fading_left -= seconds
 }
 
-// Repaints round the cells that have changed. The one that's under the rake comes in by quarters.
-pub fn Handiwork.update(edit self, raking: Raking, progress: F64, lanes: [Lane]) {
-  var shares = List.filled(cell_count, 0.0)
-  taken = progress.floor().to_int_clamped(0, raking.steps.size)
-  for cell in raking.finished_after(taken) { shares[cell] = 1.0 }
-  if raking.step_at(progress) is some(step) and step.is_raking {
-    shares[step.from] = ((progress - progress.floor()) * 4.0).floor() / 4.0
-  }
-
+// Shows the lines on the cells that are finished, and repaints only round those that have changed.
+pub fn Handiwork.update_finished_cells(edit self, shares: [F64]) {
   var changed = List<Point>()
   for cell in 0..cell_count {
-    is_relaid = @gravel.set(cell, if lanes[cell] == :island { 0.0 } else { 1.0 })
+    is_relaid = @gravel.set(cell, if @is_gravel[cell] { 1.0 } else { 0.0 })
     if @finished.set(cell, shares[cell]) or is_relaid {
       changed.append(circle(grid.center_of(cell), reach))
     }

@@ -2,32 +2,33 @@
 import browser
 import ../rules/garden { Garden }
 import ../rules/grid { Cell }
-import ../rules/raking { Raking }
 import ../rules/route { Step }
 import ./brush { Brush }
 import ./camera { Camera }
 import ./gardener
 import ./gravel
 import ./ground { Ground }
-import ./guides { Hint, SightLine }
+import ./guides { Dot, Hint, SightLine }
 import ./handiwork { Handiwork }
 import ./planting
 import ./rocks
 import ./scenery
 import ./wild_moss { Growth, WildMoss }
 
-// All that the picture depends on. `progress` is how many steps the gardener has taken, and
-// `worked_on` is the garden in which he last set out. The raking's garden may differ from `garden`
-// in where its stones stand on the moss.
+// All that the picture depends on.
 pub data Scene {
+  // The garden as it is now, for the smooth ground, the planting and the stones.
   garden: Garden,
-  raking: Frozen<Raking>,
+  // For the handiwork: the garden whose lines he last raked, and how much of each cell is finished.
   worked_on: Garden,
-  progress: F64,
+  shares_finished: List<F64>,
+  // The steps whose footprints show on the ground.
   trodden: List<Step>,
-  pose: gardener.Pose,
   growth: Growth,
+  pose: gardener.Pose,
+  // The rest are for the guides.
   marked: List<Cell>,
+  dots_ahead: List<Dot>,
   hint: Hint?,
   sight_lines: List<SightLine>,
 }
@@ -48,9 +49,9 @@ pub fn Painter.new(canvas: HTMLCanvasElement, camera: Camera, scene: Scene) -> P
   painter = Painter {
     screen,
     scenery: screen.new_layer(),
-    ground: Ground(screen, scene.raking),
+    ground: Ground(screen, scene.garden),
     wild_moss: WildMoss(screen),
-    handiwork: Handiwork(screen, scene.worked_on),
+    handiwork: Handiwork(screen, scene.garden, scene.worked_on),
     planting: screen.new_floor_layer(),
     grain: gravel.grain_tile(),
     garden: scene.garden,
@@ -69,25 +70,23 @@ pub fn Painter.paint(edit self, scene: Scene, seconds: F64) {
   if scene.garden != @garden {
     changed = planting.changed_area(@garden, scene.garden)
     @garden = scene.garden
-    @ground.change_to(scene.raking)
+    @ground.change_to(scene.garden)
+    @handiwork.change_to(scene.garden)
 
     // From a seat, the area could reach behind the viewer, where it can't be projected.
     @plant(if @screen.camera is :overhead { changed } else { planting.everywhere })
   }
 
   @ground.update(scene.trodden, seconds)
-  @handiwork.follow(scene.worked_on, seconds)
-  @handiwork.update(scene.raking, scene.progress, @ground.lanes)
+  @handiwork.update_lines(scene.worked_on, seconds)
+  @handiwork.update_finished_cells(scene.shares_finished)
   @screen.lay_over(@scenery)
   @screen.lay_over(@ground.layer)
   @wild_moss.paint(@screen, scene.growth)
   @screen.lay_over(@handiwork.layer)
   guides.paint_tint(@screen, scene.marked)
   @screen.lay_over(@planting)
-  if @screen.camera is :overhead {
-    guides.paint_steps_ahead(@screen, scene.raking, scene.progress)
-  }
-
+  for dot in scene.dots_ahead { guides.paint_dot(@screen, dot) }
   for line in scene.sight_lines { guides.paint_sight_line(@screen, line) }
   if scene.hint is some(hint) { guides.paint_place(@screen, hint) }
   @paint_standing(scene.pose)
