@@ -38,6 +38,13 @@ pub type Raking {
     every j in 0..i { @cut_off[i] != @cut_off[j] }
   }
 
+// Whether a cell was kept from before this outing, or he finishes it within this many steps.
+pub spec fn Raking.is_finished_after(self, cell: Cell, steps_taken: Size) -> Bool {
+  require steps_taken <= @steps.size
+
+  @kept.has(cell) or route.finishes(@steps[..steps_taken], cell)
+}
+
 // These are worded without `shows` or `is_walkable`, which the route shares with its claims.
 pub proof fn does_no_harm(raking: Raking) {
   spec garden = raking.garden
@@ -115,7 +122,7 @@ pub fn Raking.after_call(self, spot: Cell, steps_taken: Size, here: Cell) -> Rak
   // He goes on from where he is in the same garden, and just what he had finished is kept.
   claim if result is some(called) {
     called.garden == @garden and called.start == here and every cell: Cell {
-      called.kept.has(cell) == (@kept.has(cell) or route.finishes(@steps[..steps_taken], cell))
+      called.kept.has(cell) == @is_finished_after(cell, steps_taken)
     }
   }
 
@@ -140,7 +147,7 @@ pub spec fn Raking.is_left_near(self, cell: Cell, spot: Cell, steps_taken: Size)
     and grid.steps_between(spot, cell) <= 3
     and @garden.shows(cell, :gravel)
     and way.is_in_reach(cell, @garden)
-    and not (@kept.has(cell) or route.finishes(@steps[..steps_taken], cell))
+    and not @is_finished_after(cell, steps_taken)
 }
 
 // At any step, all that he has yet to walk on is joined to the gate by the rest of his route.
@@ -148,7 +155,7 @@ proof fn needs_no_way(raking: Raking, steps_taken: Size, finished: Set<Cell>) {
   spec (steps, garden) = (raking.steps, raking.garden)
 
   require steps_taken <= steps.size and every cell: Cell {
-    finished.has(cell) == (raking.kept.has(cell) or route.finishes(steps[..steps_taken], cell))
+    finished.has(cell) == raking.is_finished_after(cell, steps_taken)
   }
 
   claim every i in steps_taken..steps.size {
@@ -169,7 +176,7 @@ pub fn Raking.spared_by(self, garden: Garden, steps_taken: Size) -> Set<Cell> {
   require steps_taken <= @steps.size
   claim every cell: Cell {
     result.has(cell)
-      == ((@kept.has(cell) or route.finishes(@steps[..steps_taken], cell))
+      == (@is_finished_after(cell, steps_taken)
         and not spoiling.is_spoiled(cell, @garden, garden)
         and way.is_in_reach(cell, garden))
   }
@@ -181,9 +188,7 @@ pub fn Raking.spared_by(self, garden: Garden, steps_taken: Size) -> Set<Cell> {
 
 pub fn Raking.finished_after(self, steps_taken: Size) -> Set<Cell> {
   require steps_taken <= @steps.size
-  claim every cell: Cell {
-    result.has(cell) == (@kept.has(cell) or route.finishes(@steps[..steps_taken], cell))
-  }
+  claim every cell: Cell { result.has(cell) == @is_finished_after(cell, steps_taken) }
 
   var finished = copy @kept
   for step in @steps[..steps_taken] {

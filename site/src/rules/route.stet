@@ -150,10 +150,7 @@ fn spread_along_lanes(
   marked: Set<Cell>,
 ) -> Flood {
   proved require open.has(gate) and not marked.has(gate)
-  proved require every cell: Cell {
-    open.has(cell) == (garden.is_walkable(cell) and not kept.has(cell))
-  }
-
+  proved require way.is_where_he_may_step(open, garden, kept)
   claim result.spreads(open, gate) and result.is_done() and puts_off(result, marked, garden, kept)
   claim terminates
 

@@ -3,11 +3,20 @@ import ./flood { Flood, Link, is_walk }
 import ./garden { Garden }
 import ./grid { Cell, gate }
 
-// Whether a walk goes from the gate on gravel and slabs, and keeps off the finished cells.
+// He may step on gravel and slabs, but not on a finished cell.
+pub spec fn may_step_on(cell: Cell, garden: Garden, finished: Set<Cell>) -> Bool {
+  garden.is_walkable(cell) and not finished.has(cell)
+}
+
+pub spec fn is_where_he_may_step(open: Set<Cell>, garden: Garden, finished: Set<Cell>) -> Bool {
+  every cell: Cell { open.has(cell) == may_step_on(cell, garden, finished) }
+}
+
+// Whether a walk goes from the gate, and only where he may step.
 pub spec fn is_clear(walk: [Cell], garden: Garden, finished: Set<Cell>) -> Bool {
   walk.first() == gate
     and is_walk(walk)
-    and every cell in walk { garden.is_walkable(cell) and not finished.has(cell) }
+    and every cell in walk { may_step_on(cell, garden, finished) }
 }
 
 // A List has a greatest size, and one of these has none.
@@ -69,11 +78,8 @@ fn joined_to_gate(garden: Garden, finished: Set<Cell>) -> Set<Cell> {
   Set.of(search.cells())
 }
 
-// Where he may step.
 pub fn open_cells(garden: Garden, finished: Set<Cell>) -> Set<Cell> {
-  claim every cell: Cell {
-    result.has(cell) == (garden.is_walkable(cell) and not finished.has(cell))
-  }
+  claim is_where_he_may_step(result, garden, finished)
 
   grid.cells_where(cell => garden.is_walkable(cell) and not finished.has(cell))
 }
@@ -172,7 +178,7 @@ pub proof fn gate_is_joined(garden: Garden, finished: Set<Cell>) {
 }
 
 pub proof fn joins_neighbor(from: Cell, to: Cell, garden: Garden, finished: Set<Cell>) {
-  require grid.touches(from, to) and garden.is_walkable(to) and not finished.has(to)
+  require grid.touches(from, to) and may_step_on(to, garden, finished)
   claim if is_joined(from, garden, finished) { is_joined(to, garden, finished) }
 
   prove every walk: Walk {
@@ -200,9 +206,7 @@ proof fn joins_by_walking_back(walk: [Cell], garden: Garden, finished: Set<Cell>
 
 // Whether a flood goes from the gate over just the cells where he may step.
 pub spec fn is_search(search: Flood, open: Set<Cell>, garden: Garden, finished: Set<Cell>) -> Bool {
-  search.spreads(open, gate) and every cell: Cell {
-    open.has(cell) == (garden.is_walkable(cell) and not finished.has(cell))
-  }
+  search.spreads(open, gate) and is_where_he_may_step(open, garden, finished)
 }
 
 proof fn holds_only_joined(
