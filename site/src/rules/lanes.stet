@@ -41,30 +41,31 @@ pub fn choose_next(flood: Flood, lanes: [Lane], urgency: [Int]) -> Size {
   claim result < flood.frontier.size
   claim every link in flood.frontier { urgency[flood.frontier[result].cell] <= urgency[link.cell] }
 
-  var best: Size = 0
-  for i, link in flood.frontier {
-    invariant every other in flood.frontier[..i] {
-      urgency[flood.frontier[best].cell] <= urgency[other.cell]
-    }
-
-    if urgency[link.cell] < urgency[flood.frontier[best].cell] { best = i }
-  }
-
-  least = urgency[flood.frontier[best].cell]
+  choices = least_urgent(flood.frontier, urgency)
 
   // A stroke is never left while it can go on.
-  can_continue =
-    flood.frontier.any(link => urgency[link.cell] == least and continues_stroke(link, flood, lanes))
-  var lowest: (Int, Int)? = none
-  for i, link in flood.frontier {
-    if urgency[link.cell] != least { continue }
-    if can_continue and not continues_stroke(link, flood, lanes) { continue }
-    cost = cost_of(link, flood, lanes)
-    if lowest is some(so_far) and so_far <= cost { continue }
-    (best, lowest) = (i, cost)
+  onward = choices.filter(i => continues_stroke(flood.frontier[i], flood, lanes))
+  finalists = if onward.is_empty() { choices } else { onward }
+  finalists.min_by(i => cost_of(flood.frontier[i], flood, lanes))
+    else panic("there's always a choice")
+}
+
+// The positions in the frontier of the cells that are least urgent.
+fn least_urgent(frontier: [Link], urgency: [Int]) -> List<Size> {
+  proved require frontier.size > 0 and urgency.size == cell_count
+  claim result.size > 0 and every i in result {
+    i < frontier.size and every link in frontier { urgency[frontier[i].cell] <= urgency[link.cell] }
   }
 
-  best
+  least = frontier.map(link => urgency[link.cell]).min() else panic("it isn't empty")
+  var positions = List<Size>()
+  for i, link in frontier {
+    invariant positions.size > 0 or every passed in frontier[..i] { urgency[passed.cell] != least }
+
+    if urgency[link.cell] == least { positions.push(i) }
+  }
+
+  positions
 }
 
 fn continues_stroke(link: Link, flood: Flood, lanes: [Lane]) -> Bool {
