@@ -1,6 +1,6 @@
-import test_tabs { css }
+import test_tabs { css, wait }
 import ./pixels { looks }
-import ./player { arrive, tally }
+import ./player { arrive, seat_counts, stroke, tally }
 import ./toolbar
 
 with test_tabs
@@ -17,6 +17,22 @@ test "the page opens on a garden, which can be emptied and brought back" {
   expect tally(tab) == "7 stones, 5 islands"
   tab.click("Redo")
   expect tally(tab) == "0 stones, 0 islands"
+}
+
+test "README.md's example runs as it's shown" {
+  set_time_limit(120s)
+  tab = arrive(address: "/?garden=g19-s1-g380-M364-L43-L166-L265")
+  expect tally(tab) == "4 stones, 4 islands"
+  expect seat_counts(tab) == "4 of 4 seen | 1 of 4 seen | 4 of 4 seen"
+  stroke(tab, "Clear", [(14, 14)])
+  expect seat_counts(tab) == "3 of 3 seen | 3 of 3 seen | 3 of 3 seen"
+  tab.click("Undo")
+  tab.click("Keep this instead")
+  expect tab.is_visible("“Mother and cubs” is granted. Your guest bows.")
+  stroke(tab, "Low", [(4, 4)])
+  expect tab.is_visible("Rake")
+  wait(3s)
+  expect tab.is_visible("Pause")
 }
 
 test "the page fits a phone" {

@@ -90,6 +90,7 @@ pub fn set_stones(tab: BrowserTab, stones: [(Shape, Int, Int)]) {
 pub fn text_of(tab: BrowserTab, selector: Str) -> Text { tab.texts(css(selector)).join(" | ") }
 pub fn tally(tab: BrowserTab) -> Text { text_of(tab, ".tally") }
 
+pub fn seat_counts(tab: BrowserTab) -> Text { text_of(tab, ".seat strong") }
 pub fn raked(tab: BrowserTab) -> Text { text_of(tab, ".raked").replace(" raked", "") }
 
 pub fn steps_on_slider(tab: BrowserTab) -> Int {

@@ -1,34 +1,25 @@
 import test_tabs { BrowserTab, TestColor, css, wait }
 import ./player {
-  arrive, arrive_at_empty, canvas, link_to, point, scale_of, set_stones, spot_of, stroke, tally,
-  text_of,
+  arrive, arrive_at_empty, canvas, link_to, point, scale_of, seat_counts, set_stones, spot_of,
+  stroke, tally, text_of,
 }
 import ./rules/samples { empty }
 import ./rules/sight { Seat }
 
 with test_tabs
 
-fn counts(tab: BrowserTab) -> Text { text_of(tab, ".seat strong") }
-
 test "each seat counts the stones that it can see, and marks the ones that it can't" {
   set_time_limit(120s)
   tab = arrive_at_empty()
-  expect counts(tab) == "0 of 0 seen | 0 of 0 seen | 0 of 0 seen"
+  expect seat_counts(tab) == "0 of 0 seen | 0 of 0 seen | 0 of 0 seen"
 
   // Column 4 is almost straight ahead of the left seat.
   set_stones(tab, [(:low, 4, 5), (:tall, 4, 11), (:flat, 20, 3)])
-  expect counts(tab) == "2 of 3 seen | 3 of 3 seen | 3 of 3 seen"
+  expect seat_counts(tab) == "2 of 3 seen | 3 of 3 seen | 3 of 3 seen"
   expect tab.count(css("#seat-left .hidden")) == 1 and tab.count(css(".seat .hidden")) == 1
   expect tab.count(css("#seat-right .stone")) == 3
   stroke(tab, "Low", [(4, 11), (8, 11)])
-  expect counts(tab) == "3 of 3 seen | 3 of 3 seen | 3 of 3 seen"
-}
-
-test "the garden that README.md links to has four stones, which are one from the middle seat" {
-  set_time_limit(120s)
-  tab = arrive(address: "/?garden=g19-s1-g380-M364-L43-L166-L265")
-  expect tally(tab) == "4 stones, 4 islands"
-  expect counts(tab) == "4 of 4 seen | 1 of 4 seen | 4 of 4 seen"
+  expect seat_counts(tab) == "3 of 3 seen | 3 of 3 seen | 3 of 3 seen"
 }
 
 test "a player sits on a cushion, where nothing can be set, and stands to use a tool" {
@@ -122,7 +113,7 @@ test "each seat's picture is the same with the focus on it as with the pointer o
 test "a stone at the foot of a seat is inside its small view" {
   set_time_limit(120s)
   tab = arrive(address: link_to("{empty}-L387"))
-  expect counts(tab) == "1 of 1 seen | 1 of 1 seen | 1 of 1 seen"
+  expect seat_counts(tab) == "1 of 1 seen | 1 of 1 seen | 1 of 1 seen"
   for seat in ["left", "middle", "right"] {
     frame = tab.bounding_box(css("#seat-{seat} svg"))
     stone = tab.bounding_box(css("#seat-{seat} .stone"))
@@ -191,7 +182,7 @@ const three_pairs = "/?garden=g400-L129-T279-L137-T287-L145-T295"
 test "pointing at the garden shuts an eye over each hidden stone, for just the seat that misses it" {
   set_time_limit(120s)
   tab = arrive(address: three_pairs)
-  expect counts(tab) == "5 of 6 seen | 5 of 6 seen | 5 of 6 seen"
+  expect seat_counts(tab) == "5 of 6 seen | 5 of 6 seen | 5 of 6 seen"
   tab.type("Steps taken", "0")
   point(tab, 8, 14)
   wait(1s)
@@ -215,7 +206,7 @@ test "a stone that shows only a sliver isn't counted, and gets that seat's shut 
     ("F237-L187", 12, 7, 36.0),
   ] {
     tab = arrive(address: link_to("{empty}-{words}"))
-    expect counts(tab) == "2 of 2 seen | 1 of 2 seen | 2 of 2 seen"
+    expect seat_counts(tab) == "2 of 2 seen | 1 of 2 seen | 2 of 2 seen"
     expect tab.count(css("#seat-middle .hidden")) == 1 and tab.count(css(".seat .hidden")) == 1
     point(tab, 3, 14)
     wait(1s)
